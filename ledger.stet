@@ -1,0 +1,40 @@
+// Keeps account of a job's occurrences: how far the schedule has been read, which runs are waiting,
+// and which are unfinished. It knows nothing of clocks or policies.
+
+// One execution of the job. `scheduled` is the time of its own occurrence, which no other run of
+// the job shares, so it also serves as the run's id.
+pub data Run { scheduled: Moment }
+
+pub type Ledger {
+  // Every occurrence up to this time has been entered, and none after it. It never goes back.
+  pub readonly read_until: Moment,
+  pub readonly waiting: Deque<Run>,
+  pub readonly running: Map<Moment, Run>,
+}
+
+pub fn Ledger.new(after: Moment) -> Ledger {
+  Ledger { read_until: after, waiting: Deque(), running: Map() }
+}
+
+// Enters the next occurrence as a run of its own, at the back of the queue.
+pub fn Ledger.enqueue(edit self, scheduled: Moment) {
+  require scheduled > @read_until
+
+  @waiting.push_back(Run { scheduled })
+  @read_until = scheduled
+}
+
+// Starts the run that has waited longest.
+pub fn Ledger.start(edit self) -> Run {
+  require not @waiting.is_empty()
+
+  run = @waiting[0]
+  @waiting.pop_front()
+  @running[run.scheduled] = run
+  run
+}
+
+// Returns false if no such run is unfinished.
+pub fn Ledger.finish(edit self, scheduled: Moment) -> Bool {
+  @running.swap_remove(scheduled) is not none
+}

@@ -1,0 +1,23 @@
+import recurring { Controller, Decision, Policy }
+
+// The tests count time in minutes since 1970.
+pub fn minute(n: Int) -> Moment { Moment.epoch() + n * 1m }
+
+pub fn every_ten(after: Moment) -> Moment? { after.round_down(10m) + 10m }
+
+pub fn controller(policy: Policy = Policy {}) -> Controller {
+  Controller.new("backup", after: minute(0), policy: policy)
+}
+
+// Ticks once on the ten-minute schedule, and describes what was decided.
+pub fn tick_at(edit job: Controller, now: Int) -> Text {
+  job.tick(minute(now), every_ten).decisions.map(describe).join(", ")
+}
+
+fn describe(decision: Decision) -> Text {
+  match decision {
+    :started(run) => "start {minutes(run.scheduled)}"
+  }
+}
+
+fn minutes(time: Moment) -> Int { (time - Moment.epoch()) / 1m }
