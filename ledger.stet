@@ -3,7 +3,10 @@
 
 // One execution of the job. `scheduled` is the time of its own occurrence, which no other run of
 // the job shares, so it also serves as the run's id.
-pub data Run { scheduled: Moment }
+//
+// It stands for `count` occurrences: its own, and those that were merged into it, of which the last
+// was scheduled for `latest`.
+pub data Run { scheduled: Moment, latest: Moment, count: Int }
 
 pub type Ledger {
   // Every occurrence up to this time has been entered, and none after it. It never goes back.
@@ -20,7 +23,25 @@ pub fn Ledger.new(after: Moment) -> Ledger {
 pub fn Ledger.enqueue(edit self, scheduled: Moment) {
   require scheduled > @read_until
 
-  @waiting.push_back(Run { scheduled })
+  @waiting.push_back(Run { scheduled, latest: scheduled, count: 1 })
+  @read_until = scheduled
+}
+
+// Enters the next occurrence as part of the newest waiting run, and returns that run's id.
+pub fn Ledger.merge(edit self, scheduled: Moment) -> Moment {
+  require scheduled > @read_until, not @waiting.is_empty()
+
+  newest = @waiting.size - 1
+  run = @waiting[newest]
+  @waiting[newest] = Run { ..run, latest: scheduled, count: run.count + 1 }
+  @read_until = scheduled
+  run.scheduled
+}
+
+// Enters the next occurrence as one that won't run.
+pub fn Ledger.skip(edit self, scheduled: Moment) {
+  require scheduled > @read_until
+
   @read_until = scheduled
 }
 

@@ -1,11 +1,61 @@
-// What a user chooses about a job.
+// What a user chooses about a job, and what those choices mean for one occurrence.
 
 pub type Positive = Int where it >= 1
+pub type Leeway = Duration where it >= 0s
 
+// What to do with an occurrence that couldn't start when it was due.
+pub type Rule =
+  | wait   // It gets a run of its own, later.
+  | merge  // It joins the newest waiting run. If there's none, it waits, and others may join it.
+  | skip   // It never runs.
+
+// What to do with an occurrence that would wait, when the queue has no room for it.
+pub type Overflow = merge | skip
+
+// Why an occurrence was merged or skipped.
+pub type Cause = overlap | downtime | full_queue
+
+// The defaults drop nothing: whatever was missed is made up for by one run.
 pub data Policy {
+  // For an occurrence that falls while no more runs may start.
+  on_overlap: Rule = :merge,
+
+  // For an occurrence that no tick reads until more than `grace` after it was due.
+  on_downtime: Rule = :merge,
+  grace: Leeway = 1m,
+
   // How many runs may be unfinished at once.
   max_running: Positive = 1,
 
+  // How many runs the rules may leave waiting, and what happens to further occurrences.
+  max_waiting: Positive = 1000,
+  on_full_queue: Overflow = :merge,
+
   // The most occurrences that one tick reads, and the most decisions that it returns.
   batch_size: Positive = 1000,
+}
+
+// What becomes of an occurrence as it's read.
+pub type Fate = queued | merged(Cause) | skipped(Cause)
+
+// Decides the fate of an occurrence that was held up by `cause`, with `waiting` runs in the queue.
+internal fn Policy.fate(self, cause: Cause, waiting: Size) -> Fate {
+  overflows = @rule_for(cause) == :wait and waiting >= @max_waiting
+  deciding: Cause = if overflows { :full_queue } else { cause }
+  match @rule_for(deciding) {
+    :skip => :skipped(deciding)
+    :merge => if waiting == 0 { :queued } else { :merged(deciding) }
+    :wait => :queued
+  }
+}
+
+fn Policy.rule_for(self, cause: Cause) -> Rule {
+  match cause {
+    :overlap => @on_overlap
+    :downtime => @on_downtime
+    :full_queue => match @on_full_queue {
+      :merge => :merge
+      :skip => :skip
+    }
+  }
 }

@@ -12,10 +12,17 @@ import ./policy as policies
 pub type Positive = policies.Positive
 
 pub type Policy = policies.Policy
+pub type Rule = policies.Rule
+pub type Overflow = policies.Overflow
+pub type Leeway = policies.Leeway
+pub type Cause = policies.Cause
 pub type Run = ledger.Run
 
-// What became of one occurrence.
-pub type Decision = started(Run)
+// What became of one occurrence. Only `started` asks the caller to do anything.
+pub type Decision =
+  | started(Run)
+  | merged(scheduled: Moment, cause: Cause, into: Moment)  // `into` is a run that starts later.
+  | skipped(scheduled: Moment, cause: Cause)
 
 // When to call `tick` again. Also call it after anything else that changes the controller.
 pub type Wake =
@@ -60,9 +67,12 @@ pub fn Controller.tick<E>(edit self, now: Moment, next: fn(Moment) -> Moment? fa
     fails BadSchedule | E {
   // The whole batch is read first, since a failure after a change would lose its decisions.
   batch = @read_batch(now, next)
-  for scheduled in batch.occurrences { @ledger.enqueue(scheduled) }
-
   var decisions = List<Decision>()
+  for scheduled in batch.occurrences {
+    if @enter(scheduled, now) is some(decision) { decisions.push(decision) }
+  }
+
+  // Nothing starts until the backlog is read, or each batch would be merged into a run of its own.
   if batch.next_due is some(due) and due <= now { return Tick { decisions, wake: :now } }
 
   while @can_start() and decisions.size < @policy.batch_size {
@@ -104,6 +114,31 @@ fn Controller.read_batch<E>(self, now: Moment, next: fn(Moment) -> Moment? fails
     occurrences.push(scheduled)
     after = scheduled
   }
+}
+
+// Accounts for the next occurrence. If it's left waiting, there's no decision yet.
+fn Controller.enter(edit self, scheduled: Moment, now: Moment) -> Decision? {
+  fate = @hindrance(scheduled, now).map(cause => @policy.fate(cause, @ledger.waiting.size))
+  match fate else :queued {
+    :queued => {
+      @ledger.enqueue(scheduled)
+      none
+    }
+    :merged(cause) => :merged(scheduled, cause, @ledger.merge(scheduled))
+    :skipped(cause) => {
+      @ledger.skip(scheduled)
+      :skipped(scheduled, cause)
+    }
+  }
+}
+
+// What kept an occurrence from starting at `due`, if anything did.
+fn Controller.hindrance(self, due: Moment, now: Moment) -> Cause? {
+  if now - due > @policy.grace { return :downtime }
+
+  // The runs that are waiting have first claim on the free places.
+  if @ledger.running.size + @ledger.waiting.size >= @policy.max_running { return :overlap }
+  none
 }
 
 fn Controller.is_busy(self) -> Bool { @ledger.running.size >= @policy.max_running }

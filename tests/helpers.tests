@@ -16,7 +16,11 @@ pub fn tick_at(edit job: Controller, now: Int) -> Text {
 
 fn describe(decision: Decision) -> Text {
   match decision {
-    :started(run) => "start {minutes(run.scheduled)}"
+    :started(run) if run.count == 1 => "start {minutes(run.scheduled)}"
+    :started(run) => "start {minutes(run.scheduled)}..{minutes(run.latest)} x{run.count}"
+    :merged(scheduled, cause, into) =>
+      "merge {minutes(scheduled)} into {minutes(into)} ({cause.name})"
+    :skipped(scheduled, cause) => "skip {minutes(scheduled)} ({cause.name})"
   }
 }
 

@@ -58,7 +58,7 @@ test "a tick reads one batch, and asks to be called again at once" {
 }
 
 test "starts come in batches too" {
-  var job = controller(Policy { batch_size: 2, max_running: 9 })
+  var job = controller(Policy { batch_size: 2, max_running: 9, on_downtime: :wait })
   expect tick_at(edit job, 30) == ""
   tick = job.tick(minute(30), every_ten)
   expect tick.decisions.size == 2 and tick.wake == :now

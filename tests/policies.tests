@@ -1,0 +1,76 @@
+import recurring { Policy }
+import ./helpers { controller, minute, tick_at }
+
+test "by default, one run makes up for downtime" {
+  var job = controller()
+  expect tick_at(edit job, 35)
+    == "merge 20 into 10 (downtime), merge 30 into 10 (downtime), start 10..30 x3"
+}
+
+test "a backlog of several batches still merges into one run" {
+  var job = controller(Policy { batch_size: 2 })
+  expect tick_at(edit job, 55) == "merge 20 into 10 (downtime)"
+  expect tick_at(edit job, 55) == "merge 30 into 10 (downtime), merge 40 into 10 (downtime)"
+  expect tick_at(edit job, 55) == "merge 50 into 10 (downtime), start 10..50 x5"
+}
+
+test "missed occurrences may each wait for a run" {
+  var job = controller(Policy { on_downtime: :wait })
+  for scheduled in [10, 20, 30] {
+    expect tick_at(edit job, 35) == "start {scheduled}"
+    job.finish(minute(scheduled))
+  }
+
+  expect tick_at(edit job, 35) == ""
+}
+
+test "missed occurrences may be skipped, but one within the grace period still runs" {
+  var job = controller(Policy { on_downtime: :skip, grace: 5m })
+  expect tick_at(edit job, 25) == "skip 10 (downtime), start 20"
+  job.finish(minute(20))
+  expect tick_at(edit job, 36) == "skip 30 (downtime)"
+}
+
+test "each rule for overlap" {
+  (policy, at_20, at_30, afterward) = each(
+    (Policy { on_overlap: :wait }, "", "", "start 20"),
+    (Policy { on_overlap: :merge }, "", "merge 30 into 20 (overlap)", "start 20..30 x2"),
+    (Policy { on_overlap: :skip }, "skip 20 (overlap)", "skip 30 (overlap)", ""),
+  )
+
+  var job = controller(policy)
+  expect tick_at(edit job, 10) == "start 10"
+  expect tick_at(edit job, 20) == at_20
+  expect tick_at(edit job, 30) == at_30
+  job.finish(minute(10))
+  expect tick_at(edit job, 35) == afterward
+}
+
+test "an occurrence that's on time overlaps the catch-up run ahead of it" {
+  var job = controller()
+  expect tick_at(edit job, 20) == "merge 20 into 10 (overlap), start 10..20 x2"
+}
+
+test "time in the queue isn't downtime" {
+  var job = controller(Policy { on_overlap: :wait, on_downtime: :skip })
+  expect tick_at(edit job, 10) == "start 10"
+  expect tick_at(edit job, 20) == ""
+  job.finish(minute(10))
+  expect tick_at(edit job, 29) == "start 20"
+}
+
+test "a full queue merges further occurrences into its last run" {
+  var job = controller(Policy { on_downtime: :wait, max_waiting: 2 })
+  expect tick_at(edit job, 35) == "merge 30 into 20 (full_queue), start 10"
+  expect job.waiting().map(run => run.count) == [2]
+}
+
+test "a full queue may skip them instead" {
+  var job = controller(Policy { on_downtime: :wait, max_waiting: 2, on_full_queue: :skip })
+  expect tick_at(edit job, 35) == "skip 30 (full_queue), start 10"
+}
+
+test "a short queue doesn't turn away occurrences that can start on time" {
+  var job = controller(Policy { max_running: 3, max_waiting: 1, on_full_queue: :skip, grace: 1h })
+  expect tick_at(edit job, 30) == "start 10, start 20, start 30"
+}
