@@ -8,6 +8,7 @@ pub module
 
 import ./ledger { Ledger }
 import ./policy as policies
+import ./timeline { Timeline }
 
 pub type Positive = policies.Positive
 
@@ -48,14 +49,21 @@ NotRunning is Shown {
   fn text(self) -> Text { "the run scheduled for {@scheduled} isn't running" }
 }
 
-pub type Controller { pub readonly job: Text, pub readonly policy: Policy, ledger: Ledger }
+pub type Controller {
+  pub readonly job: Text,
+  pub readonly policy: Policy,
+  ledger: Ledger,
+
+  // When `max_running` runs were unfinished.
+  busy: Timeline,
+}
 
 // The occurrences that one tick enters, and when the one after them is due.
 type Batch { occurrences: List<Moment>, next_due: Moment? }
 
 // Makes a controller for the occurrences of a job that are scheduled strictly after `after`.
 pub fn Controller.new(take job: Text, after: Moment, policy: Policy = Policy {}) -> Controller {
-  Controller { job, policy, ledger: Ledger.new(after) }
+  Controller { job, policy, ledger: Ledger.new(after), busy: Timeline.new() }
 }
 
 // Deals with one batch of the occurrences that are due at `now`, and starts the runs that may
@@ -67,6 +75,8 @@ pub fn Controller.tick<E>(edit self, now: Moment, next: fn(Moment) -> Moment? fa
     fails BadSchedule | E {
   // The whole batch is read first, since a failure after a change would lose its decisions.
   batch = @read_batch(now, next)
+  @record(now)
+
   var decisions = List<Decision>()
   for scheduled in batch.occurrences {
     if @enter(scheduled, now) is some(decision) { decisions.push(decision) }
@@ -75,17 +85,29 @@ pub fn Controller.tick<E>(edit self, now: Moment, next: fn(Moment) -> Moment? fa
   // Nothing starts until the backlog is read, or each batch would be merged into a run of its own.
   if batch.next_due is some(due) and due <= now { return Tick { decisions, wake: :now } }
 
+  // Every unread occurrence is in the future, so the past is no longer needed.
+  @busy.forget_past()
+
   while @can_start() and decisions.size < @policy.batch_size {
     decisions.push(:started(@ledger.start()))
   }
 
+  @record(now)
   if @can_start() { return Tick { decisions, wake: :now } }
   Tick { decisions, wake: if batch.next_due is some(due) { :at(due) } else { :idle } }
 }
 
-// Reports that a run has ended, whether or not its work succeeded.
-pub fn Controller.finish(edit self, scheduled: Moment) fails NotRunning {
+// Reports that a run ended at `now`, whether or not its work succeeded.
+pub fn Controller.finish(edit self, scheduled: Moment, now: Moment) fails NotRunning {
   if not @ledger.finish(scheduled) { fail NotRunning { scheduled } }
+  @record(now)
+}
+
+// Reports that a run ended at an unknown time, as in a crash. Unlike `finish`, this doesn't make
+// the occurrences since the last tick count as overlapping it. The run isn't started again.
+pub fn Controller.abandon(edit self, scheduled: Moment) fails NotRunning {
+  if not @ledger.finish(scheduled) { fail NotRunning { scheduled } }
+  if not @is_busy() { @busy.erase_current() }
 }
 
 // The runs that are due and haven't started, oldest first.
@@ -134,12 +156,16 @@ fn Controller.enter(edit self, scheduled: Moment, now: Moment) -> Decision? {
 
 // What kept an occurrence from starting at `due`, if anything did.
 fn Controller.hindrance(self, due: Moment, now: Moment) -> Cause? {
+  if @busy.was_on(due) { return :overlap }
   if now - due > @policy.grace { return :downtime }
 
   // The runs that are waiting have first claim on the free places.
   if @ledger.running.size + @ledger.waiting.size >= @policy.max_running { return :overlap }
   none
 }
+
+// Brings the history up to date with the present state.
+fn Controller.record(edit self, now: Moment) { @busy.set(@is_busy(), now) }
 
 fn Controller.is_busy(self) -> Bool { @ledger.running.size >= @policy.max_running }
 

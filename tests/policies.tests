@@ -1,4 +1,4 @@
-import recurring { Policy }
+import recurring { NotRunning, Policy }
 import ./helpers { controller, minute, tick_at }
 
 test "by default, one run makes up for downtime" {
@@ -18,7 +18,7 @@ test "missed occurrences may each wait for a run" {
   var job = controller(Policy { on_downtime: :wait })
   for scheduled in [10, 20, 30] {
     expect tick_at(edit job, 35) == "start {scheduled}"
-    job.finish(minute(scheduled))
+    job.finish(minute(scheduled), minute(35))
   }
 
   expect tick_at(edit job, 35) == ""
@@ -27,7 +27,7 @@ test "missed occurrences may each wait for a run" {
 test "missed occurrences may be skipped, but one within the grace period still runs" {
   var job = controller(Policy { on_downtime: :skip, grace: 5m })
   expect tick_at(edit job, 25) == "skip 10 (downtime), start 20"
-  job.finish(minute(20))
+  job.finish(minute(20), minute(26))
   expect tick_at(edit job, 36) == "skip 30 (downtime)"
 }
 
@@ -42,7 +42,7 @@ test "each rule for overlap" {
   expect tick_at(edit job, 10) == "start 10"
   expect tick_at(edit job, 20) == at_20
   expect tick_at(edit job, 30) == at_30
-  job.finish(minute(10))
+  job.finish(minute(10), minute(35))
   expect tick_at(edit job, 35) == afterward
 }
 
@@ -55,7 +55,7 @@ test "time in the queue isn't downtime" {
   var job = controller(Policy { on_overlap: :wait, on_downtime: :skip })
   expect tick_at(edit job, 10) == "start 10"
   expect tick_at(edit job, 20) == ""
-  job.finish(minute(10))
+  job.finish(minute(10), minute(29))
   expect tick_at(edit job, 29) == "start 20"
 }
 
@@ -73,4 +73,34 @@ test "a full queue may skip them instead" {
 test "a short queue doesn't turn away occurrences that can start on time" {
   var job = controller(Policy { max_running: 3, max_waiting: 1, on_full_queue: :skip, grace: 1h })
   expect tick_at(edit job, 30) == "start 10, start 20, start 30"
+}
+
+test "an occurrence that fell during a run is an overlap, even if no tick came until it ended" {
+  var job = controller(Policy { on_overlap: :skip, on_downtime: :wait })
+  expect tick_at(edit job, 10) == "start 10"
+  job.finish(minute(10), minute(35))
+  expect tick_at(edit job, 45) == "skip 20 (overlap), skip 30 (overlap), start 40"
+}
+
+test "a run that ends just as the next is due doesn't overlap it" {
+  var job = controller(Policy { on_overlap: :skip })
+  expect tick_at(edit job, 10) == "start 10"
+  job.finish(minute(10), minute(20))
+  expect tick_at(edit job, 20) == "start 20"
+}
+
+test "the time after a crash is downtime, and doesn't overlap the run that was lost" {
+  var job = controller(Policy { on_overlap: :skip })
+  expect tick_at(edit job, 10) == "start 10"
+  job.abandon(minute(10))
+  expect job.abandon(minute(10)) fails NotRunning { .. }
+  expect tick_at(edit job, 35) == "merge 30 into 20 (downtime), start 20..30 x2"
+}
+
+test "a run that ended while the clock was far ahead doesn't block the job once it's put right" {
+  var job = controller(Policy { on_overlap: :skip })
+  expect tick_at(edit job, 10) == "start 10"
+  job.finish(minute(10), minute(1_000_000))
+  expect tick_at(edit job, 12) == ""
+  expect tick_at(edit job, 20) == "start 20"
 }

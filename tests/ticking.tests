@@ -5,14 +5,14 @@ test "an occurrence starts when it's due, and only once" {
   var job = controller()
   expect job.tick(minute(10) - 1us, every_ten) == Tick { decisions: [], wake: :at(minute(10)) }
   expect tick_at(edit job, 10) == "start 10"
-  job.finish(minute(10))
+  job.finish(minute(10), minute(10))
   expect job.tick(minute(10), every_ten) == Tick { decisions: [], wake: :at(minute(20)) }
 }
 
 test "a clock that steps back reopens nothing" {
   var job = controller()
   expect tick_at(edit job, 10) == "start 10"
-  job.finish(minute(10))
+  job.finish(minute(10), minute(10))
   for now in [-500, 9, 10, 19] { expect tick_at(edit job, now) == "" }
   expect tick_at(edit job, 20) == "start 20"
 }
@@ -23,7 +23,7 @@ test "a run waits for the one before it" {
   expect tick_at(edit job, 20) == ""
   expect job.running().map(run => run.scheduled) == [minute(10)]
   expect job.waiting().map(run => run.scheduled) == [minute(20)]
-  job.finish(minute(10))
+  job.finish(minute(10), minute(21))
   expect tick_at(edit job, 21) == "start 20"
 }
 
@@ -31,19 +31,19 @@ test "several runs may be allowed at once, and may end in any order" {
   var job = controller(Policy { max_running: 3 })
   for now in [10, 20, 30] { expect tick_at(edit job, now) == "start {now}" }
   expect tick_at(edit job, 40) == ""
-  job.finish(minute(20))
+  job.finish(minute(20), minute(41))
   expect tick_at(edit job, 41) == "start 40"
-  job.finish(minute(10))
+  job.finish(minute(10), minute(42))
   expect job.running().map(run => run.scheduled) == [minute(30), minute(40)]
 }
 
 test "a completion that's repeated or made up is refused" {
   var job = controller()
   _ = tick_at(edit job, 10)
-  job.finish(minute(10))
+  job.finish(minute(10), minute(11))
   _ = tick_at(edit job, 20)
   scheduled = minute(each(10, 15, 30))
-  expect job.finish(scheduled) fails NotRunning { .. }
+  expect job.finish(scheduled, minute(21)) fails NotRunning { .. }
   expect job.running().size == 1
 }
 

@@ -1,0 +1,32 @@
+// Remembers when a condition was on, so that an occurrence which is read late can be judged by what
+// was true when it was due.
+
+// The condition is off at first, and changes at each of the flips. A period includes its start and
+// not its end.
+pub type Timeline { flips: List<Moment> } where flips.is_sorted()
+
+pub fn Timeline.new() -> Timeline { Timeline { flips: [] } }
+
+pub fn Timeline.is_on(self) -> Bool { @flips.size % 2 == 1 }
+
+pub fn Timeline.was_on(self, at: Moment) -> Bool { @flips_until(at) % 2 == 1 }
+
+// Records the condition from `now` onward. If the clock has stepped back, this replaces what was
+// recorded for later times. Otherwise a period that ended while the clock was years ahead would
+// cover all of those years.
+pub fn Timeline.set(edit self, is_on: Bool, now: Moment) {
+  @flips.truncate(@flips_until(now))
+  if @is_on() != is_on { @flips.push(now) }
+}
+
+// Erases the period that's still going on, if there is one.
+pub fn Timeline.erase_current(edit self) {
+  if @is_on() { @flips.truncate(@flips.size - 1) }
+}
+
+// Forgets the periods that have ended.
+pub fn Timeline.forget_past(edit self) {
+  @flips = if @is_on() { [@flips[@flips.size - 1]] } else { [] }
+}
+
+fn Timeline.flips_until(self, at: Moment) -> Size { @flips.partition_point(flip => flip <= at) }
