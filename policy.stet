@@ -13,10 +13,14 @@ pub type Rule =
 pub type Overflow = merge | skip
 
 // Why an occurrence was merged or skipped.
-pub type Cause = overlap | downtime | full_queue
+pub type Cause = pause | overlap | downtime | full_queue
 
-// The defaults drop nothing: whatever was missed is made up for by one run.
+// The defaults drop nothing: whatever was missed is made up for by one run. If more than one rule
+// fits an occurrence, the first of them applies.
 pub data Policy {
+  // For an occurrence that falls while the job is paused.
+  on_pause: Rule = :merge,
+
   // For an occurrence that falls while no more runs may start.
   on_overlap: Rule = :merge,
 
@@ -51,6 +55,7 @@ internal fn Policy.fate(self, cause: Cause, waiting: Size) -> Fate {
 
 fn Policy.rule_for(self, cause: Cause) -> Rule {
   match cause {
+    :pause => @on_pause
     :overlap => @on_overlap
     :downtime => @on_downtime
     :full_queue => match @on_full_queue {

@@ -54,7 +54,8 @@ pub type Controller {
   pub readonly policy: Policy,
   ledger: Ledger,
 
-  // When `max_running` runs were unfinished.
+  // When the job was paused, and when `max_running` runs were unfinished.
+  paused: Timeline,
   busy: Timeline,
 }
 
@@ -63,7 +64,13 @@ type Batch { occurrences: List<Moment>, next_due: Moment? }
 
 // Makes a controller for the occurrences of a job that are scheduled strictly after `after`.
 pub fn Controller.new(take job: Text, after: Moment, policy: Policy = Policy {}) -> Controller {
-  Controller { job, policy, ledger: Ledger.new(after), busy: Timeline.new() }
+  Controller {
+    job,
+    policy,
+    ledger: Ledger.new(after),
+    paused: Timeline.new(),
+    busy: Timeline.new(),
+  }
 }
 
 // Deals with one batch of the occurrences that are due at `now`, and starts the runs that may
@@ -86,6 +93,7 @@ pub fn Controller.tick<E>(edit self, now: Moment, next: fn(Moment) -> Moment? fa
   if batch.next_due is some(due) and due <= now { return Tick { decisions, wake: :now } }
 
   // Every unread occurrence is in the future, so the past is no longer needed.
+  @paused.forget_past()
   @busy.forget_past()
 
   while @can_start() and decisions.size < @policy.batch_size {
@@ -109,6 +117,21 @@ pub fn Controller.abandon(edit self, scheduled: Moment) fails NotRunning {
   if not @ledger.finish(scheduled) { fail NotRunning { scheduled } }
   if not @is_busy() { @busy.erase_current() }
 }
+
+// Stops runs from starting until `resume`. Those that have started carry on. Pausing a job that's
+// paused already does nothing.
+pub fn Controller.pause(edit self, now: Moment) { @paused.set(true, now) }
+
+pub fn Controller.resume(edit self, now: Moment) { @paused.set(false, now) }
+
+// Changes the policy for the occurrences that no tick has read yet. Runs that are waiting or
+// unfinished are kept, even if there are more than the new limits allow.
+pub fn Controller.set_policy(edit self, policy: Policy, now: Moment) {
+  @policy = policy
+  @record(now)
+}
+
+pub fn Controller.is_paused(self) -> Bool { @paused.is_on() }
 
 // The runs that are due and haven't started, oldest first.
 pub fn Controller.waiting(self) -> List<Run> { @ledger.waiting.map(run => run) }
@@ -156,6 +179,7 @@ fn Controller.enter(edit self, scheduled: Moment, now: Moment) -> Decision? {
 
 // What kept an occurrence from starting at `due`, if anything did.
 fn Controller.hindrance(self, due: Moment, now: Moment) -> Cause? {
+  if @paused.was_on(due) { return :pause }
   if @busy.was_on(due) { return :overlap }
   if now - due > @policy.grace { return :downtime }
 
@@ -165,8 +189,13 @@ fn Controller.hindrance(self, due: Moment, now: Moment) -> Cause? {
 }
 
 // Brings the history up to date with the present state.
-fn Controller.record(edit self, now: Moment) { @busy.set(@is_busy(), now) }
+fn Controller.record(edit self, now: Moment) {
+  @paused.set(@is_paused(), now)
+  @busy.set(@is_busy(), now)
+}
 
 fn Controller.is_busy(self) -> Bool { @ledger.running.size >= @policy.max_running }
 
-fn Controller.can_start(self) -> Bool { not @ledger.waiting.is_empty() and not @is_busy() }
+fn Controller.can_start(self) -> Bool {
+  not @ledger.waiting.is_empty() and not @is_paused() and not @is_busy()
+}

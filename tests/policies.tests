@@ -104,3 +104,19 @@ test "a run that ended while the clock was far ahead doesn't block the job once 
   expect tick_at(edit job, 12) == ""
   expect tick_at(edit job, 20) == "start 20"
 }
+
+test "a tighter policy keeps the runs that were accepted" {
+  var job = controller(Policy { on_downtime: :wait, max_running: 2 })
+  expect tick_at(edit job, 45) == "start 10, start 20"
+  job.set_policy(Policy { max_waiting: 1, on_overlap: :skip }, minute(46))
+  job.finish(minute(10), minute(47))
+  expect tick_at(edit job, 50) == "skip 50 (overlap)"
+  expect job.waiting().map(run => run.scheduled) == [minute(30), minute(40)]
+}
+
+test "allowing more runs ends the overlap from then on" {
+  var job = controller(Policy { on_overlap: :skip })
+  expect tick_at(edit job, 10) == "start 10"
+  job.set_policy(Policy { ..job.policy, max_running: 2 }, minute(25))
+  expect tick_at(edit job, 30) == "skip 20 (overlap), start 30"
+}
