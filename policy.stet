@@ -28,6 +28,9 @@ pub data Policy {
   on_downtime: Rule = :merge,
   grace: Leeway = 1m,
 
+  // Each occurrence is due some time less than this after it's scheduled.
+  max_jitter: Leeway = 0s,
+
   // How many runs may be unfinished at once.
   max_running: Positive = 1,
 

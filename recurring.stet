@@ -6,6 +6,7 @@
 
 pub module
 
+import ./jitter
 import ./ledger { Ledger }
 import ./policy as policies
 import ./timeline { Timeline }
@@ -51,23 +52,37 @@ NotRunning is Shown {
 
 pub type Controller {
   pub readonly job: Text,
+  pub readonly seed: u64,
   pub readonly policy: Policy,
   ledger: Ledger,
+
+  // When the latest occurrence in the ledger was due.
+  last_due: Moment,
 
   // When the job was paused, and when `max_running` runs were unfinished.
   paused: Timeline,
   busy: Timeline,
 }
 
+type Occurrence { scheduled: Moment, due: Moment }
+
 // The occurrences that one tick enters, and when the one after them is due.
-type Batch { occurrences: List<Moment>, next_due: Moment? }
+type Batch { occurrences: List<Occurrence>, next_due: Moment? }
 
 // Makes a controller for the occurrences of a job that are scheduled strictly after `after`.
-pub fn Controller.new(take job: Text, after: Moment, policy: Policy = Policy {}) -> Controller {
+// The job's name and the seed fix its jitter, so give each machine that runs it its own seed.
+pub fn Controller.new(
+  take job: Text,
+  after: Moment,
+  policy: Policy = Policy {},
+  seed: u64 = 0,
+) -> Controller {
   Controller {
     job,
+    seed,
     policy,
     ledger: Ledger.new(after),
+    last_due: after,
     paused: Timeline.new(),
     busy: Timeline.new(),
   }
@@ -85,8 +100,8 @@ pub fn Controller.tick<E>(edit self, now: Moment, next: fn(Moment) -> Moment? fa
   @record(now)
 
   var decisions = List<Decision>()
-  for scheduled in batch.occurrences {
-    if @enter(scheduled, now) is some(decision) { decisions.push(decision) }
+  for occurrence in batch.occurrences {
+    if @enter(occurrence, now) is some(decision) { decisions.push(decision) }
   }
 
   // Nothing starts until the backlog is read, or each batch would be merged into a run of its own.
@@ -131,6 +146,11 @@ pub fn Controller.set_policy(edit self, policy: Policy, now: Moment) {
   @record(now)
 }
 
+// The delay that's added to an occurrence that's scheduled for this time.
+pub fn Controller.jitter(self, scheduled: Moment) -> Duration {
+  jitter.delay(@seed, @job, scheduled, @policy.max_jitter)
+}
+
 pub fn Controller.is_paused(self) -> Bool { @paused.is_on() }
 
 // The runs that are due and haven't started, oldest first.
@@ -146,24 +166,30 @@ pub fn Controller.accounted_until(self) -> Moment { @ledger.read_until }
 
 fn Controller.read_batch<E>(self, now: Moment, next: fn(Moment) -> Moment? fails E) -> Batch
     fails BadSchedule | E {
-  var occurrences = List<Moment>(), after = @ledger.read_until
+  var occurrences = List<Occurrence>(), after = @ledger.read_until, last_due = @last_due
   loop {
     decreases @policy.batch_size - occurrences.size
 
     scheduled = next(after) else return Batch { occurrences, next_due: none }
     if scheduled <= after { fail BadSchedule { after, answer: scheduled } }
-    if scheduled > now or occurrences.size >= @policy.batch_size {
-      return Batch { occurrences, next_due: scheduled }
+
+    // Jitter may be longer than the gap between occurrences, but never puts them out of order.
+    due = max(scheduled + @jitter(scheduled), last_due)
+    if due > now or occurrences.size >= @policy.batch_size {
+      return Batch { occurrences, next_due: due }
     }
 
-    occurrences.push(scheduled)
+    occurrences.push(Occurrence { scheduled, due })
     after = scheduled
+    last_due = due
   }
 }
 
 // Accounts for the next occurrence. If it's left waiting, there's no decision yet.
-fn Controller.enter(edit self, scheduled: Moment, now: Moment) -> Decision? {
-  fate = @hindrance(scheduled, now).map(cause => @policy.fate(cause, @ledger.waiting.size))
+fn Controller.enter(edit self, occurrence: Occurrence, now: Moment) -> Decision? {
+  Occurrence { scheduled, due } = occurrence
+  @last_due = due
+  fate = @hindrance(due, now).map(cause => @policy.fate(cause, @ledger.waiting.size))
   match fate else :queued {
     :queued => {
       @ledger.enqueue(scheduled)
