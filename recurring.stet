@@ -135,9 +135,15 @@ pub fn Controller.abandon(edit self, scheduled: Moment) fails NotRunning {
 
 // Stops runs from starting until `resume`. Those that have started carry on. Pausing a job that's
 // paused already does nothing.
-pub fn Controller.pause(edit self, now: Moment) { @paused.set(true, now) }
+pub fn Controller.pause(edit self, now: Moment) {
+  @paused.set(true, now)
+  @record(now)
+}
 
-pub fn Controller.resume(edit self, now: Moment) { @paused.set(false, now) }
+pub fn Controller.resume(edit self, now: Moment) {
+  @paused.set(false, now)
+  @record(now)
+}
 
 // Changes the policy for the occurrences that no tick has read yet. Runs that are waiting or
 // unfinished are kept, even if there are more than the new limits allow.

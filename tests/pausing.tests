@@ -64,3 +64,12 @@ test "a job stays paused when the clock steps back to before the pause" {
   job.resume(minute(2))
   expect tick_at(edit job, 20) == "start 20"
 }
+
+test "a backward step that's first seen by pause or resume also corrects when a run ended" {
+  var job = controller(Policy { on_overlap: :skip })
+  expect tick_at(edit job, 10) == "start 10"
+  job.finish(minute(10), minute(25))
+  if each(true, false) { job.pause(minute(15)) }
+  job.resume(minute(15))
+  expect tick_at(edit job, 20) == "start 20"
+}
