@@ -1,12 +1,15 @@
 // Keeps account of a job's occurrences: how far the schedule has been read, which runs are waiting,
 // and which are unfinished. It knows nothing of clocks or policies.
 
+import json { Json }
+
 // One execution of the job. `scheduled` is the time of its own occurrence, which no other run of
 // the job shares, so it also serves as the run's id.
 //
 // It stands for `count` occurrences: its own, and those that were merged into it, of which the last
 // was scheduled for `latest`.
 pub data Run { scheduled: Moment, latest: Moment, count: Int }
+  where 1 <= count <= (latest - scheduled).micros() + 1
 
 pub type Ledger {
   // Every occurrence up to this time has been entered, and none after it. It never goes back.
@@ -14,6 +17,18 @@ pub type Ledger {
   pub readonly waiting: Deque<Run>,
   pub readonly running: Map<Moment, Run>,
 }
+  claim every i in 1..@waiting.size { @waiting[i - 1].latest < @waiting[i].scheduled },
+    "the waiting runs must be in order"
+  claim every run in @waiting { run.latest <= @read_until }, "a waiting run must have been read"
+  claim every scheduled, run in @running {
+    scheduled == run.scheduled
+      and run.latest <= @read_until
+      and (@waiting.is_empty() or run.latest < @waiting[0].scheduled)
+  },
+    "an unfinished run must have been read, and come before the waiting ones"
+
+pub Ledger is Json
+pub Ledger is Equal
 
 pub fn Ledger.new(after: Moment) -> Ledger {
   Ledger { read_until: after, waiting: Deque(), running: Map() }

@@ -1,7 +1,9 @@
 // What a user chooses about a job, and what those choices mean for one occurrence.
 
+import time
+
 pub type Positive = Int where it >= 1
-pub type Leeway = Duration where it >= 0s
+pub type Leeway = time.Seconds where it >= 0s
 
 // What to do with an occurrence that couldn't start when it was due.
 pub type Rule =

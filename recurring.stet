@@ -6,6 +6,7 @@
 
 pub module
 
+import json { Json }
 import ./jitter
 import ./ledger { Ledger }
 import ./policy as policies
@@ -64,6 +65,10 @@ pub type Controller {
   busy: Timeline,
 }
 
+// A controller can be a field of the user's own saved state, so that both are saved in one write.
+pub Controller is Json { is_saved = true }
+pub Controller is Equal
+
 type Occurrence { scheduled: Moment, due: Moment }
 
 // The occurrences that one tick enters, and when the one after them is due.
@@ -87,6 +92,16 @@ pub fn Controller.new(
     busy: Timeline.new(),
   }
 }
+
+// Reads what `save` wrote. It fails on text that's malformed or contradicts itself, and on fields
+// that a later version added. Any runs that were unfinished still are, until they're finished or
+// abandoned.
+pub fn Controller.restore(saved: [u8]) -> Controller fails json.Error {
+  json.decode_saved<Controller>(saved)
+}
+
+// Returns the whole state as JSON. Store it durably before acting on a tick's decisions.
+pub fn Controller.save(self) -> Text { json.encode(self) }
 
 // Deals with one batch of the occurrences that are due at `now`, and starts the runs that may
 // start.

@@ -1,9 +1,15 @@
 // Remembers when a condition was on, so that an occurrence which is read late can be judged by what
 // was true when it was due.
 
+import json { Json }
+
 // The condition is off at first, and changes at each of the flips. A period includes its start and
 // not its end.
-pub type Timeline { flips: List<Moment> } where flips.is_sorted()
+pub type Timeline { flips: List<Moment> }
+  claim @flips.is_sorted(), "must be in order"
+
+pub Timeline is Json
+pub Timeline is Equal
 
 pub fn Timeline.new() -> Timeline { Timeline { flips: [] } }
 

@@ -32,7 +32,7 @@ fn Rules.policy(self, max_jitter: Minutes) -> Policy {
   }
 }
 
-type Call = tick | finish(Few) | abandon(Few) | pause | resume | set_policy(Rules)
+type Call = tick | restart | finish(Few) | abandon(Few) | pause | resume | set_policy(Rules)
 
 // How far the clock moves before a call. It mostly goes forward.
 type Shift = Int where -15 <= it <= 45
@@ -155,6 +155,7 @@ test "the controller agrees with the model, whatever the batch size" (
     now += shift * 1m
     match call {
       :tick => {}
+      :restart => job = Controller.restore(job.save())
       :finish(n) => if n <= model.running.size {
         job.finish(model.running.remove(n - 1)[0], now)
         model.remember(now)

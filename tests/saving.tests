@@ -1,0 +1,85 @@
+import json { Json }
+import recurring { Controller, Policy }
+import ./helpers { controller, minute, tick_at }
+
+// A controller with something in every part of its state.
+fn eventful() -> Controller {
+  policy = Policy { on_downtime: :wait, max_waiting: 3, max_jitter: 1.5s }
+  var job = Controller.new("backup", after: minute(0), policy: policy, seed: u64.max_value())
+  _ = tick_at(edit job, 45)
+  job.pause(minute(46))
+  job.resume(minute(55))
+  job
+}
+
+// What the first release wrote for `eventful`. Every later one has to read it.
+const first_format = concat([
+  `{"job":"backup","seed":18446744073709551615,"policy":{"on_pause":"merge","on_overlap":"merge",`,
+  `"on_downtime":"wait","grace":60,"max_jitter":1.5,"max_running":1,"max_waiting":3,`,
+  `"on_full_queue":"merge","batch_size":1000},"ledger":{"read_until":"1970-01-01T00:40:00.000Z",`,
+  `"waiting":[{"scheduled":"1970-01-01T00:20:00.000Z","latest":"1970-01-01T00:20:00.000Z",`,
+  `"count":1},{"scheduled":"1970-01-01T00:30:00.000Z","latest":"1970-01-01T00:40:00.000Z",`,
+  `"count":2}],"running":[["1970-01-01T00:10:00.000Z",{"scheduled":"1970-01-01T00:10:00.000Z",`,
+  `"latest":"1970-01-01T00:10:00.000Z","count":1}]]},"last_due":"1970-01-01T00:40:00.336988Z",`,
+  `"paused":{"flips":["1970-01-01T00:46:00.000Z","1970-01-01T00:55:00.000Z"]},`,
+  `"busy":{"flips":["1970-01-01T00:45:00.000Z"]}}`,
+])
+
+test "a saved controller reads back, and carries on where it stopped" {
+  expect eventful().save().bytes == first_format
+  var job = Controller.restore(first_format)
+  expect job == eventful()
+  job.abandon(minute(10))
+  expect tick_at(edit job, 56) == "merge 50 into 30 (pause), start 20"
+}
+
+test "a saved state that contradicts itself is refused" {
+  (right, wrong) = each(
+    (`"read_until":"1970-01-01T00:40`, `"read_until":"1970-01-01T00:39`),
+    (`"latest":"1970-01-01T00:20`, `"latest":"1970-01-01T00:30`),
+    (`"latest":"1970-01-01T00:10`, `"latest":"1970-01-01T00:20`),
+    (`[["1970-01-01T00:10`, `[["1970-01-01T00:11`),
+    (`"count":1`, `"count":2`),
+    (`"count":2`, `"count":0`),
+    (`T00:46`, `T00:56`),
+    (`"batch_size":1000`, `"batch_size":0`),
+    (`"max_jitter":1.5`, `"max_jitter":-1.5`),
+    (`"grace"`, `"added_later":1,"grace"`),
+  )
+
+  expect Controller.restore(first_format.replace(right, wrong)) fails json.Error { .. }
+}
+
+test "a save that was cut short is refused" {
+  for size in 0..first_format.size {
+    expect Controller.restore(first_format[..size]) fails json.Error { .. }
+  }
+}
+
+data Farm is Json { wheat: Int, harvest: Controller }
+
+test "a controller can be saved inside the user's own state" {
+  farm = Farm { wheat: 3, harvest: eventful() }
+  expect json.decode<Farm>(json.encode(farm)) == farm
+}
+
+test "the saved form doesn't grow with use" {
+  var job = controller()
+  for n in 1..=500 {
+    _ = tick_at(edit job, 10 * n)
+    job.pause(minute(10 * n + 1))
+    job.finish(minute(10 * n), minute(10 * n + 2))
+    job.resume(minute(10 * n + 3))
+  }
+
+  expect job.save().size < 600
+}
+
+test "the ends of time can be saved" {
+  after = each(Moment.from_seconds(-576_460_752_303), Moment.from_seconds(576_460_752_303))
+  job = Controller.new("\"é\n", after: after, policy: Policy {
+    grace: Duration.from_ms(Int.max_value()),
+  })
+
+  expect Controller.restore(job.save()) == job
+}
