@@ -1,0 +1,68 @@
+// A backup agent. Each night, within half an hour of 02:00 UTC, it copies notes.txt into
+// snapshots/. It runs until it's stopped, and takes one snapshot for any nights that it missed.
+
+import clock
+import io
+import recurring { Controller, Policy, Run }
+import zone { Zone }
+
+const state_file: Path = "snapshots/controller.json"
+
+fn load_or_create() -> Controller {
+  saved = io.read(state_file) catch io.Error { reason: :missing, .. } {
+    policy = Policy { max_jitter: 30m, on_overlap: :skip }
+    seed = u64(Random.below(1 << 62))
+    return Controller.new("nightly snapshot", after: Clock.now(), policy: policy, seed: seed)
+  }
+
+  Controller.restore(saved)
+}
+
+fn take_snapshot(run: Run) {
+  Log.line("taking the snapshot for {run.scheduled}")
+  io.save("snapshots/notes-{run.scheduled.seconds()}.txt", io.read("notes.txt"))
+}
+
+fn keep_backups() {
+  nightly = zone.parse_cron("0 2 * * *")
+  utc = Zone.new_utc()
+  var job = load_or_create()
+  for run in job.running() {
+    Log.line("the snapshot for {run.scheduled} may have been interrupted")
+    job.abandon(run.scheduled)
+  }
+
+  loop {
+    tick = job.tick(Clock.now(), after => nightly.next(utc, after))
+
+    // This has to come before the work, or a crash could start the same run again.
+    io.save(state_file, job.save())
+
+    var wake = tick.wake
+    for decision in tick.decisions {
+      match decision {
+        :started(run) => {
+          take_snapshot(run) catch e { Log.line("the snapshot failed: {e}") }
+          job.finish(run.scheduled, Clock.now())
+          wake = :now  // The next tick saves the completion, and may start another run.
+        }
+        :merged(scheduled, cause, _) => Log.line("merged {scheduled} because of {cause}")
+        :skipped(scheduled, cause) => Log.line("skipped {scheduled} because of {cause}")
+      }
+    }
+
+    match wake {
+      :now => {}
+      :at(time) => if clock.sleep_until(time) is not :woke { return }
+      :idle => return
+    }
+  }
+}
+
+fn main() {
+  io.make_folders("snapshots")
+
+  // Two agents with the same saved state would each start every run.
+  _lock = io.lock("snapshots/", 0s)
+  keep_backups()
+}
