@@ -8,6 +8,8 @@ import ./policy { Leeway }
 // Saved controllers depend on this formula, since a different one would move their runs. The hash
 // only has to spread well, so its key needn't be secret.
 pub fn delay(seed: u64, job: Str, scheduled: Moment, window: Leeway) -> Duration {
+  claim if window == 0s { result == 0s } else { 0s <= result < window }
+
   if window == 0s { return 0s }
 
   var key: [u8; 16] = [0; 16]

@@ -27,6 +27,14 @@ pub type Decision =
   | merged(scheduled: Moment, cause: Cause, into: Moment)  // `into` is a run that starts later.
   | skipped(scheduled: Moment, cause: Cause)
 
+// The occurrence that a decision is about.
+pub fn Decision.scheduled(self) -> Moment {
+  match self {
+    :started(run) => run.scheduled
+    :merged(scheduled, _, _) | :skipped(scheduled, _) => scheduled
+  }
+}
+
 // When to call `tick` again. Also call it after anything else that changes the controller.
 pub type Wake =
   | now         // The batch was full, and there's more to do.
@@ -110,14 +118,50 @@ pub fn Controller.save(self) -> Text { json.encode(self) }
 // no more. If it fails, or returns a time that isn't later, the tick fails and changes nothing.
 pub fn Controller.tick<E>(edit self, now: Moment, next: fn(Moment) -> Moment? fails E) -> Tick
     fails BadSchedule | E {
+  claim if fails { identical(self, old self) }
+  claim identical(@policy, old @policy) and @is_paused() == (old self).is_paused()
+
+  // An occurrence only ever moves from the schedule to the queue, or from either to a decision.
+  claim if succeeds {
+    every time: Moment {
+      times_reported(result.decisions, time) + @times_pending(next, time)
+        == (old self).times_pending(next, time)
+    }
+  }
+
+  // Nothing is reopened, and nothing is read before it's scheduled.
+  claim old @accounted_until() <= @accounted_until() <= max(now, old @accounted_until())
+
+  claim if succeeds { result.decisions.size <= @policy.batch_size }
+  claim if succeeds {
+    every decision in result.decisions { is_allowed(decision, @policy) }
+  }
+
+  claim if succeeds {
+    @running_count() == old @running_count() + starts(result.decisions)
+  }
+
+  claim if succeeds and starts(result.decisions) > 0 {
+    not @is_paused() and @running_count() <= @policy.max_running
+  }
+
+  // The caller is only told to sleep when there's nothing to do.
+  claim if succeeds and result.wake is not :now {
+    @ledger.waiting.is_empty() or @is_paused() or @running_count() >= @policy.max_running
+  }
+
+  claim if succeeds and result.wake is :at(time) {
+    time > now
+      and next(@accounted_until()) is some(scheduled)
+      and time == max(scheduled + @jitter(scheduled), @last_due)
+  }
+
+  claim if succeeds and result.wake is :idle { next(@accounted_until()) is none }
+
   // The whole batch is read first, since a failure after a change would lose its decisions.
   batch = @read_batch(now, next)
   @record(now)
-
-  var decisions = List<Decision>()
-  for occurrence in batch.occurrences {
-    if @enter(occurrence, now) is some(decision) { decisions.push(decision) }
-  }
+  var decisions = @enter_all(batch.occurrences, now)
 
   // Nothing starts until the backlog is read, or each batch would be merged into a run of its own.
   if batch.next_due is some(due) and due <= now { return Tick { decisions, wake: :now } }
@@ -126,10 +170,7 @@ pub fn Controller.tick<E>(edit self, now: Moment, next: fn(Moment) -> Moment? fa
   @paused.forget_past()
   @busy.forget_past()
 
-  while @can_start() and decisions.size < @policy.batch_size {
-    decisions.push(:started(@ledger.start()))
-  }
-
+  decisions += @start_runs(@policy.batch_size - decisions.size)
   @record(now)
   if @can_start() { return Tick { decisions, wake: :now } }
   Tick { decisions, wake: if batch.next_due is some(due) { :at(due) } else { :idle } }
@@ -187,9 +228,38 @@ pub fn Controller.accounted_until(self) -> Moment { @ledger.read_until }
 
 fn Controller.read_batch<E>(self, now: Moment, next: fn(Moment) -> Moment? fails E) -> Batch
     fails BadSchedule | E {
+  claim if succeeds { result.occurrences.size <= @policy.batch_size }
+  claim if succeeds { are_in_order(result.occurrences, @accounted_until()) }
+  claim if succeeds {
+    end_of(result.occurrences, @accounted_until()) <= max(now, @accounted_until())
+  }
+
+  claim if succeeds {
+    every time: Moment {
+      times_read(result.occurrences, time)
+          + times_ahead(next, end_of(result.occurrences, @accounted_until()), time)
+        == times_ahead(next, @accounted_until(), time)
+    }
+  }
+
+  claim if succeeds {
+    result.next_due == next(end_of(result.occurrences, @accounted_until())).map(scheduled => {
+      max(scheduled + @jitter(scheduled), result.occurrences.last()?.due else @last_due)
+    })
+  }
+
   var occurrences = List<Occurrence>(), after = @ledger.read_until, last_due = @last_due
   loop {
     decreases @policy.batch_size - occurrences.size
+    invariant occurrences.size <= @policy.batch_size
+    invariant are_in_order(occurrences, @accounted_until())
+    invariant after == end_of(occurrences, @accounted_until())
+    invariant after <= max(now, @accounted_until())
+    invariant last_due == (occurrences.last()?.due else @last_due)
+    invariant every time: Moment {
+      times_read(occurrences, time) + times_ahead(next, after, time)
+        == times_ahead(next, @accounted_until(), time)
+    }
 
     scheduled = next(after) else return Batch { occurrences, next_due: none }
     if scheduled <= after { fail BadSchedule { after, answer: scheduled } }
@@ -206,8 +276,54 @@ fn Controller.read_batch<E>(self, now: Moment, next: fn(Moment) -> Moment? fails
   }
 }
 
+fn Controller.enter_all(edit self, occurrences: [Occurrence], now: Moment) -> List<Decision> {
+  proved require are_in_order(occurrences, @accounted_until())
+  claim identical(self, Controller { ..old self, ledger: @ledger, last_due: @last_due })
+  claim @running_count() == old @running_count()
+  claim @accounted_until() == end_of(occurrences, old @accounted_until())
+  claim @last_due == (occurrences.last()?.due else old @last_due)
+  claim result.size <= occurrences.size and starts(result) == 0
+  claim every decision in result { is_allowed(decision, @policy) }
+  claim every time: Moment {
+    times_reported(result, time) + @times_waiting(time)
+      == (old self).times_waiting(time) + times_read(occurrences, time)
+  }
+
+  var decisions = List<Decision>()
+  for done, occurrence in occurrences {
+    invariant identical(self, Controller { ..old self, ledger: @ledger, last_due: @last_due })
+    invariant @running_count() == old @running_count()
+    invariant @accounted_until() == end_of(occurrences[..done], old @accounted_until())
+    invariant @last_due == (occurrences[..done].last()?.due else old @last_due)
+    invariant decisions.size <= done and starts(decisions) == 0
+    invariant every decision in decisions { is_allowed(decision, @policy) }
+    invariant every time: Moment {
+      times_reported(decisions, time) + @times_waiting(time)
+        == (old self).times_waiting(time) + times_read(occurrences[..done], time)
+    }
+
+    if @enter(occurrence, now) is some(decision) { decisions.push(decision) }
+  }
+
+  decisions
+}
+
 // Accounts for the next occurrence. If it's left waiting, there's no decision yet.
 fn Controller.enter(edit self, occurrence: Occurrence, now: Moment) -> Decision? {
+  require occurrence.scheduled > @accounted_until()
+  claim identical(self, Controller { ..old self, ledger: @ledger, last_due: occurrence.due })
+  claim @running_count() == old @running_count() and @accounted_until() == occurrence.scheduled
+  claim if result is some(decision) {
+    decision is not :started(_)
+      and decision.scheduled() == occurrence.scheduled
+      and is_allowed(decision, @policy)
+  }
+
+  claim every time: Moment {
+    @times_waiting(time)
+      == (old self).times_waiting(time) + Int(result is none and time == occurrence.scheduled)
+  }
+
   Occurrence { scheduled, due } = occurrence
   @last_due = due
   fate = @hindrance(due, now).map(cause => @policy.fate(cause, @ledger.waiting.size))
@@ -235,6 +351,35 @@ fn Controller.hindrance(self, due: Moment, now: Moment) -> Cause? {
   none
 }
 
+fn Controller.start_runs(edit self, at_most: Int) -> List<Decision> {
+  require at_most >= 0
+  claim identical(self, Controller { ..old self, ledger: @ledger })
+  claim @accounted_until() == old @accounted_until()
+  claim result.size <= at_most and every decision in result { decision is :started(_) }
+  claim @running_count() == old @running_count() + result.size
+  claim if result.size > 0 { not @is_paused() and @running_count() <= @policy.max_running }
+  claim every time: Moment {
+    times_reported(result, time) + @times_waiting(time) == (old self).times_waiting(time)
+  }
+
+  var decisions = List<Decision>()
+  while @can_start() and decisions.size < at_most {
+    decreases at_most - decisions.size
+    invariant identical(self, Controller { ..old self, ledger: @ledger })
+    invariant @accounted_until() == old @accounted_until()
+    invariant decisions.size <= at_most and every decision in decisions { decision is :started(_) }
+    invariant @running_count() == old @running_count() + decisions.size
+    invariant if decisions.size > 0 { not @is_paused() and @running_count() <= @policy.max_running }
+    invariant every time: Moment {
+      times_reported(decisions, time) + @times_waiting(time) == (old self).times_waiting(time)
+    }
+
+    decisions.push(:started(@ledger.start()))
+  }
+
+  decisions
+}
+
 // Brings the history up to date with the present state.
 fn Controller.record(edit self, now: Moment) {
   @paused.set(@is_paused(), now)
@@ -245,4 +390,74 @@ fn Controller.is_busy(self) -> Bool { @ledger.running.size >= @policy.max_runnin
 
 fn Controller.can_start(self) -> Bool {
   not @ledger.waiting.is_empty() and not @is_paused() and not @is_busy()
+}
+
+// The claims above are written in terms of these definitions.
+
+// 1 if following the schedule from `after` leads to `time`, and otherwise 0.
+pub spec fn times_ahead<E>(
+  next: fn(Moment) -> Moment? fails E,
+  after: Moment,
+  time: Moment,
+) -> Int {
+  decreases max((time - after).micros(), 0)
+  claim 0 <= result <= 1
+  claim if time <= after { result == 0 }
+
+  answer = next(after) catch _ { none }
+  first = answer else return 0
+  if first <= after or first > time { return 0 }
+  if first == time { 1 } else { times_ahead(next, first, time) }
+}
+
+pub spec fn Controller.times_waiting(self, time: Moment) -> Int {
+  @ledger.waiting.items().count(run => run.scheduled == time)
+}
+
+// How often an occurrence is yet to be reported, whether it's in the queue or still unread.
+pub spec fn Controller.times_pending<E>(
+  self,
+  next: fn(Moment) -> Moment? fails E,
+  time: Moment,
+) -> Int {
+  @times_waiting(time) + times_ahead(next, @accounted_until(), time)
+}
+
+pub spec fn Controller.running_count(self) -> Int { @ledger.running.size }
+
+pub spec fn times_reported(decisions: [Decision], time: Moment) -> Int {
+  decisions.count(decision => decision.scheduled() == time)
+}
+
+pub spec fn starts(decisions: [Decision]) -> Int {
+  decisions.count(decision => decision is :started(_))
+}
+
+// Whether the policy asks for this, for the cause that the decision gives.
+pub spec fn is_allowed(decision: Decision, policy: Policy) -> Bool {
+  match decision {
+    :started(_) => true
+    :merged(_, :pause, _) => policy.on_pause == :merge
+    :merged(_, :overlap, _) => policy.on_overlap == :merge
+    :merged(_, :downtime, _) => policy.on_downtime == :merge
+    :merged(_, :full_queue, _) => policy.on_full_queue == :merge
+    :skipped(_, :pause) => policy.on_pause == :skip
+    :skipped(_, :overlap) => policy.on_overlap == :skip
+    :skipped(_, :downtime) => policy.on_downtime == :skip
+    :skipped(_, :full_queue) => policy.on_full_queue == :skip
+  }
+}
+
+spec fn times_read(occurrences: [Occurrence], time: Moment) -> Int {
+  occurrences.count(occurrence => occurrence.scheduled == time)
+}
+
+spec fn end_of(occurrences: [Occurrence], after: Moment) -> Moment {
+  occurrences.last()?.scheduled else after
+}
+
+spec fn are_in_order(occurrences: [Occurrence], after: Moment) -> Bool {
+  end_of(occurrences, after) >= after and every i, occurrence in occurrences {
+    end_of(occurrences[..i], after) < occurrence.scheduled
+  }
 }
