@@ -6,6 +6,8 @@
 
 pub module
 
+must only panic explicitly
+
 import json { Json }
 import ./jitter
 import ./ledger { Ledger }
@@ -118,7 +120,9 @@ pub fn Controller.save(self) -> Text { json.encode(self) }
 // no more. If it fails, or returns a time that isn't later, the tick fails and changes nothing.
 pub fn Controller.tick<E>(edit self, now: Moment, next: fn(Moment) -> Moment? fails E) -> Tick
     fails BadSchedule | E {
+  claim terminates
   claim if fails { identical(self, old self) }
+  claim @job == old @job and @seed == old @seed
   claim identical(@policy, old @policy) and @is_paused() == (old self).is_paused()
 
   // An occurrence only ever moves from the schedule to the queue, or from either to a decision.
@@ -130,6 +134,10 @@ pub fn Controller.tick<E>(edit self, now: Moment, next: fn(Moment) -> Moment? fa
   }
 
   // Nothing is reopened, and nothing is read before it's scheduled.
+  claim if succeeds {
+    every decision in result.decisions { decision.scheduled() <= @accounted_until() }
+  }
+
   claim old @accounted_until() <= @accounted_until() <= max(now, old @accounted_until())
 
   claim if succeeds { result.decisions.size <= @policy.batch_size }
@@ -178,6 +186,9 @@ pub fn Controller.tick<E>(edit self, now: Moment, next: fn(Moment) -> Moment? fa
 
 // Reports that a run ended at `now`, whether or not its work succeeded.
 pub fn Controller.finish(edit self, scheduled: Moment, now: Moment) fails NotRunning {
+  claim fails == not (old self).is_running(scheduled)
+  claim if fails { identical(self, old self) } else { @has_ended_only(scheduled, old self) }
+
   if not @ledger.finish(scheduled) { fail NotRunning { scheduled } }
   @record(now)
 }
@@ -185,6 +196,9 @@ pub fn Controller.finish(edit self, scheduled: Moment, now: Moment) fails NotRun
 // Reports that a run ended at an unknown time, as in a crash. Unlike `finish`, this doesn't make
 // the occurrences since the last tick count as overlapping it. The run isn't started again.
 pub fn Controller.abandon(edit self, scheduled: Moment) fails NotRunning {
+  claim fails == not (old self).is_running(scheduled)
+  claim if fails { identical(self, old self) } else { @has_ended_only(scheduled, old self) }
+
   if not @ledger.finish(scheduled) { fail NotRunning { scheduled } }
   if not @is_busy() { @busy.erase_current() }
 }
@@ -192,11 +206,15 @@ pub fn Controller.abandon(edit self, scheduled: Moment) fails NotRunning {
 // Stops runs from starting until `resume`. Those that have started carry on. Pausing a job that's
 // paused already does nothing.
 pub fn Controller.pause(edit self, now: Moment) {
+  claim @is_paused()
+
   @paused.set(true, now)
   @record(now)
 }
 
 pub fn Controller.resume(edit self, now: Moment) {
+  claim not @is_paused()
+
   @paused.set(false, now)
   @record(now)
 }
@@ -204,6 +222,8 @@ pub fn Controller.resume(edit self, now: Moment) {
 // Changes the policy for the occurrences that no tick has read yet. Runs that are waiting or
 // unfinished are kept, even if there are more than the new limits allow.
 pub fn Controller.set_policy(edit self, policy: Policy, now: Moment) {
+  claim @policy == policy and @is_paused() == (old self).is_paused()
+
   @policy = policy
   @record(now)
 }
@@ -282,6 +302,7 @@ fn Controller.enter_all(edit self, occurrences: [Occurrence], now: Moment) -> Li
   claim @running_count() == old @running_count()
   claim @accounted_until() == end_of(occurrences, old @accounted_until())
   claim @last_due == (occurrences.last()?.due else old @last_due)
+  claim every decision in result { decision.scheduled() <= @accounted_until() }
   claim result.size <= occurrences.size and starts(result) == 0
   claim every decision in result { is_allowed(decision, @policy) }
   claim every time: Moment {
@@ -295,6 +316,7 @@ fn Controller.enter_all(edit self, occurrences: [Occurrence], now: Moment) -> Li
     invariant @running_count() == old @running_count()
     invariant @accounted_until() == end_of(occurrences[..done], old @accounted_until())
     invariant @last_due == (occurrences[..done].last()?.due else old @last_due)
+    invariant every decision in decisions { decision.scheduled() <= @accounted_until() }
     invariant decisions.size <= done and starts(decisions) == 0
     invariant every decision in decisions { is_allowed(decision, @policy) }
     invariant every time: Moment {
@@ -355,6 +377,7 @@ fn Controller.start_runs(edit self, at_most: Int) -> List<Decision> {
   require at_most >= 0
   claim identical(self, Controller { ..old self, ledger: @ledger })
   claim @accounted_until() == old @accounted_until()
+  claim every decision in result { decision.scheduled() <= @accounted_until() }
   claim result.size <= at_most and every decision in result { decision is :started(_) }
   claim @running_count() == old @running_count() + result.size
   claim if result.size > 0 { not @is_paused() and @running_count() <= @policy.max_running }
@@ -367,6 +390,7 @@ fn Controller.start_runs(edit self, at_most: Int) -> List<Decision> {
     decreases at_most - decisions.size
     invariant identical(self, Controller { ..old self, ledger: @ledger })
     invariant @accounted_until() == old @accounted_until()
+    invariant every decision in decisions { decision.scheduled() <= @accounted_until() }
     invariant decisions.size <= at_most and every decision in decisions { decision is :started(_) }
     invariant @running_count() == old @running_count() + decisions.size
     invariant if decisions.size > 0 { not @is_paused() and @running_count() <= @policy.max_running }
@@ -424,6 +448,17 @@ pub spec fn Controller.times_pending<E>(
 }
 
 pub spec fn Controller.running_count(self) -> Int { @ledger.running.size }
+
+pub spec fn Controller.is_running(self, scheduled: Moment) -> Bool {
+  @ledger.running.has(scheduled)
+}
+
+// One run has ended. The others carry on, and so does a pause.
+pub spec fn Controller.has_ended_only(self, scheduled: Moment, before: Controller) -> Bool {
+  @is_paused() == before.is_paused() and every run: Moment {
+    @is_running(run) == (before.is_running(run) and run != scheduled)
+  }
+}
 
 pub spec fn times_reported(decisions: [Decision], time: Moment) -> Int {
   decisions.count(decision => decision.scheduled() == time)
