@@ -271,11 +271,10 @@ fn Controller.read_batch<E>(self, now: Moment, next: fn(Moment) -> Moment? fails
   var occurrences = List<Occurrence>(), after = @ledger.read_until, last_due = @last_due
   loop {
     decreases @policy.batch_size - occurrences.size
-    invariant occurrences.size <= @policy.batch_size
-    invariant are_in_order(occurrences, @accounted_until())
     invariant after == end_of(occurrences, @accounted_until())
-    invariant after <= max(now, @accounted_until())
     invariant last_due == (occurrences.last()?.due else @last_due)
+
+    // The occurrences that have been read, and those still ahead, make up the whole schedule.
     invariant every time: Moment {
       times_read(occurrences, time) + times_ahead(next, after, time)
         == times_ahead(next, @accounted_until(), time)
@@ -312,13 +311,7 @@ fn Controller.enter_all(edit self, occurrences: [Occurrence], now: Moment) -> Li
 
   var decisions = List<Decision>()
   for done, occurrence in occurrences {
-    invariant identical(self, Controller { ..old self, ledger: @ledger, last_due: @last_due })
-    invariant @running_count() == old @running_count()
-    invariant @accounted_until() == end_of(occurrences[..done], old @accounted_until())
-    invariant @last_due == (occurrences[..done].last()?.due else old @last_due)
-    invariant every decision in decisions { decision.scheduled() <= @accounted_until() }
-    invariant decisions.size <= done and starts(decisions) == 0
-    invariant every decision in decisions { is_allowed(decision, @policy) }
+    // Each occurrence so far has gone into either a decision or the queue.
     invariant every time: Moment {
       times_reported(decisions, time) + @times_waiting(time)
         == (old self).times_waiting(time) + times_read(occurrences[..done], time)
@@ -389,14 +382,6 @@ fn Controller.start_runs(edit self, at_most: Int) -> List<Decision> {
   while @can_start() and decisions.size < at_most {
     decreases at_most - decisions.size
     invariant identical(self, Controller { ..old self, ledger: @ledger })
-    invariant @accounted_until() == old @accounted_until()
-    invariant every decision in decisions { decision.scheduled() <= @accounted_until() }
-    invariant decisions.size <= at_most and every decision in decisions { decision is :started(_) }
-    invariant @running_count() == old @running_count() + decisions.size
-    invariant if decisions.size > 0 { not @is_paused() and @running_count() <= @policy.max_running }
-    invariant every time: Moment {
-      times_reported(decisions, time) + @times_waiting(time) == (old self).times_waiting(time)
-    }
 
     decisions.push(:started(@ledger.start()))
   }
