@@ -79,6 +79,16 @@ pub fn replay_any_schedule(
   })
 }
 
+// A tick never fails on a schedule that moves forward.
+pub fn tick_on_sound_schedule(edit job: Controller, now: Moment, answers: Map<Moment, Moment>) {
+  claim succeeds
+
+  _ = job.tick(now, after => {
+    answer = try answers.get(after)
+    if answer > after { answer } else { none }
+  })
+}
+
 pub proof fn restoring_gives_what_was_saved(job: Controller) {
   claim Controller.restore(job.save()) == job
 }

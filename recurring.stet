@@ -166,6 +166,11 @@ pub fn Controller.tick<E>(edit self, now: Moment, next: fn(Moment) -> Moment? fa
 
   claim if succeeds and result.wake is :idle { next(@accounted_until()) is none }
 
+  // A caller who's told to call again at once isn't left spinning.
+  claim if succeeds and result.wake is :now {
+    result.decisions.size > 0 or @accounted_until() > old @accounted_until()
+  }
+
   // The whole batch is read first, since a failure after a change would lose its decisions.
   batch = @read_batch(now, next)
   @record(now)
@@ -249,6 +254,10 @@ pub fn Controller.accounted_until(self) -> Moment { @ledger.read_until }
 fn Controller.read_batch<E>(self, now: Moment, next: fn(Moment) -> Moment? fails E) -> Batch
     fails BadSchedule | E {
   claim if succeeds { result.occurrences.size <= @policy.batch_size }
+  claim if succeeds and result.next_due is some(due) and due <= now {
+    result.occurrences.size == @policy.batch_size
+  }
+
   claim if succeeds { are_in_order(result.occurrences, @accounted_until()) }
   claim if succeeds {
     end_of(result.occurrences, @accounted_until()) <= max(now, @accounted_until())
@@ -367,12 +376,12 @@ fn Controller.hindrance(self, due: Moment, now: Moment) -> Cause? {
 }
 
 fn Controller.start_runs(edit self, at_most: Int) -> List<Decision> {
-  require at_most >= 0
   claim identical(self, Controller { ..old self, ledger: @ledger })
   claim @accounted_until() == old @accounted_until()
   claim every decision in result { decision.scheduled() <= @accounted_until() }
-  claim result.size <= at_most and every decision in result { decision is :started(_) }
+  claim result.size <= max(at_most, 0) and every decision in result { decision is :started(_) }
   claim @running_count() == old @running_count() + result.size
+  claim result.size >= at_most or not @can_start()
   claim if result.size > 0 { not @is_paused() and @running_count() <= @policy.max_running }
   claim every time: Moment {
     times_reported(result, time) + @times_waiting(time) == (old self).times_waiting(time)
