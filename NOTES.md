@@ -18,3 +18,23 @@
 6. However long I was away, each call does a bounded amount of work, and catching up takes time in
    proportion to what I missed.
 7. If I call when I'm told to, nothing that could start is left waiting.
+
+## Other rules
+- Runs start in the order that they were scheduled. A run that others were merged into keeps the
+  first one's time as its id, and is never dropped.
+- An occurrence that's on time also counts as an overlap if the runs that are waiting ahead of it
+  would take every free place. If there's a place for it, it's queued whatever `max_waiting` is.
+- Nothing starts until the whole backlog has been read, so the batch size doesn't change the
+  decisions. If a caller ignores `:now`, and more than a batch falls due between its ticks, no run
+  ever starts.
+- A pause or a run includes the moment that it begins, and not the one at which it ends.
+- Pauses don't nest: one `resume` ends any number of them.
+- Every `now` is taken as the current time. If it's earlier than the last, the job's present state
+  counts from then on, in place of the pauses and runs that were recorded for later times.
+- A waiting run may start after the clock has been set back to before its time.
+- The schedule is always asked for what follows the last occurrence that was read. So if it's
+  changed, the new schedule's occurrences since then count as missed.
+- A tighter policy keeps the runs that are waiting or unfinished. A new `max_jitter` moves the
+  occurrences that haven't been read.
+- A run that fails isn't retried, and one that's never reported as ended never times out.
+- Pauses are remembered until a tick has caught up, so the state grows with the pauses in between.

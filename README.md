@@ -1,3 +1,132 @@
 # recurring
 
-A Stet package that decides when a recurring job starts. SPEC.md describes it.
+Decides when a recurring job starts, with stable jitter, pauses, overlap rules and catch-up. Each
+occurrence is accounted for once, even through downtime or a clock that steps backward.
+
+A `Controller` is a plain value for one job. It reads no clock and runs nothing. You give it the time
+and the schedule, and it tells you what to start and when to call again.
+
+Add it to a project with `stet add PATH/TO/THIS/FOLDER local/recurring`. This program does its work
+once an hour, and makes up for any downtime with one run. It needs the line `may edit job.json` under
+its limits in package.stet.
+
+```stet
+import clock
+import io
+import local/recurring { Controller }
+
+fn load() -> Controller {
+  saved = io.read("job.json") catch io.Error { reason: :missing, .. } {
+    return Controller.new("report", after: Clock.now())
+  }
+
+  Controller.restore(saved)
+}
+
+fn main() {
+  var job = load()
+  for run in job.running() { job.abandon(run.scheduled) }  // A crash interrupted these.
+
+  loop {
+    tick = job.tick(Clock.now(), after => after.round_down(1h) + 1h)
+    io.save("job.json", job.save())  // Save first, and then act.
+
+    var wake = tick.wake
+    for decision in tick.decisions {
+      :started(run) = decision else continue
+      Console.print("reporting on {run.count} hours, up to {run.latest}")
+      job.finish(run.scheduled, Clock.now())
+      wake = :now
+    }
+
+    match wake {
+      :now => {}
+      :at(time) => if clock.sleep_until(time) is not :woke { return }
+      :idle => return
+    }
+  }
+}
+```
+
+demo/backup is a nightly backup agent on a cron schedule. demo/farm is a game that keeps its
+controller inside its own saved state.
+
+## Calls
+
+| Call | What it does |
+|-|-|
+| `Controller.new(job, after, policy, seed)` | Starts with the first occurrence after `after`. The last two are optional. |
+| `tick(now, next)` | Deals with one batch of what's due. `next(t)` gives the first occurrence strictly after `t`, or none. |
+| `finish(scheduled, now)` | Reports that a run has ended. A run's id is its `scheduled` time. |
+| `abandon(scheduled)` | Reports that a run was lost, so the time since the last tick doesn't count as overlapping it. |
+| `pause(now)`, `resume(now)` | No run starts in between. |
+| `set_policy(policy, now)` | Changes the policy for occurrences that no tick has read yet. |
+| `save()`, `Controller.restore(saved)` | Write and read JSON. A controller can also be a field of your own `Json` type. |
+| `waiting()`, `running()`, `is_paused()`, `accounted_until()`, `jitter(scheduled)` | Read the state. |
+
+A tick returns `decisions`, each about one occurrence:
+
+- `:started(run)`: do the work now. `run.count` is how many occurrences it stands for.
+- `:merged(scheduled, cause, into)`: the waiting run `into` will stand for this one too.
+- `:skipped(scheduled, cause)`: this one won't run.
+
+It also returns `wake`, which is `:now` if there's more to do, `:at(time)`, or `:idle` if the schedule
+has ended. Only a tick starts runs, so **tick again after `finish`, `abandon`, `resume` or
+`set_policy`.** Extra ticks do no harm.
+
+## Policy
+
+A rule is `:wait` (get a run of your own, later), `:merge` (join the newest waiting run, or wait if
+there's none) or `:skip`. If several rules fit an occurrence, the first in this table applies.
+
+| Field | Default | Meaning |
+|-|-|-|
+| `on_pause` | `:merge` | The rule for an occurrence that was due during a pause |
+| `on_overlap` | `:merge` | The rule for one that was due while `max_running` runs were unfinished |
+| `on_downtime` | `:merge` | The rule for one that's first seen more than `grace` after it was due |
+| `grace` | `1m` | How late a tick may be. Keep it longer than the time between your ticks, if you poll |
+| `max_jitter` | `0s` | An occurrence is due at its scheduled time, plus a delay that's less than this |
+| `max_running` | 1 | How many runs may be unfinished at once |
+| `max_waiting` | 1000 | How many runs `:wait` may queue |
+| `on_full_queue` | `:merge` | Whether an occurrence that can't be queued merges or is skipped |
+| `batch_size` | 1000 | The most occurrences that a tick reads, and the most decisions that it returns |
+
+The delay is a hash of the seed, the job's name and the scheduled time. Give each machine its own seed
+to spread a fleet's runs.
+
+## Crashes
+
+Save after each tick, **before** you act on its decisions, and let only one process use a saved
+controller. Then no decision is made twice. A crash just after the save can lose a tick's decisions
+before you've acted on them, but its started runs are still in `running()`. They hold their places
+until you `abandon` or `finish` them, so do that before the first tick. If the work is safe to
+repeat, you can run them again first. Save after `pause`, `resume` and `set_policy` too.
+
+## What's proved
+
+These hold for any schedule function that has no side effects, and for any times, forward or backward.
+
+- After any sequence of calls, each occurrence up to `accounted_until()` is either waiting or in
+  exactly one decision, and no other time is.
+- A tick never moves `accounted_until()` back, or forward past `now`. It starts nothing while the job
+  is paused, or beyond `max_running`.
+- An occurrence is merged or skipped only if the policy says so for the cause that's reported.
+- A tick ends if the schedule's calls do, and returns at most `batch_size` decisions. It succeeds on
+  any schedule that moves forward, and if it fails, it changes nothing.
+- If `wake` is `:now`, the tick made a decision or read an occurrence.
+- Unless `wake` is `:now`, no waiting run could start, and the next occurrence is due at exactly the
+  time given, which is in the future, or the schedule has ended.
+- `finish` and `abandon` end just the run that's named, and fail exactly when it isn't running.
+- Restoring a save gives an equal controller. The delay is within `max_jitter`, and given that, it
+  depends only on the seed, the job's name and the scheduled time.
+
+## What's only tested
+
+- Which cause an occurrence gets, what `run.count` and `into` say, the order of runs, the queue's
+  limit, and that a run waits out its jitter. These are compared with a slow model, on random calls,
+  clock steps, restores and batch sizes.
+- That jitter is evenly spread, and that its formula doesn't change.
+- That catch-up takes linear time. A year of missed seconds, 31 million, takes about a second.
+- That the backup demo reports no night twice through crashes and disk faults.
+- That `restore` refuses JSON that's cut short or contradicts itself. There's no checksum, so it
+  accepts an edit that leaves a consistent state.
