@@ -1,6 +1,7 @@
-// Compares the controller with a slow model, which has no batches and forgets nothing.
+// Compares the controller with a slow model, which forgets nothing.
 
-import recurring { Cause, Controller, Decision, Overflow, Policy, Rule, Run }
+import random
+import recurring { Cause, Controller, Decision, Overflow, Policy, Rule, Run, Tick }
 import ./helpers { every_ten, minute }
 
 type Few = Int where 1 <= it <= 3
@@ -32,10 +33,15 @@ fn Rules.policy(self, max_jitter: Minutes) -> Policy {
   }
 }
 
-type Call = tick | restart | finish(Few) | abandon(Few) | pause | resume | set_policy(Rules)
+type Call = nothing | restart | finish(Few) | abandon(Few) | pause | resume | set_policy(Rules)
+
+// What follows a call. A single tick may leave a backlog half read for the next call to meet.
+type Ticks = no_tick | one_tick | catch_up
 
 // How far the clock moves before a call. It mostly goes forward.
 type Shift = Int where -15 <= it <= 45
+
+data Step { shift: Shift, call: Call, ticks: Ticks }
 
 data State { since: Moment, is_paused: Bool, is_busy: Bool }
 
@@ -70,10 +76,15 @@ fn Model.remember(edit self, now: Moment) {
   @history.push(State { since: now, is_paused: @is_paused, is_busy: @is_busy() })
 }
 
-fn Model.tick(edit self, now: Moment) -> List<Decision> {
+fn Model.can_start(self) -> Bool { not @is_paused and not @is_busy() and @waiting.size > 0 }
+
+// Reads at most `limit` occurrences, and makes at most `limit` decisions.
+fn Model.tick(edit self, now: Moment, limit: Int) -> Tick {
   @remember(now)
-  var decisions = List<Decision>()
+  var decisions = List<Decision>(), entered = 0
   while @unread[0].1 <= now {
+    if entered == limit { return Tick { decisions, wake: :now } }
+    entered += 1
     (scheduled, due) = @unread.remove(0)
     var (cause, rule) = @rule_at(due, now) else {
       @waiting.push([scheduled])
@@ -95,13 +106,14 @@ fn Model.tick(edit self, now: Moment) -> List<Decision> {
     }
   }
 
-  while not @is_paused and not @is_busy() and @waiting.size > 0 {
+  while @can_start() and decisions.size < limit {
     run = @waiting.remove(0)
     decisions.push(:started(summary(run)))
     @running.push(run)
   }
 
-  decisions
+  @remember(now)
+  Tick { decisions, wake: if @can_start() { :now } else { :at(@unread[0].1) } }
 }
 
 fn Model.rule_at(self, due: Moment, now: Moment) -> (Cause, Rule)? {
@@ -128,33 +140,23 @@ fn summary(run: [Moment]) -> Run {
 }
 
 // Ticks until the controller stops asking to be called at once.
-fn settle(edit job: Controller, now: Moment, next_due: Moment) -> List<Decision> {
+fn catch_up(edit job: Controller, now: Moment) -> Tick {
   var decisions = List<Decision>()
   loop {
     tick = job.tick(now, every_ten)
     expect tick.decisions.size <= job.policy.batch_size
     decisions.extend(tick.decisions)
-    if tick.wake != :now {
-      expect tick.wake == :at(next_due)
-      return decisions
-    }
+    if tick.wake != :now { return Tick { decisions, wake: tick.wake } }
   }
 }
 
-test "the controller agrees with the model, whatever the batch size" (
-  rules: Rules,
-  seed: u64,
-  has_jitter: Bool,
-  jitter: Minutes,
-  steps: List<(Shift, Call, Bool)>,
-) {
-  max_jitter: Minutes = if has_jitter { jitter } else { 0 }
+fn compare(rules: Rules, seed: u64, max_jitter: Minutes, steps: [Step]) {
   var job = Controller.new("backup", after: minute(0), policy: rules.policy(max_jitter), seed: seed)
   var model = Model.new(job, 5 * steps.size + 1), now = minute(0)
-  for (shift, call, then_tick) in steps {
-    now += shift * 1m
-    match call {
-      :tick => {}
+  for step in steps {
+    now += step.shift * 1m
+    match step.call {
+      :nothing => {}
       :restart => job = Controller.restore(job.save())
       :finish(n) => if n <= model.running.size {
         job.finish(model.running.remove(n - 1)[0], now)
@@ -165,7 +167,7 @@ test "the controller agrees with the model, whatever the batch size" (
         model.forgive_overlap()
       }
       :pause | :resume => {
-        model.is_paused = call is :pause
+        model.is_paused = step.call is :pause
         if model.is_paused { job.pause(now) } else { job.resume(now) }
         model.remember(now)
       }
@@ -176,14 +178,99 @@ test "the controller agrees with the model, whatever the batch size" (
       }
     }
 
-    if call is :tick or then_tick {
-      expected = model.tick(now)
-      model.remember(now)
-      expect settle(edit job, now, model.unread[0].1) == expected
+    match step.ticks {
+      :no_tick => {}
+      :one_tick => expect job.tick(now, every_ten) == model.tick(now, model.policy.batch_size)
+
+      // The model does this in one go, so the batch size mustn't change the decisions.
+      :catch_up => expect catch_up(edit job, now) == model.tick(now, Int.max_value())
     }
 
     expect job.waiting() == model.waiting.map(run => summary(run))
     expect job.running() == model.running.map(run => summary(run))
     expect job.is_paused() == model.is_paused
   }
+}
+
+test "the controller agrees with the model, whatever the batch size" (
+  rules: Rules,
+  seed: u64,
+  has_jitter: Bool,
+  jitter: Minutes,
+  steps: List<Step>,
+) {
+  compare(rules, seed, if has_jitter { jitter } else { 0 }, steps)
+}
+
+test "any two calls may come between the batches of one backlog" {
+  rules = Rules {
+    on_pause: :skip,
+    on_overlap: each(Rule.all),
+    on_downtime: :wait,
+    on_full_queue: :merge,
+    grace: 1,
+    max_running: 1,
+    max_waiting: 2,
+    batch_size: 2,
+  }
+
+  // This leaves 40 to 100 unread. They fell during a run, and 50 and 60 during a pause too.
+  backlog = [
+    Step { shift: 10, call: :nothing, ticks: :catch_up },
+    Step { shift: 35, call: :pause, ticks: :no_tick },
+    Step { shift: 20, call: :resume, ticks: :no_tick },
+    Step { shift: 35, call: :nothing, ticks: :one_tick },
+  ]
+
+  looser = Rules { ..rules, on_pause: :merge, max_running: 2, batch_size: 1 }
+  var interruptions = List<Step>()
+  for call in [Call.restart, :finish(1), :abandon(1), :pause, :resume, :set_policy(looser)] {
+    for shift in [Shift(-15), 0, 15] { interruptions.push(Step { shift, call, ticks: :one_tick }) }
+  }
+
+  rest = Step { shift: 0, call: :resume, ticks: :catch_up }
+  for first in interruptions {
+    for second in interruptions { compare(rules, 0, 0, backlog + [first, second, rest]) }
+  }
+}
+
+fn pick<T: Copy + Owned>(edit rng: random.Rng, choices: [T]) -> T {
+  choices[rng.below(choices.size)]
+}
+
+fn any_rules(edit rng: random.Rng) -> Rules {
+  Rules {
+    on_pause: pick(edit rng, Rule.all),
+    on_overlap: pick(edit rng, Rule.all),
+    on_downtime: pick(edit rng, Rule.all),
+    on_full_queue: pick(edit rng, Overflow.all),
+    grace: pick(edit rng, [0, 1, 5, 40]),
+    max_running: 1 + rng.below(3),
+    max_waiting: 1 + rng.below(3),
+    batch_size: 1 + rng.below(3),
+  }
+}
+
+fn any_step(edit rng: random.Rng) -> Step {
+  call: Call = match rng.below(12) {
+    0 => :restart
+    1..=3 => :finish(1 + rng.below(2))
+    4 => :abandon(1 + rng.below(2))
+    5 => :pause
+    6 | 7 => :resume
+    8 => :set_policy(any_rules(edit rng))
+    else => :nothing
+  }
+
+  // These often land on an occurrence, or on the time of the call before.
+  shift = pick(edit rng, [-15, -5, -1, 0, 0, 1, 1, 4, 5, 5, 10, 45])
+  Step { shift, call, ticks: pick(edit rng, [Ticks.no_tick, :one_tick, :one_tick, :catch_up]) }
+}
+
+// Generated lists are mostly too short to fill a queue and then interrupt a backlog.
+test "the controller agrees with the model over a long history" (seed: u64) {
+  var rng = random.new(seed)
+  rules = any_rules(edit rng)
+  max_jitter = pick(edit rng, [0, 0, 5, 40])
+  compare(rules, seed, max_jitter, List.filled_by(200, _ => any_step(edit rng)))
 }
