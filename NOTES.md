@@ -7,6 +7,9 @@
   word, so occurrences that were dealt with at the wrong time don't run again at the right one.
 - **What is downtime, to a value that only sees calls?** Here it's a call that comes more than a
   grace period after an occurrence was due.
+- **Is it downtime if a shorter `max_jitter` moves an occurrence into the past?** Here it is, once
+  that's more than the grace period ago. So with `on_downtime: :skip`, shortening the jitter while an
+  occurrence is waiting it out can skip that one, though no tick was late.
 
 ## Rules that must always hold
 1. No occurrence is lost or reported twice: each one that's due is still waiting, or has been
@@ -33,8 +36,10 @@
   counts from then on, in place of the pauses and runs that were recorded for later times.
 - A waiting run may start after the clock has been set back to before its time.
 - The schedule is always asked for what follows the last occurrence that was read. So if it's
-  changed, the new schedule's occurrences since then count as missed.
+  changed, the new schedule's occurrences since then count as missed, or get the rule for the pause
+  or the run that they fell in.
 - A tighter policy keeps the runs that are waiting or unfinished. A new `max_jitter` moves the
   occurrences that haven't been read.
 - A run that fails isn't retried, and one that's never reported as ended never times out.
-- Pauses are remembered until a tick has caught up, so the state grows with the pauses in between.
+- A pause is remembered until a tick has caught up and read an occurrence that was due after it. So
+  the state grows with the pauses since the last occurrence, even once the schedule has ended.

@@ -179,9 +179,9 @@ pub fn Controller.tick<E>(edit self, now: Moment, next: fn(Moment) -> Moment? fa
   // Nothing starts until the backlog is read, or each batch would be merged into a run of its own.
   if batch.next_due is some(due) and due <= now { return Tick { decisions, wake: :now } }
 
-  // Every unread occurrence is in the future, so the past is no longer needed.
-  @paused.forget_past()
-  @busy.forget_past()
+  // A new schedule or less jitter could make an occurrence due before `now`, but never before this.
+  @paused.forget_until(@last_due)
+  @busy.forget_until(@last_due)
 
   decisions += @start_runs(@policy.batch_size - decisions.size)
   @record(now)

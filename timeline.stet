@@ -30,9 +30,10 @@ pub fn Timeline.erase_current(edit self) {
   if @is_on() { @flips.truncate(@flips.size - 1) }
 }
 
-// Forgets the periods that have ended.
-pub fn Timeline.forget_past(edit self) {
-  @flips = if @is_on() { [@flips[@flips.size - 1]] } else { [] }
+// Forgets the periods that had ended by `until`.
+pub fn Timeline.forget_until(edit self, until: Moment) {
+  passed = @flips_until(until)
+  if passed >= 2 { @flips = copy @flips[passed - passed % 2..] }
 }
 
 fn Timeline.flips_until(self, at: Moment) -> Size { @flips.partition_point(flip => flip <= at) }

@@ -12,9 +12,10 @@ test "a timeline agrees with a flag for each second, in any order of times" (
   }
 }
 
-test "only the current period outlasts forget_past" {
+test "only the periods that hadn't ended outlast forget_until" {
+  (until, kept) = each((101, 101), (500, 101), (100, 101), (99, 99), (98, 99), (1, 1), (0, 1))
   var timeline = Timeline.new()
   for second in 1..=101 { timeline.set(second % 2 == 1, Moment.from_seconds(second)) }
-  timeline.forget_past()
-  expect timeline.flips == [Moment.from_seconds(101)]
+  timeline.forget_until(Moment.from_seconds(until))
+  expect timeline.flips == List.filled_by(102 - kept, i => Moment.from_seconds(kept + i))
 }

@@ -2,7 +2,7 @@
 
 import random
 import recurring { Cause, Controller, Decision, Overflow, Policy, Rule, Run, Tick }
-import ./helpers { every_ten, minute }
+import ./helpers { minute }
 
 type Few = Int where 1 <= it <= 3
 type Minutes = Int where 0 <= it <= 40
@@ -14,26 +14,47 @@ data Rules {
   on_downtime: Rule,
   on_full_queue: Overflow,
   grace: Minutes,
+  max_jitter: Minutes?,
   max_running: Few,
   max_waiting: Few,
   batch_size: Few,
 }
 
-fn Rules.policy(self, max_jitter: Minutes) -> Policy {
+fn Rules.policy(self) -> Policy {
   Policy {
     on_pause: @on_pause,
     on_overlap: @on_overlap,
     on_downtime: @on_downtime,
     on_full_queue: @on_full_queue,
     grace: @grace * 1m,
-    max_jitter: max_jitter * 1m,
+    max_jitter: (@max_jitter else 0) * 1m,
     max_running: @max_running,
     max_waiting: @max_waiting,
     batch_size: @batch_size,
   }
 }
 
-type Call = nothing | restart | finish(Few) | abandon(Few) | pause | resume | set_policy(Rules)
+type Period = Int where 3 <= it <= 30
+
+// Each multiple of `period` minutes, up to the minute `end` if there is one.
+data Schedule { period: Period, end: u16? }
+
+const every_ten = Schedule { period: 10, end: none }
+
+fn Schedule.next(self, after: Moment) -> Moment? {
+  scheduled = after.round_down(@period * 1m) + @period * 1m
+  if @end is some(end) and scheduled > minute(end) { none } else { scheduled }
+}
+
+type Call =
+  | nothing
+  | restart
+  | finish(Few)
+  | abandon(Few)
+  | pause
+  | resume
+  | set_policy(Rules)
+  | set_schedule(Schedule)
 
 // What follows a call. A single tick may leave a backlog half read for the next call to meet.
 type Ticks = no_tick | one_tick | catch_up
@@ -46,10 +67,12 @@ data Step { shift: Shift, call: Call, ticks: Ticks }
 data State { since: Moment, is_paused: Bool, is_busy: Bool }
 
 type Model {
+  seed: u64,
   policy: Policy,
+  schedule: Schedule,
 
-  // Each occurrence that's yet to be read, with the time that it's due.
-  unread: List<(Moment, Moment)>,
+  // The last occurrence that was read, and when it was due.
+  last: (Moment, Moment) = (minute(0), minute(0)),
 
   // A run is the list of its occurrences.
   waiting: List<List<Moment>> = [],
@@ -58,15 +81,12 @@ type Model {
   history: List<State> = [],
 }
 
-// The jitter is taken from the controller, since jitter.tests checks it.
-fn Model.new(job: Controller, count: Size) -> Model {
-  var unread = List<(Moment, Moment)>(), due = minute(0)
-  for n in 1..=count {
-    due = max(due, minute(10 * n) + job.jitter(minute(10 * n)))
-    unread.push((minute(10 * n), due))
-  }
-
-  Model { policy: job.policy, unread }
+// The first occurrence that's yet to be read, and when it's due. Its jitter is taken from a
+// controller that has done nothing, since jitter.tests checks the formula.
+fn Model.unread(self) -> (Moment, Moment)? {
+  scheduled = try @schedule.next(@last.0)
+  fresh = Controller.new("backup", after: minute(0), policy: @policy, seed: @seed)
+  (scheduled, max(scheduled + fresh.jitter(scheduled), @last.1))
 }
 
 fn Model.is_busy(self) -> Bool { @running.size >= @policy.max_running }
@@ -82,10 +102,10 @@ fn Model.can_start(self) -> Bool { not @is_paused and not @is_busy() and @waitin
 fn Model.tick(edit self, now: Moment, limit: Int) -> Tick {
   @remember(now)
   var decisions = List<Decision>(), entered = 0
-  while @unread[0].1 <= now {
+  while @unread() is some((scheduled, due)) and due <= now {
     if entered == limit { return Tick { decisions, wake: :now } }
     entered += 1
-    (scheduled, due) = @unread.remove(0)
+    @last = (scheduled, due)
     var (cause, rule) = @rule_at(due, now) else {
       @waiting.push([scheduled])
       continue
@@ -113,7 +133,8 @@ fn Model.tick(edit self, now: Moment, limit: Int) -> Tick {
   }
 
   @remember(now)
-  Tick { decisions, wake: if @can_start() { :now } else { :at(@unread[0].1) } }
+  if @can_start() { return Tick { decisions, wake: :now } }
+  Tick { decisions, wake: if @unread() is some((_, due)) { :at(due) } else { :idle } }
 }
 
 fn Model.rule_at(self, due: Moment, now: Moment) -> (Cause, Rule)? {
@@ -139,20 +160,30 @@ fn summary(run: [Moment]) -> Run {
   Run { scheduled: run[0], latest: run[run.size - 1], count: run.size }
 }
 
+fn tick_once(edit job: Controller, now: Moment, schedule: Schedule) -> Tick {
+  var lookups = 0
+  tick = job.tick(now, after => {
+    lookups += 1
+    schedule.next(after)
+  })
+
+  expect tick.decisions.size <= job.policy.batch_size and lookups <= job.policy.batch_size + 1
+  tick
+}
+
 // Ticks until the controller stops asking to be called at once.
-fn catch_up(edit job: Controller, now: Moment) -> Tick {
+fn catch_up(edit job: Controller, now: Moment, schedule: Schedule) -> Tick {
   var decisions = List<Decision>()
   loop {
-    tick = job.tick(now, every_ten)
-    expect tick.decisions.size <= job.policy.batch_size
+    tick = tick_once(edit job, now, schedule)
     decisions.extend(tick.decisions)
     if tick.wake != :now { return Tick { decisions, wake: tick.wake } }
   }
 }
 
-fn compare(rules: Rules, seed: u64, max_jitter: Minutes, steps: [Step]) {
-  var job = Controller.new("backup", after: minute(0), policy: rules.policy(max_jitter), seed: seed)
-  var model = Model.new(job, 5 * steps.size + 1), now = minute(0)
+fn compare(rules: Rules, schedule: Schedule, seed: u64, steps: [Step]) {
+  var job = Controller.new("backup", after: minute(0), policy: rules.policy(), seed: seed)
+  var model = Model { seed, policy: rules.policy(), schedule }, now = minute(0)
   for step in steps {
     now += step.shift * 1m
     match step.call {
@@ -172,34 +203,39 @@ fn compare(rules: Rules, seed: u64, max_jitter: Minutes, steps: [Step]) {
         model.remember(now)
       }
       :set_policy(changed) => {
-        model.policy = changed.policy(max_jitter)
+        model.policy = changed.policy()
         job.set_policy(model.policy, now)
         model.remember(now)
       }
+      :set_schedule(changed) => model.schedule = changed
     }
 
     match step.ticks {
       :no_tick => {}
-      :one_tick => expect job.tick(now, every_ten) == model.tick(now, model.policy.batch_size)
+      :one_tick => {
+        expect tick_once(edit job, now, model.schedule) == model.tick(now, model.policy.batch_size)
+      }
 
       // The model does this in one go, so the batch size mustn't change the decisions.
-      :catch_up => expect catch_up(edit job, now) == model.tick(now, Int.max_value())
+      :catch_up => {
+        expect catch_up(edit job, now, model.schedule) == model.tick(now, Int.max_value())
+      }
     }
 
     expect job.waiting() == model.waiting.map(run => summary(run))
     expect job.running() == model.running.map(run => summary(run))
     expect job.is_paused() == model.is_paused
+    expect job.accounted_until() == model.last.0
   }
 }
 
 test "the controller agrees with the model, whatever the batch size" (
   rules: Rules,
+  schedule: Schedule,
   seed: u64,
-  has_jitter: Bool,
-  jitter: Minutes,
   steps: List<Step>,
 ) {
-  compare(rules, seed, if has_jitter { jitter } else { 0 }, steps)
+  compare(rules, schedule, seed, steps)
 }
 
 test "any two calls may come between the batches of one backlog" {
@@ -209,6 +245,7 @@ test "any two calls may come between the batches of one backlog" {
     on_downtime: :wait,
     on_full_queue: :merge,
     grace: 1,
+    max_jitter: none,
     max_running: 1,
     max_waiting: 2,
     batch_size: 2,
@@ -223,14 +260,28 @@ test "any two calls may come between the batches of one backlog" {
   ]
 
   looser = Rules { ..rules, on_pause: :merge, max_running: 2, batch_size: 1 }
+  calls: List<Call> = [
+    :restart,
+    :finish(1),
+    :abandon(1),
+    :pause,
+    :resume,
+    :set_policy(looser),
+    :set_policy(Rules { ..rules, max_jitter: 25 }),
+    :set_schedule(Schedule { period: 7, end: none }),
+    :set_schedule(Schedule { period: 10, end: 60 }),
+  ]
+
   var interruptions = List<Step>()
-  for call in [Call.restart, :finish(1), :abandon(1), :pause, :resume, :set_policy(looser)] {
+  for call in calls {
     for shift in [Shift(-15), 0, 15] { interruptions.push(Step { shift, call, ticks: :one_tick }) }
   }
 
   rest = Step { shift: 0, call: :resume, ticks: :catch_up }
   for first in interruptions {
-    for second in interruptions { compare(rules, 0, 0, backlog + [first, second, rest]) }
+    for second in interruptions {
+      compare(rules, every_ten, 0, backlog + [first, second, rest])
+    }
   }
 }
 
@@ -245,6 +296,7 @@ fn any_rules(edit rng: random.Rng) -> Rules {
     on_downtime: pick(edit rng, Rule.all),
     on_full_queue: pick(edit rng, Overflow.all),
     grace: pick(edit rng, [0, 1, 5, 40]),
+    max_jitter: pick(edit rng, [0, 0, 5, 40]),
     max_running: 1 + rng.below(3),
     max_waiting: 1 + rng.below(3),
     batch_size: 1 + rng.below(3),
@@ -252,13 +304,17 @@ fn any_rules(edit rng: random.Rng) -> Rules {
 }
 
 fn any_step(edit rng: random.Rng) -> Step {
-  call: Call = match rng.below(12) {
+  call: Call = match rng.below(13) {
     0 => :restart
     1..=3 => :finish(1 + rng.below(2))
     4 => :abandon(1 + rng.below(2))
     5 => :pause
     6 | 7 => :resume
     8 => :set_policy(any_rules(edit rng))
+    9 => :set_schedule(Schedule {
+      period: pick(edit rng, [3, 5, 10, 30]),
+      end: if rng.below(3) == 0 { u16(rng.below(1000)) } else { none },
+    })
     else => :nothing
   }
 
@@ -271,6 +327,5 @@ fn any_step(edit rng: random.Rng) -> Step {
 test "the controller agrees with the model over a long history" (seed: u64) {
   var rng = random.new(seed)
   rules = any_rules(edit rng)
-  max_jitter = pick(edit rng, [0, 0, 5, 40])
-  compare(rules, seed, max_jitter, List.filled_by(200, _ => any_step(edit rng)))
+  compare(rules, every_ten, seed, List.filled_by(200, _ => any_step(edit rng)))
 }

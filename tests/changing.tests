@@ -1,0 +1,45 @@
+// A new schedule or a new `max_jitter` can make an occurrence due before ticks that have been made.
+
+import recurring { Controller, Policy }
+import ./helpers { controller, every_ten, minute, tick_at }
+
+test "an occurrence that a new schedule puts in a past pause gets the rule for a pause" {
+  var job = controller(Policy { on_pause: :skip })
+  job.pause(minute(5))
+  job.resume(minute(15))
+  expect job.tick(minute(16), after => after + 1h).decisions.is_empty()
+  expect tick_at(edit job, 20) == "skip 10 (pause), start 20"
+}
+
+test "the same goes for a schedule that had ended, and for a past run" {
+  var job = controller(Policy { on_overlap: :skip })
+  expect tick_at(edit job, 10) == "start 10"
+  job.finish(minute(10), minute(25))
+  expect job.tick(minute(26), _ => none).wake == :idle
+  expect tick_at(edit job, 30) == "skip 20 (overlap), start 30"
+}
+
+// The occurrence at minute 10 is due after minute 13.
+fn delayed(policy: Policy) -> Controller {
+  job = controller(Policy { ..policy, max_jitter: 1h })
+  expect job.jitter(minute(10)) > 3m
+  job
+}
+
+test "an occurrence that less jitter moves into a past pause gets the rule for a pause" {
+  policy = Policy { on_pause: :skip }
+  var job = delayed(policy)
+  job.pause(minute(9))
+  job.resume(minute(11))
+  if each(true, false) { expect tick_at(edit job, 12) == "" }
+  job.set_policy(policy, minute(13))
+  expect tick_at(edit job, 13) == "skip 10 (pause)"
+}
+
+test "an occurrence that less jitter moves back past the grace period counts as missed" {
+  policy = Policy { on_downtime: :skip }
+  var job = delayed(policy)
+  expect tick_at(edit job, 13) == ""
+  job.set_policy(policy, minute(13))
+  expect tick_at(edit job, 13) == "skip 10 (downtime)"
+}
