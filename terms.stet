@@ -1,0 +1,82 @@
+// The definitions that the claims in recurring.stet are written in. None of them is ever run.
+
+part of recurring
+
+// 1 if following the schedule from `after` leads to `time`, and otherwise 0.
+pub spec fn times_ahead<E>(
+  next: fn(Moment) -> Moment? fails E,
+  after: Moment,
+  time: Moment,
+) -> Int {
+  decreases max((time - after).micros(), 0)
+  claim 0 <= result <= 1
+  claim if time <= after { result == 0 }
+
+  answer = next(after) catch _ { none }
+  first = answer else return 0
+  if first <= after or first > time { return 0 }
+  if first == time { 1 } else { times_ahead(next, first, time) }
+}
+
+pub spec fn Controller.times_waiting(self, time: Moment) -> Int {
+  @ledger.waiting.items().count(run => run.scheduled == time)
+}
+
+// How often an occurrence is yet to be reported, whether it's in the queue or still unread.
+pub spec fn Controller.times_pending<E>(
+  self,
+  next: fn(Moment) -> Moment? fails E,
+  time: Moment,
+) -> Int {
+  @times_waiting(time) + times_ahead(next, @accounted_until(), time)
+}
+
+pub spec fn Controller.running_count(self) -> Int { @ledger.running.size }
+
+pub spec fn Controller.is_running(self, scheduled: Moment) -> Bool {
+  @ledger.running.has(scheduled)
+}
+
+// One run has ended. The others carry on, and so does a pause.
+pub spec fn Controller.has_ended_only(self, scheduled: Moment, before: Controller) -> Bool {
+  @is_paused() == before.is_paused() and every run: Moment {
+    @is_running(run) == (before.is_running(run) and run != scheduled)
+  }
+}
+
+pub spec fn times_reported(decisions: [Decision], time: Moment) -> Int {
+  decisions.count(decision => decision.scheduled() == time)
+}
+
+pub spec fn starts(decisions: [Decision]) -> Int {
+  decisions.count(decision => decision is :started(_))
+}
+
+// Whether the policy asks for this, for the cause that the decision gives.
+pub spec fn is_allowed(decision: Decision, policy: Policy) -> Bool {
+  match decision {
+    :started(_) => true
+    :merged(_, :pause, _) => policy.on_pause == :merge
+    :merged(_, :overlap, _) => policy.on_overlap == :merge
+    :merged(_, :downtime, _) => policy.on_downtime == :merge
+    :merged(_, :full_queue, _) => policy.on_full_queue == :merge
+    :skipped(_, :pause) => policy.on_pause == :skip
+    :skipped(_, :overlap) => policy.on_overlap == :skip
+    :skipped(_, :downtime) => policy.on_downtime == :skip
+    :skipped(_, :full_queue) => policy.on_full_queue == :skip
+  }
+}
+
+spec fn times_read(occurrences: [Occurrence], time: Moment) -> Int {
+  occurrences.count(occurrence => occurrence.scheduled == time)
+}
+
+spec fn end_of(occurrences: [Occurrence], after: Moment) -> Moment {
+  occurrences.last()?.scheduled else after
+}
+
+spec fn are_in_order(occurrences: [Occurrence], after: Moment) -> Bool {
+  end_of(occurrences, after) >= after and every i, occurrence in occurrences {
+    end_of(occurrences[..i], after) < occurrence.scheduled
+  }
+}
