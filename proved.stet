@@ -1,6 +1,6 @@
 // This file is only here for its proofs, and the package's users can't import it.
 
-import ./recurring { Controller, Decision, Policy, times_ahead, times_reported }
+import ./recurring { Controller, Decision, Policy, starts_in_order, times_ahead, times_reported }
 
 // Everything that a user can do. Each call has its own time, so the clock may move in any way.
 pub type Call =
@@ -12,6 +12,27 @@ pub type Call =
   | set_policy(policy: Policy, now: Moment)
 
 pub data Outcome { job: Controller, decisions: List<Decision> }
+
+// Makes one call, and returns any decisions. The caller carries on if it fails.
+fn make_call<E>(
+  edit job: Controller,
+  call: Call,
+  next: fn(Moment) -> Moment? fails E,
+) -> List<Decision> {
+  match call {
+    :tick(now) => {
+      tick = job.tick(now, next) catch _ { return [] }
+      return tick.decisions
+    }
+    :finish(scheduled, now) => job.finish(scheduled, now) catch _ {}
+    :abandon(scheduled) => job.abandon(scheduled) catch _ {}
+    :pause(now) => job.pause(now)
+    :resume(now) => job.resume(now)
+    :set_policy(changed, now) => job.set_policy(changed, now)
+  }
+
+  []
+}
 
 // Makes the calls on a new controller, and collects all of its decisions.
 fn replay<E>(
@@ -44,17 +65,7 @@ fn replay<E>(
       if time > job.accounted_until() { times_reported(decisions, time) == 0 }
     }
 
-    match call {
-      :tick(now) => {
-        tick = job.tick(now, next) catch _ { continue }
-        decisions += tick.decisions
-      }
-      :finish(scheduled, now) => job.finish(scheduled, now) catch _ {}
-      :abandon(scheduled) => job.abandon(scheduled) catch _ {}
-      :pause(now) => job.pause(now)
-      :resume(now) => job.resume(now)
-      :set_policy(changed, now) => job.set_policy(changed, now)
-    }
+    decisions += make_call(edit job, call, next)
   }
 
   Outcome { job, decisions }
@@ -63,8 +74,15 @@ fn replay<E>(
 pub type Answer = occurrence(Moment) | failure
 pub data ScheduleFailed {}
 
-// Claims are only proved for the closures that are passed. This one looks up its answers in any
-// table, so it can stand for any schedule, even one that ends, fails or doesn't move forward.
+// Claims are only proved for the closures that are passed. Those here look up their answers in any
+// table, so they can stand for any schedule, even one that ends, fails or doesn't move forward.
+fn look_up(answers: Map<Moment, Answer>, after: Moment) -> Moment? {
+  match try answers.get(after) {
+    :occurrence(scheduled) => scheduled
+    :failure => fail ScheduleFailed {}
+  }
+}
+
 pub fn replay_any_schedule(
   name: Str,
   start: Moment,
@@ -73,10 +91,63 @@ pub fn replay_any_schedule(
   calls: [Call],
   answers: Map<Moment, Answer>,
 ) -> Outcome {
-  replay(name, start, policy, seed, calls, after => match try answers.get(after) {
-    :occurrence(scheduled) => scheduled
-    :failure => fail ScheduleFailed {}
-  })
+  replay(name, start, policy, seed, calls, after => look_up(answers, after))
+}
+
+// A call, and the schedule at that time.
+pub data Step { call: Call, answers: Map<Moment, Answer> }
+
+// These hold even if the schedule changes from one call to the next.
+pub fn replay_changing_schedule(
+  name: Str,
+  start: Moment,
+  policy: Policy,
+  seed: u64,
+  steps: [Step],
+) -> Outcome {
+  // No time is reported twice, or is both reported and waiting.
+  claim every time: Moment {
+    times_reported(result.decisions, time) + result.job.times_waiting(time) <= 1
+  }
+
+  // Runs start in the order that they were scheduled, and ahead of all that are still waiting.
+  claim starts_in_order(result.decisions, start.micros() + 1, result.job.queue_front())
+
+  // The queue is never longer than the most generous of the policies allows.
+  claim every limit: Int {
+    if are_limited_to(limit, policy, steps) { result.job.waiting_count() <= limit }
+  }
+
+  var job = Controller.new(name, after: start, policy: policy, seed: seed)
+  var decisions = List<Decision>()
+  for step in steps {
+    invariant every time: Moment {
+      times_reported(decisions, time) + job.times_waiting(time)
+        <= Int(time <= job.accounted_until())
+    }
+
+    invariant start.micros() < job.queue_front()
+    invariant starts_in_order(decisions, start.micros() + 1, job.queue_front())
+    invariant every limit: Int {
+      if are_limited_to(limit, policy, steps) {
+        job.waiting_count() <= limit and is_limited_to(limit, job.policy)
+      }
+    }
+
+    decisions += make_call(edit job, step.call, after => look_up(step.answers, after))
+  }
+
+  Outcome { job, decisions }
+}
+
+spec fn is_limited_to(limit: Int, policy: Policy) -> Bool {
+  policy.max_waiting <= limit and policy.max_running <= limit
+}
+
+spec fn are_limited_to(limit: Int, first: Policy, steps: [Step]) -> Bool {
+  is_limited_to(limit, first) and every step in steps {
+    if step.call is :set_policy(policy, _) { is_limited_to(limit, policy) }
+  }
 }
 
 // A tick never fails on a schedule that moves forward.

@@ -155,6 +155,15 @@ pub fn Controller.tick<E>(edit self, now: Moment, next: fn(Moment) -> Moment? fa
     not @is_paused() and @running_count() <= @policy.max_running
   }
 
+  // The queue only grows past its limit by runs that each have a free place.
+  claim @keeps_queue_limit(old self)
+
+  // Runs start oldest first, and none overtakes one that's left waiting.
+  claim old @queue_front() <= @queue_front()
+  claim if succeeds {
+    starts_in_order(result.decisions, old @queue_front(), @queue_front())
+  }
+
   // The caller is only told to sleep when there's nothing to do.
   claim if succeeds and result.wake is not :now {
     @ledger.waiting.is_empty() or @is_paused() or @running_count() >= @policy.max_running
@@ -314,7 +323,11 @@ fn Controller.enter_all(edit self, occurrences: [Occurrence], now: Moment) -> Li
   claim @last_due == (occurrences.last()?.due else old @last_due)
   claim every decision in result { decision.scheduled() <= @accounted_until() }
   claim result.size <= occurrences.size and starts(result) == 0
-  claim every decision in result { is_allowed(decision, @policy) }
+  claim every decision in result {
+    decision is not :started(_) and is_allowed(decision, @policy)
+  }
+
+  claim @keeps_queue_limit(old self) and old @queue_front() <= @queue_front()
   claim every time: Moment {
     times_reported(result, time) + @times_waiting(time)
       == (old self).times_waiting(time) + times_read(occurrences, time)
@@ -339,6 +352,7 @@ fn Controller.enter(edit self, occurrence: Occurrence, now: Moment) -> Decision?
   require occurrence.scheduled > @accounted_until()
   claim identical(self, Controller { ..old self, ledger: @ledger, last_due: occurrence.due })
   claim @running_count() == old @running_count() and @accounted_until() == occurrence.scheduled
+  claim @keeps_queue_limit(old self) and old @queue_front() <= @queue_front()
   claim if result is some(decision) {
     decision is not :started(_)
       and decision.scheduled() == occurrence.scheduled
@@ -383,6 +397,9 @@ fn Controller.start_runs(edit self, at_most: Int) -> List<Decision> {
   claim every decision in result { decision.scheduled() <= @accounted_until() }
   claim result.size <= max(at_most, 0) and every decision in result { decision is :started(_) }
   claim @running_count() == old @running_count() + result.size
+  claim @waiting_count() == old @waiting_count() - result.size
+  claim old @queue_front() <= @queue_front()
+  claim starts_in_order(result, old @queue_front(), @queue_front())
   claim result.size >= at_most or not @can_start()
   claim if result.size > 0 { not @is_paused() and @running_count() <= @policy.max_running }
   claim every time: Moment {

@@ -31,6 +31,8 @@ pub spec fn Controller.times_pending<E>(
   @times_waiting(time) + times_ahead(next, @accounted_until(), time)
 }
 
+pub spec fn Controller.waiting_count(self) -> Int { @ledger.waiting.size }
+
 pub spec fn Controller.running_count(self) -> Int { @ledger.running.size }
 
 pub spec fn Controller.is_running(self, scheduled: Moment) -> Bool {
@@ -50,6 +52,30 @@ pub spec fn times_reported(decisions: [Decision], time: Moment) -> Int {
 
 pub spec fn starts(decisions: [Decision]) -> Int {
   decisions.count(decision => decision is :started(_))
+}
+
+// The queue is within `max_waiting`, or is no longer than it was, or every run in it has a place.
+pub spec fn Controller.keeps_queue_limit(self, before: Controller) -> Bool {
+  @waiting_count() <= max(@policy.max_waiting, before.waiting_count())
+    or @running_count() + @waiting_count() <= @policy.max_running
+}
+
+// The earliest time that a run which hasn't started can be scheduled for, in microseconds.
+pub spec fn Controller.queue_front(self) -> Int {
+  if @ledger.waiting.is_empty() { return @accounted_until().micros() + 1 }
+  @ledger.waiting[0].scheduled.micros()
+}
+
+// Each run that starts stands only for times in `from..until`, which are later than all of those
+// that the runs before it stand for.
+pub spec fn starts_in_order(decisions: [Decision], from: Int, until: Int) -> Bool {
+  every i, decision in decisions {
+    if decision is :started(run) {
+      from <= run.scheduled.micros() and run.latest.micros() < until and every j in 0..i {
+        if decisions[j] is :started(earlier) { earlier.latest < run.scheduled }
+      }
+    }
+  }
 }
 
 // Whether the policy asks for this, for the cause that the decision gives.
