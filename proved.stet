@@ -1,6 +1,11 @@
 // This file is only here for its proofs, and the package's users can't import it.
 
-import ./recurring { Controller, Decision, Policy, starts_in_order, times_ahead, times_reported }
+part proofs/lemmas
+
+import ./recurring {
+  Controller, Decision, Policy, Run, extras, extras_started, merges_into, starts_in_order,
+  times_ahead, times_reported, times_started,
+}
 
 // Everything that a user can do. Each call has its own time, so the clock may move in any way.
 pub type Call =
@@ -113,6 +118,24 @@ pub fn replay_changing_schedule(
   // Runs start in the order that they were scheduled, and ahead of all that are still waiting.
   claim starts_in_order(result.decisions, start.micros() + 1, result.job.queue_front())
 
+  // A run's count is one more than the occurrences that were ever reported as merged into it.
+  claim every decision in result.decisions {
+    if decision is :started(run) {
+      run.count == 1 + merges_into(result.decisions, run.scheduled)
+    }
+  }
+
+  claim every run in result.job.queue() {
+    run.count == 1 + merges_into(result.decisions, run.scheduled)
+  }
+
+  // No merged occurrence is stranded: its run has started, or is still waiting.
+  claim every id: Moment {
+    if merges_into(result.decisions, id) > 0 {
+      times_started(result.decisions, id) + result.job.times_waiting(id) == 1
+    }
+  }
+
   // The queue is never longer than the most generous of the policies allows.
   claim every limit: Int {
     if are_limited_to(limit, policy, steps) { result.job.waiting_count() <= limit }
@@ -126,6 +149,10 @@ pub fn replay_changing_schedule(
         <= Int(time <= job.accounted_until())
     }
 
+    invariant every id: Moment {
+      extras_started(decisions, id) + job.extras_waiting(id) == merges_into(decisions, id)
+    }
+
     invariant start.micros() < job.queue_front()
     invariant starts_in_order(decisions, start.micros() + 1, job.queue_front())
     invariant every limit: Int {
@@ -135,6 +162,10 @@ pub fn replay_changing_schedule(
     }
 
     decisions += make_call(edit job, step.call, after => look_up(step.answers, after))
+  }
+
+  prove every id: Moment { has_true_count(job, decisions, id) } by {
+    counts_follow(job, decisions, id)
   }
 
   Outcome { job, decisions }

@@ -155,6 +155,24 @@ pub fn Controller.tick<E>(edit self, now: Moment, next: fn(Moment) -> Moment? fa
     not @is_paused() and @running_count() <= @policy.max_running
   }
 
+  // A run's count grows by one for each occurrence that's reported as merged into it, and in no
+  // other way.
+  claim if succeeds {
+    every id: Moment {
+      extras_started(result.decisions, id) + @extras_waiting(id)
+        == (old self).extras_waiting(id) + merges_into(result.decisions, id)
+    }
+  }
+
+  // An occurrence is only merged into an earlier run, which is waiting or starts in this tick.
+  claim if succeeds {
+    every decision in result.decisions {
+      if decision is :merged(scheduled, _, into) {
+        into < scheduled and @times_waiting(into) + times_started(result.decisions, into) >= 1
+      }
+    }
+  }
+
   // The queue only grows past its limit by runs that each have a free place.
   claim @keeps_queue_limit(old self)
 
@@ -252,7 +270,11 @@ pub fn Controller.jitter(self, scheduled: Moment) -> Duration {
 pub fn Controller.is_paused(self) -> Bool { @paused.is_on() }
 
 // The runs that are due and haven't started, oldest first.
-pub fn Controller.waiting(self) -> List<Run> { @ledger.waiting.map(run => run) }
+pub fn Controller.waiting(self) -> List<Run> {
+  claim result == @queue()
+
+  @ledger.waiting.map(run => run)
+}
 
 // The runs that have started and haven't ended, oldest first.
 pub fn Controller.running(self) -> List<Run> {
@@ -333,6 +355,14 @@ fn Controller.enter_all(edit self, occurrences: [Occurrence], now: Moment) -> Li
       == (old self).times_waiting(time) + times_read(occurrences, time)
   }
 
+  claim every id: Moment {
+    @extras_waiting(id) == (old self).extras_waiting(id) + merges_into(result, id)
+  }
+
+  claim every decision in result {
+    if decision is :merged(scheduled, _, into) { into < scheduled and @times_waiting(into) >= 1 }
+  }
+
   var decisions = List<Decision>()
   for done, occurrence in occurrences {
     // Each occurrence so far has gone into either a decision or the queue.
@@ -362,6 +392,15 @@ fn Controller.enter(edit self, occurrence: Occurrence, now: Moment) -> Decision?
   claim every time: Moment {
     @times_waiting(time)
       == (old self).times_waiting(time) + Int(result is none and time == occurrence.scheduled)
+  }
+
+  claim every id: Moment {
+    @extras_waiting(id)
+      == (old self).extras_waiting(id) + Int(result is some(:merged(_, _, into)) and into == id)
+  }
+
+  claim if result is some(:merged(scheduled, _, into)) {
+    into < scheduled and @times_waiting(into) >= 1
   }
 
   Occurrence { scheduled, due } = occurrence
@@ -404,6 +443,14 @@ fn Controller.start_runs(edit self, at_most: Int) -> List<Decision> {
   claim if result.size > 0 { not @is_paused() and @running_count() <= @policy.max_running }
   claim every time: Moment {
     times_reported(result, time) + @times_waiting(time) == (old self).times_waiting(time)
+  }
+
+  claim every id: Moment {
+    times_started(result, id) + @times_waiting(id) == (old self).times_waiting(id)
+  }
+
+  claim every id: Moment {
+    extras_started(result, id) + @extras_waiting(id) == (old self).extras_waiting(id)
   }
 
   var decisions = List<Decision>()

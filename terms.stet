@@ -18,8 +18,10 @@ pub spec fn times_ahead<E>(
   if first == time { 1 } else { times_ahead(next, first, time) }
 }
 
+pub spec fn Controller.queue(self) -> [Run] { @ledger.waiting.items() }
+
 pub spec fn Controller.times_waiting(self, time: Moment) -> Int {
-  @ledger.waiting.items().count(run => run.scheduled == time)
+  @queue().count(run => run.scheduled == time)
 }
 
 // How often an occurrence is yet to be reported, whether it's in the queue or still unread.
@@ -52,6 +54,27 @@ pub spec fn times_reported(decisions: [Decision], time: Moment) -> Int {
 
 pub spec fn starts(decisions: [Decision]) -> Int {
   decisions.count(decision => decision is :started(_))
+}
+
+pub spec fn times_started(decisions: [Decision], id: Moment) -> Int {
+  decisions.count(decision => decision is :started(run) and run.scheduled == id)
+}
+
+pub spec fn merges_into(decisions: [Decision], id: Moment) -> Int {
+  decisions.count(decision => decision is :merged(_, _, into) and into == id)
+}
+
+// How many occurrences a run's count includes besides its own, if it's the run `id`.
+pub spec fn extras(run: Run, id: Moment) -> Int {
+  if run.scheduled == id { run.count - 1 } else { 0 }
+}
+
+pub spec fn Controller.extras_waiting(self, id: Moment) -> Int {
+  @queue().sum(run => extras(run, id))
+}
+
+pub spec fn extras_started(decisions: [Decision], id: Moment) -> Int {
+  decisions.sum(decision => if decision is :started(run) { extras(run, id) } else { 0 })
 }
 
 // The queue is within `max_waiting`, or is no longer than it was, or every run in it has a place.

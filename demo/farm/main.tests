@@ -15,3 +15,17 @@ test "every harvest is paid for once, and turning the clock back earns nothing" 
     "Collected 1 harvest: 70 wheat",
   ]
 }
+
+type Hour = Int where -100 <= it <= 5000
+
+test "the wheat depends only on the latest time that the clock has shown" (visits: List<Hour>)
+    with Console = FakeStdout.new() {
+  planted = Moment.epoch()
+  var farm = Farm { wheat: 0, harvests: Controller.new("wheat", after: planted) }, latest = 0
+  for hour in visits {
+    collect_harvests(edit farm, planted + hour * 1h)
+    farm = json.decode_saved<Farm>(json.encode(farm))
+    latest = max(latest, hour)
+    expect farm.wheat == 5 * (latest / 4)
+  }
+}
