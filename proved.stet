@@ -2,6 +2,7 @@
 
 part proofs/lemmas
 
+import ./jitter
 import ./recurring {
   Controller, Decision, Policy, Run, extras, extras_started, merges_into, starts_in_order,
   times_ahead, times_reported, times_started,
@@ -115,6 +116,16 @@ pub fn replay_changing_schedule(
     times_reported(result.decisions, time) + result.job.times_waiting(time) <= 1
   }
 
+  // Nothing is waiting or reported until some tick has been given its jittered time, or a later
+  // one.
+  claim if keeps_jitter(policy, steps) {
+    every time: Moment {
+      if times_reported(result.decisions, time) + result.job.times_waiting(time) > 0 {
+        has_reached(steps, time + jitter.delay(seed, name, time, policy.max_jitter))
+      }
+    }
+  }
+
   // Runs start in the order that they were scheduled, and ahead of all that are still waiting.
   claim starts_in_order(result.decisions, start.micros() + 1, result.job.queue_front())
 
@@ -153,6 +164,16 @@ pub fn replay_changing_schedule(
       extras_started(decisions, id) + job.extras_waiting(id) == merges_into(decisions, id)
     }
 
+    invariant job.job == name and job.seed == seed
+    invariant if keeps_jitter(policy, steps) { job.policy.max_jitter == policy.max_jitter }
+    invariant if keeps_jitter(policy, steps) {
+      every time: Moment {
+        if times_reported(decisions, time) + job.times_waiting(time) > 0 {
+          has_reached(steps, time + job.jitter(time))
+        }
+      }
+    }
+
     invariant start.micros() < job.queue_front()
     invariant starts_in_order(decisions, start.micros() + 1, job.queue_front())
     invariant every limit: Int {
@@ -169,6 +190,16 @@ pub fn replay_changing_schedule(
   }
 
   Outcome { job, decisions }
+}
+
+spec fn keeps_jitter(first: Policy, steps: [Step]) -> Bool {
+  every step in steps {
+    if step.call is :set_policy(policy, _) { policy.max_jitter == first.max_jitter }
+  }
+}
+
+spec fn has_reached(steps: [Step], time: Moment) -> Bool {
+  any step in steps { step.call is :tick(now) and now >= time }
 }
 
 spec fn is_limited_to(limit: Int, policy: Policy) -> Bool {

@@ -142,6 +142,21 @@ pub fn Controller.tick<E>(edit self, now: Moment, next: fn(Moment) -> Moment? fa
 
   claim old @accounted_until() <= @accounted_until() <= max(now, old @accounted_until())
 
+  // Nothing is read before its jittered time. A run that was read earlier may start at any `now`.
+  claim if succeeds {
+    every time: Moment {
+      if time > old @accounted_until()
+          and times_reported(result.decisions, time) + @times_waiting(time) > 0 {
+        time + @jitter(time) <= now
+      }
+    }
+  }
+
+  // Only jitter, its own or an earlier occurrence's, ever puts off the time when one is due.
+  claim if succeeds {
+    @earliest_due() == (old self).due_time(next, @accounted_until())
+  }
+
   claim if succeeds { result.decisions.size <= @policy.batch_size }
   claim if succeeds {
     every decision in result.decisions { is_allowed(decision, @policy) }
@@ -190,7 +205,7 @@ pub fn Controller.tick<E>(edit self, now: Moment, next: fn(Moment) -> Moment? fa
   claim if succeeds and result.wake is :at(time) {
     time > now
       and next(@accounted_until()) is some(scheduled)
-      and time == max(scheduled + @jitter(scheduled), @last_due)
+      and time == max(scheduled + @jitter(scheduled), @earliest_due())
   }
 
   claim if succeeds and result.wake is :idle { next(@accounted_until()) is none }
@@ -310,6 +325,19 @@ fn Controller.read_batch<E>(self, now: Moment, next: fn(Moment) -> Moment? fails
     })
   }
 
+  claim if succeeds {
+    every occurrence in result.occurrences {
+      occurrence.scheduled + @jitter(occurrence.scheduled) <= occurrence.due <= now
+    }
+  }
+
+  // This is kept apart, since a claim that calls `next` is of no use if `next` has side effects.
+  claim if succeeds {
+    every occurrence in result.occurrences {
+      occurrence.due == @due_time(next, occurrence.scheduled)
+    }
+  }
+
   var occurrences = List<Occurrence>(), after = @ledger.read_until, last_due = @last_due
   loop {
     decreases @policy.batch_size - occurrences.size
@@ -320,6 +348,16 @@ fn Controller.read_batch<E>(self, now: Moment, next: fn(Moment) -> Moment? fails
     invariant every time: Moment {
       times_read(occurrences, time) + times_ahead(next, after, time)
         == times_ahead(next, @accounted_until(), time)
+    }
+
+    invariant every time: Moment {
+      if time >= after {
+        @due_time(next, time) == @latest_due(next, after, last_due, time)
+      }
+    }
+
+    invariant every occurrence in occurrences {
+      occurrence.due == @due_time(next, occurrence.scheduled)
     }
 
     scheduled = next(after) else return Batch { occurrences, next_due: none }

@@ -18,6 +18,37 @@ pub spec fn times_ahead<E>(
   if first == time { 1 } else { times_ahead(next, first, time) }
 }
 
+// No unread occurrence is due before this, whatever the schedule or the jitter becomes.
+pub spec fn Controller.earliest_due(self) -> Moment { @last_due }
+
+// When the unread occurrence at `time` is due: once it and all before it have waited out their
+// jitter.
+pub spec fn Controller.due_time<E>(
+  self,
+  next: fn(Moment) -> Moment? fails E,
+  time: Moment,
+) -> Moment {
+  @latest_due(next, @accounted_until(), @earliest_due(), time)
+}
+
+// The latest of `floor` and the jittered times of the occurrences from `after` up to `time`.
+pub spec fn Controller.latest_due<E>(
+  self,
+  next: fn(Moment) -> Moment? fails E,
+  after: Moment,
+  floor: Moment,
+  time: Moment,
+) -> Moment {
+  decreases max((time - after).micros(), 0)
+  claim result >= floor
+  claim if time <= after { result == floor }
+
+  answer = next(after) catch _ { none }
+  first = answer else return floor
+  if first <= after or first > time { return floor }
+  @latest_due(next, first, max(first + @jitter(first), floor), time)
+}
+
 pub spec fn Controller.queue(self) -> [Run] { @ledger.waiting.items() }
 
 pub spec fn Controller.times_waiting(self, time: Moment) -> Int {
