@@ -94,6 +94,11 @@ pub fn Controller.new(
   policy: Policy = Policy {},
   seed: u64 = 0,
 ) -> Controller {
+  claim result.job == job and result.seed == seed and result.policy == policy
+  claim result.accounted_until() == after and result.earliest_due() == after
+  claim result.waiting_count() == 0 and result.running_count() == 0 and not result.is_paused()
+  claim every time: Moment { not result.was_paused(time) and not result.was_busy(time) }
+
   Controller {
     job,
     seed,
@@ -126,6 +131,7 @@ pub fn Controller.tick<E>(edit self, now: Moment, next: fn(Moment) -> Moment? fa
   claim if fails { identical(self, old self) }
   claim @job == old @job and @seed == old @seed
   claim identical(@policy, old @policy) and @is_paused() == (old self).is_paused()
+  claim if succeeds { @has_recorded(now, old self) }
 
   // An occurrence only ever moves from the schedule to the queue, or from either to a decision.
   claim if succeeds {
@@ -237,16 +243,18 @@ pub fn Controller.tick<E>(edit self, now: Moment, next: fn(Moment) -> Moment? fa
 pub fn Controller.finish(edit self, scheduled: Moment, now: Moment) fails NotRunning {
   claim fails == not (old self).is_running(scheduled)
   claim if fails { identical(self, old self) } else { @has_ended_only(scheduled, old self) }
+  claim if succeeds { @has_recorded(now, old self) }
 
   if not @ledger.finish(scheduled) { fail NotRunning { scheduled } }
   @record(now)
 }
 
 // Reports that a run ended at an unknown time, as in a crash. Unlike `finish`, this doesn't make
-// the occurrences since the last tick count as overlapping it. The run isn't started again.
+// the occurrences that no tick has read yet count as overlapping it. The run isn't started again.
 pub fn Controller.abandon(edit self, scheduled: Moment) fails NotRunning {
   claim fails == not (old self).is_running(scheduled)
   claim if fails { identical(self, old self) } else { @has_ended_only(scheduled, old self) }
+  claim if succeeds { @has_forgiven(old self) }
 
   if not @ledger.finish(scheduled) { fail NotRunning { scheduled } }
   if not @is_busy() { @busy.erase_current() }
@@ -255,14 +263,16 @@ pub fn Controller.abandon(edit self, scheduled: Moment) fails NotRunning {
 // Stops runs from starting until `resume`. Those that have started carry on. Pausing a job that's
 // paused already does nothing.
 pub fn Controller.pause(edit self, now: Moment) {
-  claim @is_paused()
+  claim @is_paused() and @has_recorded(now, old self)
+  claim identical(self, Controller { ..old self, paused: @paused, busy: @busy })
 
   @paused.set(true, now)
   @record(now)
 }
 
 pub fn Controller.resume(edit self, now: Moment) {
-  claim not @is_paused()
+  claim not @is_paused() and @has_recorded(now, old self)
+  claim identical(self, Controller { ..old self, paused: @paused, busy: @busy })
 
   @paused.set(false, now)
   @record(now)
@@ -271,7 +281,8 @@ pub fn Controller.resume(edit self, now: Moment) {
 // Changes the policy for the occurrences that no tick has read yet. Runs that are waiting or
 // unfinished are kept, even if there are more than the new limits allow.
 pub fn Controller.set_policy(edit self, policy: Policy, now: Moment) {
-  claim @policy == policy and @is_paused() == (old self).is_paused()
+  claim @is_paused() == (old self).is_paused() and @has_recorded(now, old self)
+  claim identical(self, Controller { ..old self, policy, paused: @paused, busy: @busy })
 
   @policy = policy
   @record(now)

@@ -72,10 +72,41 @@ pub spec fn Controller.is_running(self, scheduled: Moment) -> Bool {
   @ledger.running.has(scheduled)
 }
 
-// One run has ended. The others carry on, and so does a pause.
+pub spec fn Controller.has_no_free_place(self) -> Bool { @running_count() >= @policy.max_running }
+
+// One run has ended. The others carry on, and so does a pause, and what's yet to run is untouched.
 pub spec fn Controller.has_ended_only(self, scheduled: Moment, before: Controller) -> Bool {
-  @is_paused() == before.is_paused() and every run: Moment {
-    @is_running(run) == (before.is_running(run) and run != scheduled)
+  identical(self, Controller { ..before, ledger: @ledger, paused: @paused, busy: @busy })
+    and @accounted_until() == before.accounted_until()
+    and @queue() == before.queue()
+    and @is_paused() == before.is_paused()
+    and every run: Moment {
+      @is_running(run) == (before.is_running(run) and run != scheduled)
+    }
+}
+
+// What the controller remembers about a time. The next two definitions say how calls change that.
+pub spec fn Controller.was_paused(self, time: Moment) -> Bool { @paused.was_on(time) }
+pub spec fn Controller.was_busy(self, time: Moment) -> Bool { @busy.was_on(time) }
+
+// The present state counts from `now` onward. The rest of the past is as it was, at every time when
+// an occurrence could still be due.
+pub spec fn Controller.has_recorded(self, now: Moment, before: Controller) -> Bool {
+  every time: Moment {
+    if time >= now {
+      @was_paused(time) == @is_paused() and @was_busy(time) == @has_no_free_place()
+    } else if time >= @earliest_due() {
+      @was_paused(time) == before.was_paused(time) and @was_busy(time) == before.was_busy(time)
+    }
+  }
+}
+
+// If there's a free place now, the job counts as having had one ever since it last did.
+pub spec fn Controller.has_forgiven(self, before: Controller) -> Bool {
+  every time: Moment {
+    is_forgiven = not @has_no_free_place() and before.busy.is_in_current(time)
+    @was_paused(time) == before.was_paused(time)
+      and @was_busy(time) == (before.was_busy(time) and not is_forgiven)
   }
 }
 

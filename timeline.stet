@@ -11,7 +11,11 @@ pub type Timeline { flips: List<Moment> }
 pub Timeline is Json
 pub Timeline is Equal
 
-pub fn Timeline.new() -> Timeline { Timeline { flips: [] } }
+pub fn Timeline.new() -> Timeline {
+  claim not result.is_on() and every at: Moment { not result.was_on(at) }
+
+  Timeline { flips: [] }
+}
 
 pub fn Timeline.is_on(self) -> Bool { @flips.size % 2 == 1 }
 
@@ -21,19 +25,39 @@ pub fn Timeline.was_on(self, at: Moment) -> Bool { @flips_until(at) % 2 == 1 }
 // recorded for later times. Otherwise a period that ended while the clock was years ahead would
 // cover all of those years.
 pub fn Timeline.set(edit self, is_on: Bool, now: Moment) {
+  claim @is_on() == is_on
+  claim every at: Moment {
+    @was_on(at) == if at >= now { is_on } else { (old self).was_on(at) }
+  }
+
   @flips.truncate(@flips_until(now))
   if @is_on() != is_on { @flips.push(now) }
 }
 
 // Erases the period that's still going on, if there is one.
 pub fn Timeline.erase_current(edit self) {
+  claim not @is_on()
+  claim every at: Moment {
+    @was_on(at) == ((old self).was_on(at) and not (old self).is_in_current(at))
+  }
+
   if @is_on() { @flips.truncate(@flips.size - 1) }
 }
 
 // Forgets the periods that had ended by `until`.
 pub fn Timeline.forget_until(edit self, until: Moment) {
+  claim @is_on() == (old self).is_on()
+  claim every at: Moment {
+    if at >= until { @was_on(at) == (old self).was_on(at) }
+  }
+
   passed = @flips_until(until)
   if passed >= 2 { @flips = copy @flips[passed - passed % 2..] }
+}
+
+// Whether `at` is in a period that's still going on.
+pub spec fn Timeline.is_in_current(self, at: Moment) -> Bool {
+  @is_on() and @flips[@flips.size - 1] <= at
 }
 
 fn Timeline.flips_until(self, at: Moment) -> Size { @flips.partition_point(flip => flip <= at) }
