@@ -6,7 +6,7 @@
 
 pub module
 
-part terms
+part terms, proofs/ticking
 
 must only panic explicitly
 
@@ -149,14 +149,7 @@ pub fn Controller.tick<E>(edit self, now: Moment, next: fn(Moment) -> Moment? fa
   claim old @accounted_until() <= @accounted_until() <= max(now, old @accounted_until())
 
   // Nothing is read before its jittered time. A run that was read earlier may start at any `now`.
-  claim if succeeds {
-    every time: Moment {
-      if time > old @accounted_until()
-          and times_reported(result.decisions, time) + @times_waiting(time) > 0 {
-        time + @jitter(time) <= now
-      }
-    }
-  }
+  claim if succeeds { @reads_nothing_early(result.decisions, old self, now) }
 
   // Only jitter, its own or an earlier occurrence's, ever puts off the time when one is due.
   claim if succeeds {
@@ -168,6 +161,13 @@ pub fn Controller.tick<E>(edit self, now: Moment, next: fn(Moment) -> Moment? fa
     every decision in result.decisions { is_allowed(decision, @policy) }
   }
 
+  // The cause that a decision gives is the true one, and an occurrence doesn't get a run of its own
+  // if the policy says to merge or skip it.
+  claim if succeeds { @gives_true_causes(result.decisions, old self, now, next) }
+  claim if succeeds {
+    @queues_only_owed_runs(result.decisions, old self, now, next)
+  }
+
   claim if succeeds {
     @running_count() == old @running_count() + starts(result.decisions)
   }
@@ -176,23 +176,8 @@ pub fn Controller.tick<E>(edit self, now: Moment, next: fn(Moment) -> Moment? fa
     not @is_paused() and @running_count() <= @policy.max_running
   }
 
-  // A run's count grows by one for each occurrence that's reported as merged into it, and in no
-  // other way.
-  claim if succeeds {
-    every id: Moment {
-      extras_started(result.decisions, id) + @extras_waiting(id)
-        == (old self).extras_waiting(id) + merges_into(result.decisions, id)
-    }
-  }
-
-  // An occurrence is only merged into an earlier run, which is waiting or starts in this tick.
-  claim if succeeds {
-    every decision in result.decisions {
-      if decision is :merged(scheduled, _, into) {
-        into < scheduled and @times_waiting(into) + times_started(result.decisions, into) >= 1
-      }
-    }
-  }
+  // The runs' counts agree with the merges that are reported.
+  claim if succeeds { @accounts_for_merges(result.decisions, old self) }
 
   // The queue only grows past its limit by runs that each have a free place.
   claim @keeps_queue_limit(old self)
@@ -225,6 +210,9 @@ pub fn Controller.tick<E>(edit self, now: Moment, next: fn(Moment) -> Moment? fa
   batch = @read_batch(now, next)
   @record(now)
   var decisions = @enter_all(batch.occurrences, now)
+  spec entered = self
+  proof entering_is_not_early(old self, entered, batch.occurrences, decisions, now)
+  proof entering_is_fair(old self, entered, batch.occurrences, decisions, now, next)
 
   // Nothing starts until the backlog is read, or each batch would be merged into a run of its own.
   if batch.next_due is some(due) and due <= now { return Tick { decisions, wake: :now } }
@@ -233,8 +221,11 @@ pub fn Controller.tick<E>(edit self, now: Moment, next: fn(Moment) -> Moment? fa
   @paused.forget_until(@last_due)
   @busy.forget_until(@last_due)
 
-  decisions += @start_runs(@policy.batch_size - decisions.size)
+  started = @start_runs(@policy.batch_size - decisions.size)
   @record(now)
+  proof starting_keeps_accounts(old self, entered, self, decisions, started, now)
+  proof starting_is_fair(old self, entered, self, decisions, started, now, next)
+  decisions += started
   if @can_start() { return Tick { decisions, wake: :now } }
   Tick { decisions, wake: if batch.next_due is some(due) { :at(due) } else { :idle } }
 }
@@ -388,6 +379,7 @@ fn Controller.read_batch<E>(self, now: Moment, next: fn(Moment) -> Moment? fails
 
 fn Controller.enter_all(edit self, occurrences: [Occurrence], now: Moment) -> List<Decision> {
   proved require are_in_order(occurrences, @accounted_until())
+  proved require @is_up_to_date(now) and every occurrence in occurrences { occurrence.due <= now }
   claim identical(self, Controller { ..old self, ledger: @ledger, last_due: @last_due })
   claim @running_count() == old @running_count()
   claim @accounted_until() == end_of(occurrences, old @accounted_until())
@@ -404,13 +396,12 @@ fn Controller.enter_all(edit self, occurrences: [Occurrence], now: Moment) -> Li
       == (old self).times_waiting(time) + times_read(occurrences, time)
   }
 
-  claim every id: Moment {
-    @extras_waiting(id) == (old self).extras_waiting(id) + merges_into(result, id)
+  claim @accounts_for_merges(result, old self)
+  claim every decision in result {
+    any occurrence in occurrences { @has_true_cause(decision, occurrence, now) }
   }
 
-  claim every decision in result {
-    if decision is :merged(scheduled, _, into) { into < scheduled and @times_waiting(into) >= 1 }
-  }
+  claim every occurrence in occurrences { @is_rightly_queued(occurrence, now) }
 
   var decisions = List<Decision>()
   for done, occurrence in occurrences {
@@ -418,6 +409,22 @@ fn Controller.enter_all(edit self, occurrences: [Occurrence], now: Moment) -> Li
     invariant every time: Moment {
       times_reported(decisions, time) + @times_waiting(time)
         == (old self).times_waiting(time) + times_read(occurrences[..done], time)
+    }
+
+    invariant every id: Moment {
+      @extras_waiting(id) == (old self).extras_waiting(id) + merges_into(decisions, id)
+    }
+
+    invariant every decision in decisions {
+      if decision is :merged(scheduled, _, into) { into < scheduled and @times_waiting(into) >= 1 }
+    }
+
+    invariant every decision in decisions {
+      any earlier in occurrences[..done] { @has_true_cause(decision, earlier, now) }
+    }
+
+    invariant every earlier in occurrences[..done] {
+      earlier.scheduled <= @accounted_until() and @is_rightly_queued(earlier, now)
     }
 
     if @enter(occurrence, now) is some(decision) { decisions.push(decision) }
@@ -429,6 +436,7 @@ fn Controller.enter_all(edit self, occurrences: [Occurrence], now: Moment) -> Li
 // Accounts for the next occurrence. If it's left waiting, there's no decision yet.
 fn Controller.enter(edit self, occurrence: Occurrence, now: Moment) -> Decision? {
   require occurrence.scheduled > @accounted_until()
+  proved require @is_up_to_date(now) and occurrence.due <= now
   claim identical(self, Controller { ..old self, ledger: @ledger, last_due: occurrence.due })
   claim @running_count() == old @running_count() and @accounted_until() == occurrence.scheduled
   claim @keeps_queue_limit(old self) and old @queue_front() <= @queue_front()
@@ -450,6 +458,12 @@ fn Controller.enter(edit self, occurrence: Occurrence, now: Moment) -> Decision?
 
   claim if result is some(:merged(scheduled, _, into)) {
     into < scheduled and @times_waiting(into) >= 1
+  }
+
+  claim if result is some(decision) { @has_true_cause(decision, occurrence, now) }
+  claim @is_rightly_queued(occurrence, now)
+  claim every time: Moment {
+    if time <= occurrence.scheduled { @waiting_before(time) == (old self).waiting_before(time) }
   }
 
   Occurrence { scheduled, due } = occurrence
@@ -501,6 +515,8 @@ fn Controller.start_runs(edit self, at_most: Int) -> List<Decision> {
   claim every id: Moment {
     extras_started(result, id) + @extras_waiting(id) == (old self).extras_waiting(id)
   }
+
+  claim every time: Moment { @runs_ahead(result, time) == (old self).waiting_before(time) }
 
   var decisions = List<Decision>()
   while @can_start() and decisions.size < at_most {

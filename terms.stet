@@ -139,6 +139,43 @@ pub spec fn extras_started(decisions: [Decision], id: Moment) -> Int {
   decisions.sum(decision => if decision is :started(run) { extras(run, id) } else { 0 })
 }
 
+// In the tick that led from `before` to this state, a run's count grew by one for each occurrence
+// that's reported as merged into it, and in no other way. Each merge names an earlier run, which is
+// waiting or starts in that tick.
+pub spec fn Controller.accounts_for_merges(
+  self,
+  decisions: [Decision],
+  before: Controller,
+) -> Bool {
+  opaque
+  counts_agree = every id: Moment {
+    extras_started(decisions, id) + @extras_waiting(id)
+      == before.extras_waiting(id) + merges_into(decisions, id)
+  }
+
+  counts_agree and every decision in decisions {
+    if decision is :merged(scheduled, _, into) {
+      into < scheduled and @times_waiting(into) + times_started(decisions, into) >= 1
+    }
+  }
+}
+
+// Each occurrence that the tick read had reached its jittered time.
+pub spec fn Controller.reads_nothing_early(
+  self,
+  decisions: [Decision],
+  before: Controller,
+  now: Moment,
+) -> Bool {
+  opaque
+  every time: Moment {
+    if time > before.accounted_until()
+        and times_reported(decisions, time) + @times_waiting(time) > 0 {
+      time + before.jitter(time) <= now
+    }
+  }
+}
+
 // The queue is within `max_waiting`, or is no longer than it was, or every run in it has a place.
 pub spec fn Controller.keeps_queue_limit(self, before: Controller) -> Bool {
   @waiting_count() <= max(@policy.max_waiting, before.waiting_count())
@@ -176,6 +213,114 @@ pub spec fn is_allowed(decision: Decision, policy: Policy) -> Bool {
     :skipped(_, :downtime) => policy.on_downtime == :skip
     :skipped(_, :full_queue) => policy.on_full_queue == :skip
   }
+}
+
+pub spec fn Decision.cause(self) -> Cause? {
+  match self {
+    :started(_) => none
+    :merged(_, cause, _) | :skipped(_, cause) => cause
+  }
+}
+
+// Whether `cause` is what holds up an occurrence that was due at `due`, and is read at `now` with
+// `ahead` runs in the queue. This follows the table in README.md, and mustn't call `hindrance` or
+// `fate`, which it checks.
+pub spec fn Controller.is_cause(self, cause: Cause, due: Moment, now: Moment, ahead: Int) -> Bool {
+  opaque
+  was_paused = if due >= now { @is_paused() } else { @was_paused(due) }
+  was_busy = if due >= now { @has_no_free_place() } else { @was_busy(due) }
+  is_late = now - due > @policy.grace
+  is_crowded_out = not is_late and @running_count() + ahead >= @policy.max_running
+  is_overlap = not was_paused and (was_busy or is_crowded_out)
+  is_downtime = not was_paused and not was_busy and is_late
+  match cause {
+    :pause => was_paused
+    :overlap => is_overlap
+    :downtime => is_downtime
+    :full_queue => ahead >= @policy.max_waiting
+      and ((was_paused and @policy.on_pause == :wait)
+        or (is_overlap and @policy.on_overlap == :wait)
+        or (is_downtime and @policy.on_downtime == :wait))
+  }
+}
+
+// Whether that occurrence is owed a run of its own: no rule that applies says to skip it, or to
+// merge it when there's a run to merge it into.
+pub spec fn Controller.is_owed_run(self, due: Moment, now: Moment, ahead: Int) -> Bool {
+  opaque
+  every cause: Cause {
+    if @is_cause(cause, due, now, ahead) {
+      not is_allowed(:skipped(due, cause), @policy)
+        and (ahead == 0 or not is_allowed(:merged(due, cause, due), @policy))
+    }
+  }
+}
+
+// In the tick that led from `before` to this state, each merge and skip has the true cause.
+pub spec fn Controller.gives_true_causes<E>(
+  self,
+  decisions: [Decision],
+  before: Controller,
+  now: Moment,
+  next: fn(Moment) -> Moment? fails E,
+) -> Bool {
+  opaque
+  every decision in decisions {
+    time = decision.scheduled()
+    if decision.cause() is some(cause) {
+      before.is_cause(cause, before.due_time(next, time), now, @runs_ahead(decisions, time))
+    }
+  }
+}
+
+// In that tick, each occurrence that got a run of its own was owed one.
+pub spec fn Controller.queues_only_owed_runs<E>(
+  self,
+  decisions: [Decision],
+  before: Controller,
+  now: Moment,
+  next: fn(Moment) -> Moment? fails E,
+) -> Bool {
+  opaque
+  every time: Moment {
+    if time > before.accounted_until()
+        and times_started(decisions, time) + @times_waiting(time) > 0 {
+      before.is_owed_run(before.due_time(next, time), now, @runs_ahead(decisions, time))
+    }
+  }
+}
+
+// How many runs that are scheduled before `time` are waiting, or are started by `decisions`.
+pub spec fn Controller.runs_ahead(self, decisions: [Decision], time: Moment) -> Int {
+  @waiting_before(time) + started_before(decisions, time)
+}
+
+pub spec fn Controller.waiting_before(self, time: Moment) -> Int {
+  @queue().count(run => run.scheduled < time)
+}
+
+pub spec fn started_before(decisions: [Decision], time: Moment) -> Int {
+  decisions.count(decision => decision is :started(run) and run.scheduled < time)
+}
+
+spec fn Controller.is_up_to_date(self, now: Moment) -> Bool {
+  @was_paused(now) == @is_paused() and @was_busy(now) == @has_no_free_place()
+}
+
+spec fn Controller.has_true_cause(
+  self,
+  decision: Decision,
+  occurrence: Occurrence,
+  now: Moment,
+) -> Bool {
+  decision.scheduled() == occurrence.scheduled
+    and decision.cause() is some(cause)
+    and @is_cause(cause, occurrence.due, now, @waiting_before(occurrence.scheduled))
+}
+
+spec fn Controller.is_rightly_queued(self, occurrence: Occurrence, now: Moment) -> Bool {
+  @times_waiting(occurrence.scheduled) == 0
+    or @is_owed_run(occurrence.due, now, @waiting_before(occurrence.scheduled))
 }
 
 spec fn times_read(occurrences: [Occurrence], time: Moment) -> Int {
