@@ -4,8 +4,8 @@ part proofs/lemmas
 
 import ./jitter
 import ./recurring {
-  Controller, Decision, Policy, Run, extras, extras_started, merges_into, starts_in_order,
-  times_ahead, times_reported, times_started,
+  Cause, Controller, Decision, Policy, Run, extras, extras_started, merges_into, starts,
+  starts_in_order, times_ahead, times_reported, times_started,
 }
 
 // Everything that a user can do. Each call has its own time, so the clock may move in any way.
@@ -220,6 +220,54 @@ pub fn tick_on_sound_schedule(edit job: Controller, now: Moment, answers: Map<Mo
     answer = try answers.get(after)
     if answer > after { answer } else { none }
   })
+}
+
+// A job that's free and not paused goes to sleep, and is woken within the grace period. Whatever
+// its policy and its past, the occurrence that it slept for gets a run, which starts at once unless
+// there's a backlog to read first. This knows nothing of causes, so it can't share their mistakes.
+fn wake_on_time<E>(
+  edit job: Controller,
+  now: Moment,
+  woken: Moment,
+  next: fn(Moment) -> Moment? fails E,
+) -> ProofOnly<Bool> {
+  claim if succeeds { result }
+
+  :at(due) = job.tick(now, next).wake else return proof_only(true)
+  is_free = not job.is_paused() and job.running().size < job.policy.max_running
+  is_on_time = due <= woken and woken - due <= job.policy.grace
+  if not is_free or not is_on_time { return proof_only(true) }
+
+  scheduled = next(job.accounted_until()) else return proof_only(false)
+  spec asleep = job
+  prove asleep.waiting_count() == 0 and scheduled > asleep.accounted_until()
+  prove asleep.due_time(next, scheduled) == due
+  prove every cause: Cause { not asleep.is_cause(cause, due, woken, 0) }
+
+  tick = job.tick(woken, next)
+  prove every time: Moment {
+    if time < scheduled {
+      times_reported(tick.decisions, time) + job.times_waiting(time) == 0
+    }
+  }
+
+  proof first_gets_run(asleep, job, tick.decisions, scheduled, woken, next)
+  prove job.accounted_until() > asleep.accounted_until()
+  prove job.accounted_until() >= scheduled
+  prove times_reported(tick.decisions, scheduled) + job.times_waiting(scheduled) == 1
+  proof_only(
+    times_started(tick.decisions, scheduled) == 1
+      or (tick.wake is :now and job.times_waiting(scheduled) == 1)
+  )
+}
+
+pub fn wake_on_any_schedule(
+  edit job: Controller,
+  now: Moment,
+  woken: Moment,
+  answers: Map<Moment, Answer>,
+) {
+  _ = wake_on_time(edit job, now, woken, after => look_up(answers, after))
 }
 
 pub proof fn restoring_gives_what_was_saved(job: Controller) {

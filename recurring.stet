@@ -147,6 +147,9 @@ pub fn Controller.tick<E>(edit self, now: Moment, next: fn(Moment) -> Moment? fa
   }
 
   claim old @accounted_until() <= @accounted_until() <= max(now, old @accounted_until())
+  claim if succeeds and @accounted_until() > old @accounted_until() {
+    times_reported(result.decisions, @accounted_until()) + @times_waiting(@accounted_until()) >= 1
+  }
 
   // Nothing is read before its jittered time. A run that was read earlier may start at any `now`.
   claim if succeeds { @reads_nothing_early(result.decisions, old self, now) }
@@ -170,6 +173,12 @@ pub fn Controller.tick<E>(edit self, now: Moment, next: fn(Moment) -> Moment? fa
 
   claim if succeeds {
     @running_count() == old @running_count() + starts(result.decisions)
+  }
+
+  claim if succeeds {
+    every id: Moment {
+      @is_running(id) == ((old self).is_running(id) or times_started(result.decisions, id) > 0)
+    }
   }
 
   claim if succeeds and starts(result.decisions) > 0 {
@@ -295,6 +304,9 @@ pub fn Controller.waiting(self) -> List<Run> {
 
 // The runs that have started and haven't ended, oldest first.
 pub fn Controller.running(self) -> List<Run> {
+  claim result.size == @running_count()
+  claim every id: Moment { @is_running(id) == result.any(run => run.scheduled == id) }
+
   @ledger.running.values().sorted_by(run => run.scheduled)
 }
 
@@ -381,7 +393,7 @@ fn Controller.enter_all(edit self, occurrences: [Occurrence], now: Moment) -> Li
   proved require are_in_order(occurrences, @accounted_until())
   proved require @is_up_to_date(now) and every occurrence in occurrences { occurrence.due <= now }
   claim identical(self, Controller { ..old self, ledger: @ledger, last_due: @last_due })
-  claim @running_count() == old @running_count()
+  claim identical(@ledger.running, old @ledger.running)
   claim @accounted_until() == end_of(occurrences, old @accounted_until())
   claim @last_due == (occurrences.last()?.due else old @last_due)
   claim every decision in result { decision.scheduled() <= @accounted_until() }
@@ -438,7 +450,8 @@ fn Controller.enter(edit self, occurrence: Occurrence, now: Moment) -> Decision?
   require occurrence.scheduled > @accounted_until()
   proved require @is_up_to_date(now) and occurrence.due <= now
   claim identical(self, Controller { ..old self, ledger: @ledger, last_due: occurrence.due })
-  claim @running_count() == old @running_count() and @accounted_until() == occurrence.scheduled
+  claim identical(@ledger.running, old @ledger.running)
+  claim @accounted_until() == occurrence.scheduled
   claim @keeps_queue_limit(old self) and old @queue_front() <= @queue_front()
   claim if result is some(decision) {
     decision is not :started(_)
@@ -514,6 +527,10 @@ fn Controller.start_runs(edit self, at_most: Int) -> List<Decision> {
 
   claim every id: Moment {
     extras_started(result, id) + @extras_waiting(id) == (old self).extras_waiting(id)
+  }
+
+  claim every id: Moment {
+    @is_running(id) == ((old self).is_running(id) or times_started(result, id) > 0)
   }
 
   claim every time: Moment { @runs_ahead(result, time) == (old self).waiting_before(time) }
