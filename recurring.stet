@@ -356,7 +356,6 @@ fn Controller.read_batch<E>(self, now: Moment, next: fn(Moment) -> Moment? fails
   loop {
     decreases @policy.batch_size - occurrences.size
     invariant after == end_of(occurrences, @accounted_until())
-    invariant last_due == (occurrences.last()?.due else @last_due)
 
     // The occurrences that have been read, and those still ahead, make up the whole schedule.
     invariant every time: Moment {
@@ -368,10 +367,6 @@ fn Controller.read_batch<E>(self, now: Moment, next: fn(Moment) -> Moment? fails
       if time >= after {
         @due_time(next, time) == @latest_due(next, after, last_due, time)
       }
-    }
-
-    invariant every occurrence in occurrences {
-      occurrence.due == @due_time(next, occurrence.scheduled)
     }
 
     scheduled = next(after) else return Batch { occurrences, next_due: none }

@@ -73,22 +73,13 @@ proof fn first_gets_run<E>(
   claim times_started(decisions, first) == times_reported(decisions, first)
   claim if job.times_waiting(first) > 0 { starts(decisions) == 0 and job.waiting_count() > 0 }
 
-  prove every decision in decisions { decision.scheduled() >= first } by {
-    prove times_reported(decisions, decision.scheduled()) > 0
-  }
+  prove every decision in decisions { decision.scheduled() >= first }
 
   prove every run in job.queue() { run.scheduled >= first } by {
     prove job.times_waiting(run.scheduled) > 0
   }
 
-  prove job.waiting_before(first) == 0
   prove job.runs_ahead(decisions, first) == 0
-  prove every decision in decisions {
-    if decision.scheduled() == first { decision is :started(_) }
-  }
 
   prove if job.times_waiting(first) > 0 { job.queue_front() <= first.micros() }
-  prove if job.times_waiting(first) > 0 {
-    every decision in decisions { decision is not :started(_) }
-  }
 }

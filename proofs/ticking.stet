@@ -138,8 +138,4 @@ proof fn starting_is_fair<E>(
 
   claim after.gives_true_causes(decisions + started, before, now, next)
   claim after.queues_only_owed_runs(decisions + started, before, now, next)
-
-  prove every time: Moment {
-    after.runs_ahead(decisions + started, time) == entered.runs_ahead(decisions, time)
-  }
 }
