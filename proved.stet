@@ -242,6 +242,7 @@ fn wake_on_time<E>(
   spec asleep = job
   prove asleep.waiting_count() == 0 and scheduled > asleep.accounted_until()
   prove asleep.due_time(next, scheduled) == due
+  prove asleep.times_pending(next, scheduled) == 1
   prove every cause: Cause { not asleep.is_cause(cause, due, woken, 0) }
 
   tick = job.tick(woken, next)
@@ -254,6 +255,9 @@ fn wake_on_time<E>(
   proof first_gets_run(asleep, job, tick.decisions, scheduled, woken, next)
   prove job.accounted_until() > asleep.accounted_until()
   prove job.accounted_until() >= scheduled
+  prove times_ahead(next, job.accounted_until(), scheduled) == 0
+
+  // So it has been read, and the lemma leaves it no fate but a run.
   prove times_reported(tick.decisions, scheduled) + job.times_waiting(scheduled) == 1
   proof_only(
     times_started(tick.decisions, scheduled) == 1

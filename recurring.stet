@@ -290,6 +290,8 @@ pub fn Controller.set_policy(edit self, policy: Policy, now: Moment) {
 
 // The delay that's added to an occurrence that's scheduled for this time.
 pub fn Controller.jitter(self, scheduled: Moment) -> Duration {
+  claim result == 0s or 0s < result < @policy.max_jitter
+
   jitter.delay(@seed, @job, scheduled, @policy.max_jitter)
 }
 
