@@ -15,16 +15,22 @@
 1. No occurrence is lost or reported twice: each one that's due is still waiting, or has been
    reported once as started, merged or skipped.
 2. Setting the clock back never brings an occurrence back.
-3. Nothing runs early, while I've paused the job, or beside more runs than I allowed.
-4. Nothing is skipped or merged unless my policy says so.
+3. No occurrence is started, queued, merged or skipped until a tick's `now` has reached its jittered
+   time. Once it's queued it has come due for good, so it may start after the clock has been set back
+   to before that time. Nothing starts while I've paused the job, or beside more runs than I allowed.
+4. Nothing is skipped or merged unless my policy says so for what really held it up. If the job is
+   free and not paused, and I tick when I'm told to, the occurrence that I waited for gets a run.
 5. Saving and restoring changes nothing, and never moves a run to another time.
 6. However long I was away, each call does a bounded amount of work, and catching up takes time in
    proportion to what I missed.
 7. If I call when I'm told to, nothing that could start is left waiting.
+8. A run's count is its own occurrence plus those that were reported as merged into it, so paying by
+   count pays for each once.
+9. Runs start in the order that they were scheduled. The queue only grows past `max_waiting` by runs
+   that each have a free place.
 
 ## Other rules
-- Runs start in the order that they were scheduled. A run that others were merged into keeps the
-  first one's time as its id, and is never dropped.
+- A run that others were merged into keeps the first one's time as its id, and is never dropped.
 - An occurrence that's on time also counts as an overlap if the runs that are waiting ahead of it
   would take every free place. If there's a place for it, it's queued whatever `max_waiting` is.
 - Nothing starts until the whole backlog has been read, so the batch size doesn't change the
@@ -34,7 +40,8 @@
 - Pauses don't nest: one `resume` ends any number of them.
 - Every `now` is taken as the current time. If it's earlier than the last, the job's present state
   counts from then on, in place of the pauses and runs that were recorded for later times.
-- A waiting run may start after the clock has been set back to before its time.
+- Each batch of a backlog is judged by its own tick's `now` and policy. `abandon` forgives the overlap
+  for all that's still unread, even if a tick saw the run unfinished at a later time.
 - The schedule is always asked for what follows the last occurrence that was read. So if it's
   changed, the new schedule's occurrences since then count as missed, or get the rule for the pause
   or the run that they fell in.

@@ -58,7 +58,7 @@ controller inside its own saved state.
 | `Controller.new(job, after, policy, seed)` | Starts with the first occurrence after `after`. The last two are optional. |
 | `tick(now, next)` | Deals with one batch of what's due. `next(t)` gives the first occurrence strictly after `t`, or none. |
 | `finish(scheduled, now)` | Reports that a run has ended. A run's id is its `scheduled` time. |
-| `abandon(scheduled)` | Reports that a run was lost, so the time since the last tick doesn't count as overlapping it. |
+| `abandon(scheduled)` | Reports that a run was lost, so occurrences that no tick has read yet don't count as overlapping it. |
 | `pause(now)`, `resume(now)` | No run starts in between. |
 | `set_policy(policy, now)` | Changes the policy for occurrences that no tick has read yet. |
 | `save()`, `Controller.restore(saved)` | Write and read JSON. A controller can also be a field of your own `Json` type. |
@@ -105,28 +105,61 @@ repeat, you can run them again first. Save after `pause`, `resume` and `set_poli
 ## What's proved
 
 These hold for any schedule function that has no side effects, and for any times, forward or backward.
+A tick *reads* an occurrence when it queues, merges or skips it.
 
-- After any sequence of calls, each occurrence up to `accounted_until()` is either waiting or in
-  exactly one decision, and no other time is.
-- A tick never moves `accounted_until()` back, or forward past `now`. It starts nothing while the job
-  is paused, or beyond `max_running`.
-- An occurrence is merged or skipped only if the policy says so for the cause that's reported.
-- A tick ends if the schedule's calls do, and returns at most `batch_size` decisions. It succeeds on
+After any sequence of calls:
+
+- Each occurrence up to `accounted_until()` is either waiting or in exactly one decision, and no other
+  time is. If the schedule changes between calls, still no time is reported twice.
+- Nothing has been read unless some tick's `now` had reached its jittered time. That's for a fixed
+  `max_jitter`. If it changes, each tick keeps to the one in force. A run that's already waiting may
+  start at any `now`.
+- A run's `count` is one more than the occurrences that were reported as merged into it. Each `into`
+  names an earlier run, which is waiting or starts in the tick that reports the merge.
+- Runs have started in the order that they were scheduled, and ahead of all that are still waiting.
+
+In each tick:
+
+- The cause that's given for a merge or a skip is the true one, and the policy asks for that outcome.
+  An occurrence only gets a run of its own if the policy doesn't say to skip or merge it. Causes are
+  judged by the controller's record of pauses and runs, and what each call does to that is proved too.
+- If a job is free and not paused, and your next call is a tick at the time that you were told or up
+  to `grace` later, the occurrence that you waited for gets a run. It starts in that tick, or else
+  it's waiting and `wake` is `:now`.
+- The queue only grows past `max_waiting` by runs that each have a free place.
+- Nothing starts while the job is paused, or beyond `max_running`. What starts is added to `running()`.
+- `accounted_until()` never moves back, or forward past `now`.
+- The tick ends if the schedule's calls do, and returns at most `batch_size` decisions. It succeeds on
   any schedule that moves forward, and if it fails, it changes nothing.
 - If `wake` is `:now`, the tick made a decision or read an occurrence.
 - Unless `wake` is `:now`, no waiting run could start, and the next occurrence is due at exactly the
-  time given, which is in the future, or the schedule has ended.
+  time given, which is in the future, or the schedule has ended. Only jitter puts off a due time.
+
+Of the other calls:
+
 - `finish` and `abandon` end just the run that's named, and fail exactly when it isn't running.
+  They leave the queue alone, and so do `pause`, `resume` and `set_policy`.
 - Restoring a save gives an equal controller. The delay is within `max_jitter`, and given that, it
   depends only on the seed, the job's name and the scheduled time.
 
+The proofs stop at the controller. They don't cover your saving before you act, a return to an older
+save, or the demos. The claims are in recurring.stet and proved.stet, and terms.stet defines their
+words.
+
 ## What's only tested
 
-- Which cause an occurrence gets, what `run.count` and `into` say, the order of runs, the queue's
-  limit, and that a run waits out its jitter. These are compared with a slow model, on random calls,
-  clock steps, restores and batch sizes.
+- What `run.latest` says, the order of `running()`, and that the batch size doesn't change the
+  decisions. These, and all that a tick returns, are compared with a slow model. Its histories have
+  clock steps, restores, pauses, completions and new policies, jitter and schedules, also between the
+  batches of one backlog, and schedules that end.
+- That a tick calls the schedule at most `batch_size + 1` times, and that catch-up takes linear time.
+  A year of missed seconds, 31 million, takes about a second.
 - That jitter is evenly spread, and that its formula doesn't change.
-- That catch-up takes linear time. A year of missed seconds, 31 million, takes about a second.
-- That the backup demo reports no night twice through crashes and disk faults.
-- That `restore` refuses JSON that's cut short or contradicts itself. There's no checksum, so it
-  accepts an edit that leaves a consistent state.
+- That the backup demo reports no night twice through crashes and disk faults, and that the farm pays
+  for each harvest once, in any order of visits.
+
+## What's checked at run time
+
+- That the schedule moves forward. If it doesn't, the tick fails with `BadSchedule`.
+- That the JSON given to `restore` is whole, and that its runs and times are in order. Refusing such
+  damage is tested. There's no checksum, so it accepts an edit that leaves a consistent state.
