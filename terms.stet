@@ -101,12 +101,11 @@ pub spec fn Controller.has_recorded(self, now: Moment, before: Controller) -> Bo
   }
 }
 
-// If there's a free place now, the job counts as having had one ever since it last did.
+// If there's a free place now, no unread occurrence counts as having found the job busy.
 pub spec fn Controller.has_forgiven(self, before: Controller) -> Bool {
   every time: Moment {
-    is_forgiven = not @has_no_free_place() and before.busy.is_in_current(time)
     @was_paused(time) == before.was_paused(time)
-      and @was_busy(time) == (before.was_busy(time) and not is_forgiven)
+      and @was_busy(time) == (before.was_busy(time) and @has_no_free_place())
   }
 }
 
