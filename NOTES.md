@@ -10,6 +10,10 @@
 - **Is it downtime if a shorter `max_jitter` moves an occurrence into the past?** Here it is, once
   that's more than the grace period ago. So with `on_downtime: :skip`, shortening the jitter while an
   occurrence is waiting it out can skip that one, though no tick was late.
+- **What does `abandon` forgive if `max_running` was lowered below the number of unfinished runs?**
+  Here it's all or nothing, by the limit in force at the call. If the other runs still fill every
+  place, what was missed stays an overlap, even from when the limit was higher. To be exact, the
+  saved form would have to record how many runs were unfinished at each time.
 
 ## Rules that must always hold
 1. No occurrence is lost or reported twice: each one that's due is still waiting, or has been
@@ -40,8 +44,9 @@
 - Pauses don't nest: one `resume` ends any number of them.
 - Every `now` is taken as the current time. If it's earlier than the last, the job's present state
   counts from then on, in place of the pauses and runs that were recorded for later times.
-- Each batch of a backlog is judged by its own tick's `now` and policy. `abandon` forgives the overlap
-  for all that's still unread, even if a tick saw the run unfinished at a later time.
+- Each batch of a backlog is judged by its own tick's `now` and policy.
+- An `abandon` that leaves a free place forgives the overlap for all that's still unread, even if a
+  tick saw the run unfinished at a later time, or a new schedule puts an occurrence in an earlier run.
 - The schedule is always asked for what follows the last occurrence that was read. So if it's
   changed, the new schedule's occurrences since then count as missed, or get the rule for the pause
   or the run that they fell in.

@@ -99,8 +99,9 @@ to spread a fleet's runs.
 Save after each tick, **before** you act on its decisions, and let only one process use a saved
 controller. Then no decision is made twice. A crash just after the save can lose a tick's decisions
 before you've acted on them, but its started runs are still in `running()`. They hold their places
-until you `abandon` or `finish` them, so do that before the first tick. If the work is safe to
-repeat, you can run them again first. Save after `pause`, `resume` and `set_policy` too.
+until you report them, so `abandon` them before any other call. Do that even if you then repeat their
+work: `finish` says that a run lasted until now, so the downtime would get the rule for an overlap.
+Save after `pause`, `resume` and `set_policy` too.
 
 ## What's proved
 

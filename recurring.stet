@@ -257,7 +257,10 @@ pub fn Controller.abandon(edit self, scheduled: Moment) fails NotRunning {
   claim if succeeds { @has_forgiven(old self) }
 
   if not @ledger.finish(scheduled) { fail NotRunning { scheduled } }
-  if not @is_busy() { @busy.erase_current() }
+
+  // No run starts until all that's due has been read, so this one held a place whenever an unread
+  // occurrence found the job busy, even if another call has ended that period since.
+  if not @is_busy() { @busy = Timeline.new() }
 }
 
 // Stops runs from starting until `resume`. Those that have started carry on. Pausing a job that's

@@ -34,16 +34,6 @@ pub fn Timeline.set(edit self, is_on: Bool, now: Moment) {
   if @is_on() != is_on { @flips.push(now) }
 }
 
-// Erases the period that's still going on, if there is one.
-pub fn Timeline.erase_current(edit self) {
-  claim not @is_on()
-  claim every at: Moment {
-    @was_on(at) == ((old self).was_on(at) and not (old self).is_in_current(at))
-  }
-
-  if @is_on() { @flips.truncate(@flips.size - 1) }
-}
-
 // Forgets the periods that had ended by `until`.
 pub fn Timeline.forget_until(edit self, until: Moment) {
   claim @is_on() == (old self).is_on()
@@ -53,11 +43,6 @@ pub fn Timeline.forget_until(edit self, until: Moment) {
 
   passed = @flips_until(until)
   if passed >= 2 { @flips = copy @flips[passed - passed % 2..] }
-}
-
-// Whether `at` is in a period that's still going on.
-pub spec fn Timeline.is_in_current(self, at: Moment) -> Bool {
-  @is_on() and @flips[@flips.size - 1] <= at
 }
 
 fn Timeline.flips_until(self, at: Moment) -> Size { @flips.partition_point(flip => flip <= at) }

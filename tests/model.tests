@@ -148,12 +148,10 @@ fn Model.rule_at(self, due: Moment, now: Moment) -> (Cause, Rule)? {
   none
 }
 
-// The job is taken never to have been busy since it was last free.
+// If there's a free place, the job is taken never to have been busy.
 fn Model.forgive_overlap(edit self) {
-  for i in reverse 0..@history.size {
-    if @is_busy() or not @history[i].is_busy { return }
-    @history[i].is_busy = false
-  }
+  if @is_busy() { return }
+  for edit state in @history { state.is_busy = false }
 }
 
 fn summary(run: [Moment]) -> Run {
