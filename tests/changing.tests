@@ -36,10 +36,19 @@ test "an occurrence that less jitter moves into a past pause gets the rule for a
   expect tick_at(edit job, 13) == "skip 10 (pause)"
 }
 
-test "an occurrence that less jitter moves back past the grace period counts as missed" {
+test "an occurrence that less jitter moves back past the grace period still runs" {
   policy = Policy { on_downtime: :skip }
   var job = delayed(policy)
   expect tick_at(edit job, 13) == ""
   job.set_policy(policy, minute(13))
-  expect tick_at(edit job, 13) == "skip 10 (downtime)"
+  expect tick_at(edit job, 13) == "start 10"
+}
+
+test "so does one that more jitter moves back" {
+  policy = Policy { on_downtime: :skip, max_jitter: 7m }
+  var job = Controller.new("backup", after: minute(0), policy: policy, seed: 4)
+  expect tick_at(edit job, 14) == ""
+  job.set_policy(Policy { ..policy, max_jitter: 9m }, minute(14))
+  expect job.jitter(minute(10)) < 1m
+  expect tick_at(edit job, 14) == "start 10"
 }
