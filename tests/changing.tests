@@ -52,3 +52,37 @@ test "so does one that more jitter moves back" {
   expect job.jitter(minute(10)) < 1m
   expect tick_at(edit job, 14) == "start 10"
 }
+
+type Window = Int where 0 <= it <= 60
+type Batch = Int where 1 <= it <= 3
+
+// The caller sleeps until it's told to tick, or for `nap` minutes if that's sooner. Then it sets
+// each of the `windows` as `max_jitter`, and ticks.
+data Visit { nap: Window, windows: List<Window>, restarts: Bool }
+
+test "a caller who's never late has no downtime, however the jitter changes" (
+  seed: u64,
+  batch_size: Batch,
+  visits: List<Visit>,
+) {
+  policy = Policy { on_downtime: :skip, grace: 0s, max_jitter: 1h, batch_size }
+  var job = Controller.new("backup", after: minute(0), policy: policy, seed: seed)
+  var now = minute(0), wake = minute(0)
+  for visit in visits {
+    now = min(wake, now + visit.nap * 1m)
+    for window in visit.windows {
+      job.set_policy(Policy { ..policy, max_jitter: window * 1m }, now)
+    }
+
+    loop {
+      if visit.restarts { job = Controller.restore(job.save()) }
+      tick = job.tick(now, every_ten)
+      expect not tick.decisions.any(decision => decision is :skipped(_, _))
+      for run in job.running() { job.finish(run.scheduled, now) }
+      if tick.wake is :at(time) and tick.decisions.is_empty() {
+        wake = time
+        break
+      }
+    }
+  }
+}
