@@ -7,9 +7,6 @@
   word, so occurrences that were dealt with at the wrong time don't run again at the right one.
 - **What is downtime, to a value that only sees calls?** Here it's a call that comes more than a
   grace period after an occurrence was due.
-- **Is it downtime if a shorter `max_jitter` moves an occurrence into the past?** Here it is, once
-  that's more than the grace period ago. So with `on_downtime: :skip`, shortening the jitter while an
-  occurrence is waiting it out can skip that one, though no tick was late.
 - **What does `abandon` forgive if `max_running` was lowered below the number of unfinished runs?**
   Here it's all or nothing, by the limit in force at the call. If the other runs still fill every
   place, what was missed stays an overlap, even from when the limit was higher. To be exact, the
@@ -50,8 +47,8 @@
 - The schedule is always asked for what follows the last occurrence that was read. So if it's
   changed, the new schedule's occurrences since then count as missed, or get the rule for the pause
   or the run that they fell in.
-- A tighter policy keeps the runs that are waiting or unfinished. A new `max_jitter` moves the
-  occurrences that haven't been read.
+- A tighter policy keeps the runs that are waiting or unfinished. A new `max_jitter`, longer or shorter,
+  moves the occurrences that haven't been read, and can move one into a past pause or run.
 - A run that fails isn't retried, and one that's never reported as ended never times out.
 - A pause is remembered until a tick has caught up and read an occurrence that was due after it. So
   the state grows with the pauses since the last occurrence, even once the schedule has ended.

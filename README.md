@@ -92,7 +92,9 @@ there's none) or `:skip`. If several rules fit an occurrence, the first in this 
 | `batch_size` | 1000 | The most occurrences that a tick reads, and the most decisions that it returns |
 
 The delay is a hash of the seed, the job's name and the scheduled time. Give each machine its own seed
-to spread a fleet's runs.
+to spread a fleet's runs. A new `max_jitter` can move an occurrence into the past. So until a tick has
+caught up after the change, an occurrence is only late once the old `max_jitter` and `grace` have
+passed too.
 
 ## Crashes
 
@@ -153,6 +155,7 @@ words.
   decisions. These, and all that a tick returns, are compared with a slow model. Its histories have
   clock steps, restores, pauses, completions and new policies, jitter and schedules, also between the
   batches of one backlog, and schedules that end.
+- That changing `max_jitter` causes no downtime for a caller who ticks on time.
 - That a tick calls the schedule at most `batch_size + 1` times, and that catch-up takes linear time.
   A year of missed seconds, 31 million, takes about a second.
 - That jitter is evenly spread, and that its formula doesn't change.

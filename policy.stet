@@ -26,7 +26,8 @@ pub data Policy {
   // For an occurrence that falls while no more runs may start.
   on_overlap: Rule = :merge,
 
-  // For an occurrence that no tick reads until more than `grace` after it was due.
+  // For an occurrence that no tick reads until more than `grace` after it was due. If
+  // `max_jitter` has just changed, the old one's window has to have passed by that much too.
   on_downtime: Rule = :merge,
   grace: Leeway = 1m,
 

@@ -243,7 +243,7 @@ fn wake_on_time<E>(
   prove asleep.waiting_count() == 0 and scheduled > asleep.accounted_until()
   prove asleep.due_time(next, scheduled) == due
   prove asleep.times_pending(next, scheduled) == 1
-  prove every cause: Cause { not asleep.is_cause(cause, due, woken, 0) }
+  prove every cause: Cause { not asleep.is_cause(cause, scheduled, due, woken, 0) }
 
   tick = job.tick(woken, next)
   prove every time: Moment {

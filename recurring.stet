@@ -75,6 +75,10 @@ pub type Controller {
   // When the job was paused, and when `max_running` runs were unfinished.
   paused: Timeline,
   busy: Timeline,
+
+  // The longest `max_jitter` that has been replaced since a tick last caught up. The caller may
+  // have been told to sleep for that long after an occurrence, which mustn't then count as missed.
+  former_jitter: Leeway? = none,
 }
 
 // A controller can be a field of the user's own saved state, so that both are saved in one write.
@@ -96,6 +100,7 @@ pub fn Controller.new(
 ) -> Controller {
   claim result.job == job and result.seed == seed and result.policy == policy
   claim result.accounted_until() == after and result.earliest_due() == after
+  claim result.replaced_jitter() == 0s
   claim result.waiting_count() == 0 and result.running_count() == 0 and not result.is_paused()
   claim every time: Moment { not result.was_paused(time) and not result.was_busy(time) }
 
@@ -157,6 +162,11 @@ pub fn Controller.tick<E>(edit self, now: Moment, next: fn(Moment) -> Moment? fa
   // Only jitter, its own or an earlier occurrence's, ever puts off the time when one is due.
   claim if succeeds {
     @earliest_due() == (old self).due_time(next, @accounted_until())
+  }
+
+  // A `max_jitter` that was replaced counts until all that's due has been read, and no longer.
+  claim if succeeds {
+    @replaced_jitter() == if @has_backlog(now, next) { old @replaced_jitter() } else { 0s }
   }
 
   claim if succeeds { result.decisions.size <= @policy.batch_size }
@@ -229,6 +239,7 @@ pub fn Controller.tick<E>(edit self, now: Moment, next: fn(Moment) -> Moment? fa
   // A new schedule or less jitter could make an occurrence due before `now`, but never before this.
   @paused.forget_until(@last_due)
   @busy.forget_until(@last_due)
+  @former_jitter = none
 
   started = @start_runs(@policy.batch_size - decisions.size)
   @record(now)
@@ -285,7 +296,24 @@ pub fn Controller.resume(edit self, now: Moment) {
 // unfinished are kept, even if there are more than the new limits allow.
 pub fn Controller.set_policy(edit self, policy: Policy, now: Moment) {
   claim @is_paused() == (old self).is_paused() and @has_recorded(now, old self)
-  claim identical(self, Controller { ..old self, policy, paused: @paused, busy: @busy })
+  claim identical(self, Controller {
+    ..old self,
+    policy,
+    paused: @paused,
+    busy: @busy,
+    former_jitter: @former_jitter,
+  })
+
+  claim @replaced_jitter()
+    == if policy.max_jitter == old @policy.max_jitter {
+      old @replaced_jitter()
+    } else {
+      max(old @replaced_jitter(), old @policy.max_jitter)
+    }
+
+  if policy.max_jitter != @policy.max_jitter {
+    @former_jitter = max(@former_jitter else 0s, @policy.max_jitter)
+  }
 
   @policy = policy
   @record(now)
@@ -481,7 +509,7 @@ fn Controller.enter(edit self, occurrence: Occurrence, now: Moment) -> Decision?
 
   Occurrence { scheduled, due } = occurrence
   @last_due = due
-  fate = @hindrance(due, now).map(cause => @policy.fate(cause, @ledger.waiting.size))
+  fate = @hindrance(scheduled, due, now).map(cause => @policy.fate(cause, @ledger.waiting.size))
   match fate else :queued {
     :queued => {
       @ledger.enqueue(scheduled)
@@ -496,10 +524,11 @@ fn Controller.enter(edit self, occurrence: Occurrence, now: Moment) -> Decision?
 }
 
 // What kept an occurrence from starting at `due`, if anything did.
-fn Controller.hindrance(self, due: Moment, now: Moment) -> Cause? {
+fn Controller.hindrance(self, scheduled: Moment, due: Moment, now: Moment) -> Cause? {
   if @paused.was_on(due) { return :pause }
   if @busy.was_on(due) { return :overlap }
-  if now - due > @policy.grace { return :downtime }
+  expected_by = max(due, scheduled + (@former_jitter else 0s))
+  if now - expected_by > @policy.grace { return :downtime }
 
   // The runs that are waiting have first claim on the free places.
   if @ledger.running.size + @ledger.waiting.size >= @policy.max_running { return :overlap }

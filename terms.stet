@@ -21,6 +21,19 @@ pub spec fn times_ahead<E>(
 // No unread occurrence is due before this, whatever the schedule or the jitter becomes.
 pub spec fn Controller.earliest_due(self) -> Moment { @last_due }
 
+// The longest `max_jitter` that has been replaced since a tick last caught up, or 0.
+pub spec fn Controller.replaced_jitter(self) -> Duration { @former_jitter else 0s }
+
+// Whether an unread occurrence is due at `now`.
+pub spec fn Controller.has_backlog<E>(
+  self,
+  now: Moment,
+  next: fn(Moment) -> Moment? fails E,
+) -> Bool {
+  answer = next(@accounted_until()) catch _ { none }
+  answer is some(scheduled) and max(scheduled + @jitter(scheduled), @earliest_due()) <= now
+}
+
 // When the unread occurrence at `time` is due: once it and all before it have waited out their
 // jitter.
 pub spec fn Controller.due_time<E>(
@@ -221,14 +234,21 @@ pub spec fn Decision.cause(self) -> Cause? {
   }
 }
 
-// Whether `cause` is what holds up an occurrence that was due at `due`, and is read at `now` with
-// `ahead` runs in the queue. This follows the table in README.md, and mustn't call `hindrance` or
-// `fate`, which it checks.
-pub spec fn Controller.is_cause(self, cause: Cause, due: Moment, now: Moment, ahead: Int) -> Bool {
+// Whether `cause` is what holds up the occurrence at `time`, which was due at `due`, and is read at
+// `now` with `ahead` runs in the queue. This follows the table in README.md, and mustn't call
+// `hindrance` or `fate`, which it checks.
+pub spec fn Controller.is_cause(
+  self,
+  cause: Cause,
+  time: Moment,
+  due: Moment,
+  now: Moment,
+  ahead: Int,
+) -> Bool {
   opaque
   was_paused = if due >= now { @is_paused() } else { @was_paused(due) }
   was_busy = if due >= now { @has_no_free_place() } else { @was_busy(due) }
-  is_late = now - due > @policy.grace
+  is_late = now - due > @policy.grace and now - (time + @replaced_jitter()) > @policy.grace
   is_crowded_out = not is_late and @running_count() + ahead >= @policy.max_running
   is_overlap = not was_paused and (was_busy or is_crowded_out)
   is_downtime = not was_paused and not was_busy and is_late
@@ -245,10 +265,16 @@ pub spec fn Controller.is_cause(self, cause: Cause, due: Moment, now: Moment, ah
 
 // Whether that occurrence is owed a run of its own: no rule that applies says to skip it, or to
 // merge it when there's a run to merge it into.
-pub spec fn Controller.is_owed_run(self, due: Moment, now: Moment, ahead: Int) -> Bool {
+pub spec fn Controller.is_owed_run(
+  self,
+  time: Moment,
+  due: Moment,
+  now: Moment,
+  ahead: Int,
+) -> Bool {
   opaque
   every cause: Cause {
-    if @is_cause(cause, due, now, ahead) {
+    if @is_cause(cause, time, due, now, ahead) {
       not is_allowed(:skipped(due, cause), @policy)
         and (ahead == 0 or not is_allowed(:merged(due, cause, due), @policy))
     }
@@ -267,7 +293,7 @@ pub spec fn Controller.gives_true_causes<E>(
   every decision in decisions {
     time = decision.scheduled()
     if decision.cause() is some(cause) {
-      before.is_cause(cause, before.due_time(next, time), now, @runs_ahead(decisions, time))
+      before.is_cause(cause, time, before.due_time(next, time), now, @runs_ahead(decisions, time))
     }
   }
 }
@@ -284,7 +310,7 @@ pub spec fn Controller.queues_only_owed_runs<E>(
   every time: Moment {
     if time > before.accounted_until()
         and times_started(decisions, time) + @times_waiting(time) > 0 {
-      before.is_owed_run(before.due_time(next, time), now, @runs_ahead(decisions, time))
+      before.is_owed_run(time, before.due_time(next, time), now, @runs_ahead(decisions, time))
     }
   }
 }
@@ -314,12 +340,23 @@ spec fn Controller.has_true_cause(
 ) -> Bool {
   decision.scheduled() == occurrence.scheduled
     and decision.cause() is some(cause)
-    and @is_cause(cause, occurrence.due, now, @waiting_before(occurrence.scheduled))
+    and @is_cause(
+      cause,
+      occurrence.scheduled,
+      occurrence.due,
+      now,
+      @waiting_before(occurrence.scheduled),
+    )
 }
 
 spec fn Controller.is_rightly_queued(self, occurrence: Occurrence, now: Moment) -> Bool {
   @times_waiting(occurrence.scheduled) == 0
-    or @is_owed_run(occurrence.due, now, @waiting_before(occurrence.scheduled))
+    or @is_owed_run(
+      occurrence.scheduled,
+      occurrence.due,
+      now,
+      @waiting_before(occurrence.scheduled),
+    )
 }
 
 spec fn times_read(occurrences: [Occurrence], time: Moment) -> Int {

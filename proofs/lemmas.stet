@@ -65,7 +65,7 @@ proof fn first_gets_run<E>(
 
   require job.gives_true_causes(decisions, before, now, next)
   require every cause: Cause {
-    not before.is_cause(cause, before.due_time(next, first), now, 0)
+    not before.is_cause(cause, first, before.due_time(next, first), now, 0)
   }
 
   require starts_in_order(decisions, before.queue_front(), job.queue_front())

@@ -52,6 +52,7 @@ proof fn starting_keeps_accounts(
 // The two states would judge any occurrence that's due by `now` in the same way.
 spec fn Controller.judges_like(self, before: Controller, now: Moment) -> Bool {
   @policy == before.policy
+    and @replaced_jitter() == before.replaced_jitter()
     and @running_count() == before.running_count()
     and @is_paused() == before.is_paused()
     and every time: Moment {
@@ -61,13 +62,30 @@ spec fn Controller.judges_like(self, before: Controller, now: Moment) -> Bool {
     }
 }
 
-proof fn judged_alike(a: Controller, b: Controller, due: Moment, now: Moment, ahead: Int) {
+proof fn judged_alike(
+  a: Controller,
+  b: Controller,
+  occurrence: Occurrence,
+  now: Moment,
+  ahead: Int,
+) {
   require a.judges_like(b, now)
-  claim every cause: Cause {
-    a.is_cause(cause, due, now, ahead) == b.is_cause(cause, due, now, ahead)
-  }
+  claim agree_on(a, b, occurrence, now, ahead)
+}
 
-  claim a.is_owed_run(due, now, ahead) == b.is_owed_run(due, now, ahead)
+spec fn agree_on(
+  a: Controller,
+  b: Controller,
+  occurrence: Occurrence,
+  now: Moment,
+  ahead: Int,
+) -> Bool {
+  time = occurrence.scheduled
+  due = occurrence.due
+  a.is_owed_run(time, due, now, ahead) == b.is_owed_run(time, due, now, ahead)
+    and every cause: Cause {
+      a.is_cause(cause, time, due, now, ahead) == b.is_cause(cause, time, due, now, ahead)
+    }
 }
 
 // Reading a batch gives each of its occurrences the right fate.
@@ -103,14 +121,9 @@ proof fn entering_is_fair<E>(
   }
 
   prove every occurrence in occurrences {
-    every cause: Cause {
-      after.is_cause(cause, occurrence.due, now, after.waiting_before(occurrence.scheduled))
-        == before.is_cause(cause, occurrence.due, now, after.waiting_before(occurrence.scheduled))
-    }
-      and after.is_owed_run(occurrence.due, now, after.waiting_before(occurrence.scheduled))
-        == before.is_owed_run(occurrence.due, now, after.waiting_before(occurrence.scheduled))
+    agree_on(after, before, occurrence, now, after.waiting_before(occurrence.scheduled))
   } by {
-    judged_alike(after, before, occurrence.due, now, after.waiting_before(occurrence.scheduled))
+    judged_alike(after, before, occurrence, now, after.waiting_before(occurrence.scheduled))
   }
 }
 

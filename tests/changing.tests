@@ -53,6 +53,22 @@ test "so does one that more jitter moves back" {
   expect tick_at(edit job, 14) == "start 10"
 }
 
+test "real downtime still counts after a change, once the old window has passed too" {
+  policy = Policy { on_downtime: :skip, on_overlap: :wait }
+  var job = controller(Policy { ..policy, max_jitter: 15m })
+  job.set_policy(policy, minute(36))
+  expect tick_at(edit job, 36) == "skip 10 (downtime), start 20"
+}
+
+test "the old window is forgotten once a tick has caught up" {
+  policy = Policy { on_downtime: :skip }
+  var job = delayed(policy)
+  job.set_policy(policy, minute(5))
+  expect tick_at(edit job, 5) == ""
+  expect job == controller(policy)
+  expect tick_at(edit job, 13) == "skip 10 (downtime)"
+}
+
 type Window = Int where 0 <= it <= 60
 type Batch = Int where 1 <= it <= 3
 

@@ -79,6 +79,9 @@ type Model {
   running: List<List<Moment>> = [],
   is_paused: Bool = false,
   history: List<State> = [],
+
+  // Each `max_jitter` that has been replaced since a tick last caught up.
+  old_windows: List<Duration> = [],
 }
 
 // The first occurrence that's yet to be read, and when it's due. Its jitter is taken from a
@@ -106,7 +109,7 @@ fn Model.tick(edit self, now: Moment, limit: Int) -> Tick {
     if entered == limit { return Tick { decisions, wake: :now } }
     entered += 1
     @last = (scheduled, due)
-    var (cause, rule) = @rule_at(due, now) else {
+    var (cause, rule) = @rule_at(scheduled, due, now) else {
       @waiting.push([scheduled])
       continue
     }
@@ -126,6 +129,7 @@ fn Model.tick(edit self, now: Moment, limit: Int) -> Tick {
     }
   }
 
+  @old_windows.clear()
   while @can_start() and decisions.size < limit {
     run = @waiting.remove(0)
     decisions.push(:started(summary(run)))
@@ -137,13 +141,17 @@ fn Model.tick(edit self, now: Moment, limit: Int) -> Tick {
   Tick { decisions, wake: if @unread() is some((_, due)) { :at(due) } else { :idle } }
 }
 
-fn Model.rule_at(self, due: Moment, now: Moment) -> (Cause, Rule)? {
+fn Model.rule_at(self, scheduled: Moment, due: Moment, now: Moment) -> (Cause, Rule)? {
   if @history.last_where(state => state.since <= due) is some(state) {
     if state.is_paused { return (:pause, @policy.on_pause) }
     if state.is_busy { return (:overlap, @policy.on_overlap) }
   }
 
-  if due + @policy.grace < now { return (:downtime, @policy.on_downtime) }
+  deadlines = [due] + @old_windows.map(window => scheduled + window)
+  if deadlines.all(deadline => deadline + @policy.grace < now) {
+    return (:downtime, @policy.on_downtime)
+  }
+
   if (@running + @waiting).size >= @policy.max_running { return (:overlap, @policy.on_overlap) }
   none
 }
@@ -201,7 +209,9 @@ fn compare(rules: Rules, schedule: Schedule, seed: u64, steps: [Step]) {
         model.remember(now)
       }
       :set_policy(changed) => {
+        window = model.policy.max_jitter
         model.policy = changed.policy()
+        if model.policy.max_jitter != window { model.old_windows.push(window) }
         job.set_policy(model.policy, now)
         model.remember(now)
       }
