@@ -3,8 +3,25 @@
 ## Open questions
 - **What if the jitter is longer than the gap between occurrences?** The spec doesn't say whether
   they may change places. Here they don't: one that would overtake comes due with the one before it.
+  It then overlaps that one. A ten-minute job with an hour of jitter and `on_overlap: :skip` skips
+  half of its runs, however short they are. The alternative is to cap the jitter at the gap.
 - **What if the clock was wrongly far ahead, and is put right?** "Never reopens" is taken at its
   word, so occurrences that were dealt with at the wrong time don't run again at the right one.
+  After one tick that's a year ahead, nothing new runs for a year, unless the user makes a new
+  controller. The alternative is a limit on how far one tick may jump.
+- **What if the clock was wrongly far behind for one call?** Here the present state replaces the
+  record of all later times. So occurrences that no tick had read can run though they fell in a pause,
+  or be skipped for a pause that began after them. The alternative is to keep the record, but then a
+  pause that ended while the clock was far ahead would cover all the time until then.
+- **May a run start before the backlog has been read?** Here it may not, so that the batch size
+  doesn't change the decisions. If a caller ignores `:now`, and more than a batch falls due between
+  its ticks, no run ever starts. The alternative gives each batch a merged run of its own.
+- **Does a new schedule reach into the past?** Here it starts from the last occurrence that was read.
+  So a daily job that's changed to hourly finds up to 23 that it "missed", and a game would pay for
+  them. A schedule can avoid that by returning nothing before the time of the change.
+- **Does "time proportional to the occurrences missed" include saving?** Here it doesn't. Each save
+  holds the whole queue, so working off runs that `:wait` writes 70 MB in all for 1000 of them, and
+  1.1 GB for 4000. The alternative is to save only the changes.
 - **What is downtime, to a value that only sees calls?** Here it's a call that comes more than a
   grace period after an occurrence was due.
 - **What does `abandon` forgive if `max_running` was lowered below the number of unfinished runs?**
@@ -34,9 +51,6 @@
 - A run that others were merged into keeps the first one's time as its id, and is never dropped.
 - An occurrence that's on time also counts as an overlap if the runs that are waiting ahead of it
   would take every free place. If there's a place for it, it's queued whatever `max_waiting` is.
-- Nothing starts until the whole backlog has been read, so the batch size doesn't change the
-  decisions. If a caller ignores `:now`, and more than a batch falls due between its ticks, no run
-  ever starts.
 - A pause or a run includes the moment that it begins, and not the one at which it ends.
 - Pauses don't nest: one `resume` ends any number of them.
 - Every `now` is taken as the current time. If it's earlier than the last, the job's present state
@@ -50,5 +64,6 @@
 - A tighter policy keeps the runs that are waiting or unfinished. A new `max_jitter`, longer or shorter,
   moves the occurrences that haven't been read, and can move one into a past pause or run.
 - A run that fails isn't retried, and one that's never reported as ended never times out.
-- A pause is remembered until a tick has caught up and read an occurrence that was due after it. So
-  the state grows with the pauses since the last occurrence, even once the schedule has ended.
+- A pause, or a time with no free place, is remembered until a tick has caught up and read an
+  occurrence that was due after it. So the state grows with the pauses and runs since the last
+  occurrence, even once the schedule has ended.

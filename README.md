@@ -124,8 +124,9 @@ After any sequence of calls:
 In each tick:
 
 - The cause that's given for a merge or a skip is the true one, and the policy asks for that outcome.
-  An occurrence only gets a run of its own if the policy doesn't say to skip or merge it. Causes are
-  judged by the controller's record of pauses and runs, and what each call does to that is proved too.
+  An occurrence only gets a run of its own if the policy doesn't say to skip it, or to merge it into a
+  run that's waiting. Causes are judged by the controller's record of pauses and runs, and what each
+  call does to that is proved too. NOTES.md says where the record can differ from what happened.
 - If a job is free and not paused, and your next call is a tick at the time that you were told or up
   to `grace` later, the occurrence that you waited for gets a run. It starts in that tick, or else
   it's waiting and `wake` is `:now`.
@@ -151,13 +152,17 @@ words.
 
 ## What's only tested
 
-- What `run.latest` says, the order of `running()`, and that the batch size doesn't change the
-  decisions. These, and all that a tick returns, are compared with a slow model. Its histories have
-  clock steps, restores, pauses, completions and new policies, jitter and schedules, also between the
-  batches of one backlog, and schedules that end.
+- What `run.latest` says, that a merge joins the newest waiting run, the order and the counts in
+  `running()`, and that the batch size doesn't change the decisions. These, and all that a tick
+  returns, are compared with a slow model. Its histories have clock steps, restores, pauses,
+  completions and new policies, jitter and schedules, also between the batches of one backlog, and
+  schedules that end.
+- That the order of your reports after a crash doesn't matter, unless you lower `max_running` below
+  the number of unfinished runs.
 - That changing `max_jitter` causes no downtime for a caller who ticks on time.
 - That a tick calls the schedule at most `batch_size + 1` times, and that catch-up takes linear time.
-  A year of missed seconds, 31 million, takes about a second.
+  A year of missed seconds, 31 million, takes about a second. That leaves out your saves, each of
+  which holds the whole queue.
 - That jitter is evenly spread, and that its formula doesn't change.
 - That the backup demo reports no night twice through crashes and disk faults, and that the farm pays
   for each harvest once, in any order of visits.
@@ -165,5 +170,6 @@ words.
 ## What's checked at run time
 
 - That the schedule moves forward. If it doesn't, the tick fails with `BadSchedule`.
-- That the JSON given to `restore` is whole, and that its runs and times are in order. Refusing such
-  damage is tested. There's no checksum, so it accepts an edit that leaves a consistent state.
+- That the JSON given to `restore` isn't cut short, that its queue and pauses are in order, and that no
+  run is later than `accounted_until()`. Refusing such damage is tested. There's no checksum, so other
+  edits may be accepted, and a policy field that's missing gets its default.

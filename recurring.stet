@@ -115,9 +115,9 @@ pub fn Controller.new(
   }
 }
 
-// Reads what `save` wrote. It fails on text that's malformed or contradicts itself, and on fields
-// that a later version added. Any runs that were unfinished still are, until they're finished or
-// abandoned.
+// Reads what `save` wrote. It fails on text that's malformed or whose queue is out of order, and on
+// fields that a later version added. Any runs that were unfinished still are, until they're
+// finished or abandoned.
 pub fn Controller.restore(saved: [u8]) -> Controller fails json.Error {
   json.decode_saved<Controller>(saved)
 }
@@ -236,7 +236,7 @@ pub fn Controller.tick<E>(edit self, now: Moment, next: fn(Moment) -> Moment? fa
   // Nothing starts until the backlog is read, or each batch would be merged into a run of its own.
   if batch.next_due is some(due) and due <= now { return Tick { decisions, wake: :now } }
 
-  // A new schedule or less jitter could make an occurrence due before `now`, but never before this.
+  // A new schedule or new jitter could make an occurrence due before `now`, but never before this.
   @paused.forget_until(@last_due)
   @busy.forget_until(@last_due)
   @former_jitter = none
