@@ -105,6 +105,20 @@ until you report them, so `abandon` them before any other call. Do that even if 
 work: `finish` says that a run lasted until now, so the downtime would get the rule for an overlap.
 Save after `pause`, `resume` and `set_policy` too.
 
+## A wrong clock, or a new schedule
+
+The controller believes every `now` that it's given.
+
+- **Ahead.** A tick deals with all that's due by then, and none of it runs again once the clock is put
+  right. After catching up to a clock that's a year ahead, nothing new runs for a year, unless you make
+  a new controller.
+- **Behind.** Nothing is reopened, but the job's present state replaces the record of all later times.
+  So after one call that's far behind, occurrences that no tick had read can run though they fell in a
+  pause, or be skipped for a pause that began after them.
+- **A new schedule** is followed from the last occurrence that was read, and not from the time of the
+  change. A daily job that's changed to hourly finds up to 23 occurrences that it "missed", and a game
+  would pay for them. To avoid that, have the schedule return nothing before the time of the change.
+
 ## What's proved
 
 These hold for any schedule function that has no side effects, and for any times, forward or backward.

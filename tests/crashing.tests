@@ -68,7 +68,7 @@ test "a lost run counts as if it had ended at once, whatever is reported before 
         }
       }
       :allow(places) => {
-        // What a limit below the number of unfinished runs should mean is open, in NOTES.md.
+        // Below the number of unfinished runs, the order does matter, as NOTES.md says.
         policy = Policy { ..job.policy, max_running: max(places, job.running().size) }
         job.set_policy(policy, minute(now))
         twin.set_policy(policy, minute(now))
