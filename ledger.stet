@@ -2,32 +2,52 @@
 // and which are unfinished. It knows nothing of clocks or policies.
 
 import json { Json }
+import ./alarms { Alarms }
+import ./policy { Positive }
 
 // One execution of the job. `scheduled` is the time of its own occurrence, which no other run of
 // the job shares, so it also serves as the run's id.
 //
 // It stands for `count` occurrences: its own, and those that were merged into it, of which the last
-// was scheduled for `latest`.
-pub data Run { scheduled: Moment, latest: Moment, count: Int }
+// was scheduled for `latest`. `attempt` is the one that's running, or else the next to start.
+pub data Run { scheduled: Moment, latest: Moment, count: Int, attempt: Positive = 1 }
   where 1 <= count <= (latest - scheduled).micros() + 1
+
+pub Run is Json { omits_defaults = true }
 
 pub type Ledger {
   // Every occurrence up to this time has been entered, and none after it. It never goes back.
   pub readonly read_until: Moment,
   pub readonly waiting: Deque<Run>,
   pub readonly running: Map<Moment, Run>,
+
+  // The runs that are between attempts, and when their retries are due.
+  pub readonly retrying: Map<Moment, Run> = Map(),
+  pub readonly retry_times: Alarms = Alarms.new(),
 }
   claim every i in 1..@waiting.size { @waiting[i - 1].latest < @waiting[i].scheduled },
     "the waiting runs must be in order"
   claim every run in @waiting { run.latest <= @read_until }, "a waiting run must have been read"
+  claim every run in @waiting { run.attempt == 1 }, "a waiting run can't have been tried"
   claim every scheduled, run in @running {
     scheduled == run.scheduled
       and run.latest <= @read_until
       and (@waiting.is_empty() or run.latest < @waiting[0].scheduled)
   },
     "an unfinished run must have been read, and come before the waiting ones"
+  claim every scheduled, run in @retrying {
+    scheduled == run.scheduled
+      and run.latest <= @read_until
+      and (@waiting.is_empty() or run.latest < @waiting[0].scheduled)
+  },
+    "a run that's to be retried must have been read, and come before the waiting ones"
+  claim every scheduled, run in @retrying { run.attempt > 1 and not @running.has(scheduled) },
+    "a run that's to be retried must have been tried, and not be running"
+  claim every scheduled, _ in @retrying { @retry_times.get(scheduled) is not none },
+    "each retry must have a time"
+  claim @retry_times.are_all_in(@retrying), "each retry's time must have a run"
 
-pub Ledger is Json
+pub Ledger is Json { omits_defaults = true }
 pub Ledger is Equal
 
 pub fn Ledger.new(after: Moment) -> Ledger {
@@ -70,7 +90,26 @@ pub fn Ledger.start(edit self) -> Run {
   run
 }
 
-// Returns false if no such run is unfinished.
-pub fn Ledger.finish(edit self, scheduled: Moment) -> Bool {
-  @running.swap_remove(scheduled) is not none
+// Starts the next attempt of a run that's waiting for it.
+pub fn Ledger.retry(edit self, scheduled: Moment) -> Run {
+  require @retrying.has(scheduled)
+
+  run = @retrying.swap_remove(scheduled) else panic("the run is waiting for a retry")
+  @retry_times.set(scheduled, none)
+  @running[scheduled] = run
+  run
 }
+
+// Ends a run's attempt. That ends the run too, unless there's a time for a retry.
+pub fn Ledger.stop(edit self, scheduled: Moment, retry_at: Moment?) {
+  require @running.get(scheduled) is some(run)
+    and (retry_at is none or run.attempt < Int.max_value())
+
+  run = @running.swap_remove(scheduled) else panic("the run is running")
+  if retry_at is none { return }
+  @retrying[scheduled] = Run { ..run, attempt: run.attempt + 1 }
+  @retry_times.set(scheduled, retry_at)
+}
+
+// How many places are taken. A run keeps its place between attempts.
+pub fn Ledger.unfinished(self) -> Int { @running.size + @retrying.size }

@@ -43,6 +43,12 @@ pub data Policy {
 
   // The most occurrences that one tick reads, and the most decisions that it returns.
   batch_size: Positive = 1000,
+
+  // How many times a run may be tried. A retry is due `first_wait` after the failure, doubled for
+  // each earlier attempt, and at most `longest_wait` after it.
+  max_attempts: Positive = 1,
+  first_wait: Leeway = 1m,
+  longest_wait: Leeway = 1h,
 }
 
 // What becomes of an occurrence as it's read.
@@ -57,6 +63,12 @@ internal fn Policy.fate(self, cause: Cause, waiting: Size) -> Fate {
     :merge => if waiting == 0 { :queued } else { :merged(deciding) }
     :wait => :queued
   }
+}
+
+// How long a run waits for its retry, once this attempt has failed.
+internal fn Policy.wait_after(self, attempt: Positive) -> Duration {
+  // 60 doublings take even a microsecond to the longest Duration, where multiplying stops.
+  min(@first_wait * (1 << min(attempt - 1, 60)), @longest_wait)
 }
 
 fn Policy.rule_for(self, cause: Cause) -> Rule {

@@ -2,7 +2,7 @@
 //
 // A Controller is a plain value that reads no clock and runs nothing. Call `tick` with the time and
 // the job's schedule, save the controller, start the runs that it returned, and report the end of
-// each with `finish`.
+// each with `finish` or `report_failure`.
 
 pub module
 
@@ -11,6 +11,7 @@ part terms, proofs/ticking
 must only panic explicitly
 
 import json { Json }
+import ./alarms { sooner }
 import ./jitter
 import ./ledger { Ledger }
 import ./policy as policies
@@ -25,16 +26,24 @@ pub type Leeway = policies.Leeway
 pub type Cause = policies.Cause
 pub type Run = ledger.Run
 
-// What became of one occurrence. Only `started` asks the caller to do anything.
+// What follows an attempt that has failed.
+pub type AfterFailure = retry(due: Moment) | given_up
+
+// A run that's waiting for its next attempt, which is `run.attempt`.
+pub data Retry { run: Run, due: Moment }
+
+// What became of one occurrence, or of a run that has started. `started` and `retried` ask the
+// caller to do the work.
 pub type Decision =
   | started(Run)
   | merged(scheduled: Moment, cause: Cause, into: Moment)  // `into` is a run that starts later.
   | skipped(scheduled: Moment, cause: Cause)
+  | retried(Run)
 
-// The occurrence that a decision is about.
+// The occurrence or the run that a decision is about.
 pub fn Decision.scheduled(self) -> Moment {
   match self {
-    :started(run) => run.scheduled
+    :started(run) | :retried(run) => run.scheduled
     :merged(scheduled, _, _) | :skipped(scheduled, _) => scheduled
   }
 }
@@ -42,8 +51,8 @@ pub fn Decision.scheduled(self) -> Moment {
 // When to call `tick` again. Also call it after anything else that changes the controller.
 pub type Wake =
   | now         // The batch was full, and there's more to do.
-  | at(Moment)  // The next occurrence comes due then.
-  | idle        // The schedule has ended.
+  | at(Moment)  // The next occurrence comes due then, or a retry that could start.
+  | idle        // There's neither, and the schedule has ended.
 
 pub data Tick { decisions: List<Decision>, wake: Wake }
 
@@ -56,11 +65,13 @@ BadSchedule is Shown {
   }
 }
 
-// The run has ended already, or was never started.
-pub data NotRunning { scheduled: Moment }
+// The attempt has ended already, or was never started.
+pub data NotRunning { scheduled: Moment, attempt: Int = 1 }
 
 NotRunning is Shown {
-  fn text(self) -> Text { "the run scheduled for {@scheduled} isn't running" }
+  fn text(self) -> Text {
+    "attempt {@attempt} of the run scheduled for {@scheduled} isn't running"
+  }
 }
 
 pub type Controller {
@@ -125,8 +136,8 @@ pub fn Controller.restore(saved: [u8]) -> Controller fails json.Error {
 // Returns the whole state as JSON. Store it durably before acting on a tick's decisions.
 pub fn Controller.save(self) -> Text { json.encode(self) }
 
-// Deals with one batch of the occurrences that are due at `now`, and starts the runs that may
-// start.
+// Deals with one batch of the occurrences that are due at `now`, and starts the retries and
+// then the runs that may start.
 //
 // `next` returns the first occurrence strictly after the time that it's given, or none if there are
 // no more. If it fails, or returns a time that isn't later, the tick fails and changes nothing.
@@ -241,33 +252,49 @@ pub fn Controller.tick<E>(edit self, now: Moment, next: fn(Moment) -> Moment? fa
   @busy.forget_until(@last_due)
   @former_jitter = none
 
+  decisions += @start_retries(now, @policy.batch_size - decisions.size)
   started = @start_runs(@policy.batch_size - decisions.size)
   @record(now)
   proof starting_keeps_accounts(old self, entered, self, decisions, started, now)
   proof starting_is_fair(old self, entered, self, decisions, started, now, next)
   decisions += started
-  if @can_start() { return Tick { decisions, wake: :now } }
-  Tick { decisions, wake: if batch.next_due is some(due) { :at(due) } else { :idle } }
+  Tick { decisions, wake: @wake(batch.next_due, now) }
 }
 
-// Reports that a run ended at `now`, whether or not its work succeeded.
-pub fn Controller.finish(edit self, scheduled: Moment, now: Moment) fails NotRunning {
+// Reports that an attempt ended at `now`, and that its run needs no other.
+pub fn Controller.finish(edit self, scheduled: Moment, now: Moment, attempt: Int = 1)
+    fails NotRunning {
   claim fails == not (old self).is_running(scheduled)
   claim if fails { identical(self, old self) } else { @has_ended_only(scheduled, old self) }
   claim if succeeds { @has_recorded(now, old self) }
 
-  if not @ledger.finish(scheduled) { fail NotRunning { scheduled } }
+  _ = @running_attempt(scheduled, attempt)
+  @ledger.stop(scheduled, retry_at: none)
   @record(now)
+}
+
+// Reports that an attempt failed at `now`, and returns whether and when its run is to be retried.
+pub fn Controller.report_failure(
+  edit self,
+  scheduled: Moment,
+  now: Moment,
+  attempt: Int = 1,
+) -> ignorable AfterFailure fails NotRunning {
+  run = @running_attempt(scheduled, attempt)
+  outcome = @fail_attempt(run, now + @policy.wait_after(run.attempt))
+  @record(now)
+  outcome
 }
 
 // Reports that a run ended at an unknown time, as in a crash. Unlike `finish`, this doesn't make
 // the occurrences that no tick has read yet count as overlapping it. The run isn't started again.
-pub fn Controller.abandon(edit self, scheduled: Moment) fails NotRunning {
+pub fn Controller.abandon(edit self, scheduled: Moment, attempt: Int = 1) fails NotRunning {
   claim fails == not (old self).is_running(scheduled)
   claim if fails { identical(self, old self) } else { @has_ended_only(scheduled, old self) }
   claim if succeeds { @has_forgiven(old self) }
 
-  if not @ledger.finish(scheduled) { fail NotRunning { scheduled } }
+  _ = @running_attempt(scheduled, attempt)
+  @ledger.stop(scheduled, retry_at: none)
 
   // No run starts until all that's due has been read, so this one held a place whenever an unread
   // occurrence found the job busy, even if another call has ended that period since.
@@ -335,12 +362,20 @@ pub fn Controller.waiting(self) -> List<Run> {
   @ledger.waiting.map(run => run)
 }
 
-// The runs that have started and haven't ended, oldest first.
+// The runs that have an attempt running, oldest first.
 pub fn Controller.running(self) -> List<Run> {
   claim result.size == @running_count()
   claim every id: Moment { @is_running(id) == result.any(run => run.scheduled == id) }
 
   @ledger.running.values().sorted_by(run => run.scheduled)
+}
+
+// The runs that are waiting for a retry, oldest first.
+pub fn Controller.retrying(self) -> List<Retry> {
+  @ledger.retrying.values().sorted_by(run => run.scheduled).map(run => {
+    due = @ledger.retry_times.get(run.scheduled) else panic("each retry has a time")
+    Retry { run, due }
+  })
 }
 
 // The time of the latest occurrence that has been dealt with, or at first the `after` of `new`.
@@ -531,8 +566,17 @@ fn Controller.hindrance(self, scheduled: Moment, due: Moment, now: Moment) -> Ca
   if now - expected_by > @policy.grace { return :downtime }
 
   // The runs that are waiting have first claim on the free places.
-  if @ledger.running.size + @ledger.waiting.size >= @policy.max_running { return :overlap }
+  if @ledger.unfinished() + @ledger.waiting.size >= @policy.max_running { return :overlap }
   none
+}
+
+fn Controller.start_retries(edit self, now: Moment, at_most: Int) -> List<Decision> {
+  var decisions = List<Decision>()
+  for alarm in @ledger.retry_times.due(now, min(at_most, @room_for_retries())) {
+    decisions.push(:retried(@ledger.retry(alarm.id)))
+  }
+
+  decisions
 }
 
 fn Controller.start_runs(edit self, at_most: Int) -> List<Decision> {
@@ -575,13 +619,44 @@ fn Controller.start_runs(edit self, at_most: Int) -> List<Decision> {
   decisions
 }
 
+// When a tick that has read the backlog asks for the next.
+fn Controller.wake(self, next_due: Moment?, now: Moment) -> Wake {
+  if @can_start() { return :now }
+  next_retry = if @room_for_retries() > 0 { @ledger.retry_times.earliest() } else { none }
+  time = sooner(next_due, next_retry) else return :idle
+  if time <= now { :now } else { :at(time) }
+}
+
+fn Controller.running_attempt(self, scheduled: Moment, attempt: Int) -> Run fails NotRunning {
+  if @ledger.running.get(scheduled) is some(run) and run.attempt == attempt { return run }
+  fail NotRunning { scheduled, attempt }
+}
+
+// Ends a running attempt, and has a retry wait until `due` if the policy allows one.
+fn Controller.fail_attempt(edit self, run: Run, due: Moment) -> AfterFailure {
+  require @ledger.running.get(run.scheduled) == run
+
+  if run.attempt >= @policy.max_attempts {
+    @ledger.stop(run.scheduled, retry_at: none)
+    return :given_up
+  }
+
+  @ledger.stop(run.scheduled, retry_at: due)
+  :retry(due)
+}
+
 // Brings the history up to date with the present state.
 fn Controller.record(edit self, now: Moment) {
   @paused.set(@is_paused(), now)
   @busy.set(@is_busy(), now)
 }
 
-fn Controller.is_busy(self) -> Bool { @ledger.running.size >= @policy.max_running }
+fn Controller.is_busy(self) -> Bool { @ledger.unfinished() >= @policy.max_running }
+
+// A retry has its place already, but the limit may have been lowered since it took it.
+fn Controller.room_for_retries(self) -> Int {
+  if @is_paused() { 0 } else { @policy.max_running - @ledger.running.size }
+}
 
 fn Controller.can_start(self) -> Bool {
   not @ledger.waiting.is_empty() and not @is_paused() and not @is_busy()

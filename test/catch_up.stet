@@ -27,6 +27,7 @@ fn catch_up(edit job: Controller, now: Moment, finishes_runs: Bool = true) -> To
         }
         :merged(_, _, _) => totals.merged += 1
         :skipped(_, _) => totals.skipped += 1
+        :retried(_) => panic("no run has failed")
       }
     }
 

@@ -21,6 +21,7 @@ fn describe(decision: Decision) -> Text {
     :merged(scheduled, cause, into) =>
       "merge {minutes(scheduled)} into {minutes(into)} ({cause.name})"
     :skipped(scheduled, cause) => "skip {minutes(scheduled)} ({cause.name})"
+    :retried(run) => "retry {minutes(run.scheduled)} x{run.count} as attempt {run.attempt}"
   }
 }
 

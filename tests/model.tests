@@ -1,10 +1,13 @@
 // Compares the controller with a slow model, which forgets nothing.
 
 import random
-import recurring { Cause, Controller, Decision, Overflow, Policy, Rule, Run, Tick }
+import recurring {
+  AfterFailure, Cause, Controller, Decision, NotRunning, Overflow, Policy, Retry, Rule, Run, Tick,
+}
 import ./helpers { minute }
 
 type Few = Int where 1 <= it <= 3
+type Attempts = Int where 1 <= it <= 4
 type Minutes = Int where 0 <= it <= 40
 
 // Rules are drawn from small ranges, so that a short test reaches each limit.
@@ -18,6 +21,9 @@ data Rules {
   max_running: Few,
   max_waiting: Few,
   batch_size: Few,
+  max_attempts: Attempts,
+  first_wait: Minutes,
+  longest_wait: Minutes,
 }
 
 fn Rules.policy(self) -> Policy {
@@ -31,6 +37,9 @@ fn Rules.policy(self) -> Policy {
     max_running: @max_running,
     max_waiting: @max_waiting,
     batch_size: @batch_size,
+    max_attempts: @max_attempts,
+    first_wait: @first_wait * 1m,
+    longest_wait: @longest_wait * 1m,
   }
 }
 
@@ -51,6 +60,8 @@ type Call =
   | restart
   | finish(Few)
   | abandon(Few)
+  | report_failure(Few)
+  | misreport(Few, Attempts)
   | pause
   | resume
   | set_policy(Rules)
@@ -66,6 +77,16 @@ data Step { shift: Shift, call: Call, ticks: Ticks }
 
 data State { since: Moment, is_paused: Bool, is_busy: Bool }
 
+// A run that has started and hasn't ended. `attempts` is how many of those have started.
+data Unfinished { occurrences: List<Moment>, attempts: Int, retry_at: Moment? = none }
+
+fn Unfinished.run(self) -> Run {
+  Run {
+    ..summary(@occurrences),
+    attempt: if @retry_at is none { @attempts } else { @attempts + 1 },
+  }
+}
+
 type Model {
   seed: u64,
   policy: Policy,
@@ -76,7 +97,7 @@ type Model {
 
   // A run is the list of its occurrences.
   waiting: List<List<Moment>> = [],
-  running: List<List<Moment>> = [],
+  unfinished: List<Unfinished> = [],
   is_paused: Bool = false,
   history: List<State> = [],
 
@@ -92,7 +113,38 @@ fn Model.unread(self) -> (Moment, Moment)? {
   (scheduled, max(scheduled + fresh.jitter(scheduled), @last.1))
 }
 
-fn Model.is_busy(self) -> Bool { @running.size >= @policy.max_running }
+fn Model.is_busy(self) -> Bool { @unfinished.size >= @policy.max_running }
+
+fn Model.running(self) -> List<Run> {
+  @unfinished.filter(entry => entry.retry_at is none).map(entry => entry.run())
+}
+
+fn Model.retrying(self) -> List<Retry> {
+  @unfinished.filter_map(entry => Retry { run: entry.run(), due: try entry.retry_at })
+}
+
+fn Model.position(self, run: Run) -> Size {
+  @unfinished.find_where(entry => entry.occurrences[0] == run.scheduled) else panic("no such run")
+}
+
+fn Model.retry_time(self, run: Run, now: Moment) -> Moment {
+  var wait: Duration = @policy.first_wait
+  for _ in 1..run.attempt { wait += wait }
+  now + min(wait, @policy.longest_wait)
+}
+
+fn Model.count_failure(edit self, run: Run, due: Moment) -> AfterFailure {
+  at = @position(run)
+  if run.attempt + 1 <= @policy.max_attempts {
+    @unfinished[at].retry_at = due
+    return :retry(due)
+  }
+
+  _ = @unfinished.remove(at)
+  :given_up
+}
+
+fn Model.can_retry(self) -> Bool { not @is_paused and @running().size < @policy.max_running }
 
 fn Model.remember(edit self, now: Moment) {
   @history.retain(state => state.since <= now)
@@ -130,15 +182,26 @@ fn Model.tick(edit self, now: Moment, limit: Int) -> Tick {
   }
 
   @old_windows.clear()
+  for retry in @retrying() {
+    if retry.due <= now and @can_retry() and decisions.size < limit {
+      edit entry = @unfinished[@position(retry.run)]
+      entry = Unfinished { occurrences: entry.occurrences, attempts: entry.attempts + 1 }
+      decisions.push(:retried(entry.run()))
+    }
+  }
+
   while @can_start() and decisions.size < limit {
-    run = @waiting.remove(0)
-    decisions.push(:started(summary(run)))
-    @running.push(run)
+    occurrences = @waiting.remove(0)
+    decisions.push(:started(summary(occurrences)))
+    @unfinished.push(Unfinished { occurrences, attempts: 1 })
   }
 
   @remember(now)
-  if @can_start() { return Tick { decisions, wake: :now } }
-  Tick { decisions, wake: if @unread() is some((_, due)) { :at(due) } else { :idle } }
+  var times = List<Moment>()
+  if @unread() is some((_, due)) { times.push(due) }
+  if @can_retry() { times += @retrying().map(retry => retry.due) }
+  if @can_start() or times.any(time => time <= now) { return Tick { decisions, wake: :now } }
+  Tick { decisions, wake: if times.min() is some(time) { :at(time) } else { :idle } }
 }
 
 fn Model.rule_at(self, scheduled: Moment, due: Moment, now: Moment) -> (Cause, Rule)? {
@@ -152,7 +215,10 @@ fn Model.rule_at(self, scheduled: Moment, due: Moment, now: Moment) -> (Cause, R
     return (:downtime, @policy.on_downtime)
   }
 
-  if (@running + @waiting).size >= @policy.max_running { return (:overlap, @policy.on_overlap) }
+  if @unfinished.size + @waiting.size >= @policy.max_running {
+    return (:overlap, @policy.on_overlap)
+  }
+
   none
 }
 
@@ -187,6 +253,14 @@ fn catch_up(edit job: Controller, now: Moment, schedule: Schedule) -> Tick {
   }
 }
 
+fn expect_refusal(edit job: Controller, scheduled: Moment, attempt: Int, now: Moment) {
+  before = copy job
+  expect job.finish(scheduled, now, attempt) fails NotRunning { .. }
+  expect job.report_failure(scheduled, now, attempt) fails NotRunning { .. }
+  expect job.abandon(scheduled, attempt) fails NotRunning { .. }
+  expect job == before
+}
+
 fn compare(rules: Rules, schedule: Schedule, seed: u64, steps: [Step]) {
   var job = Controller.new("backup", after: minute(0), policy: rules.policy(), seed: seed)
   var model = Model { seed, policy: rules.policy(), schedule }, now = minute(0)
@@ -195,13 +269,25 @@ fn compare(rules: Rules, schedule: Schedule, seed: u64, steps: [Step]) {
     match step.call {
       :nothing => {}
       :restart => job = Controller.restore(job.save())
-      :finish(n) => if n <= model.running.size {
-        job.finish(model.running.remove(n - 1)[0], now)
+      :finish(n) => if model.running().get(n - 1) is some(run) {
+        job.finish(run.scheduled, now, run.attempt)
+        _ = model.unfinished.remove(model.position(run))
         model.remember(now)
       }
-      :abandon(n) => if n <= model.running.size {
-        job.abandon(model.running.remove(n - 1)[0])
+      :abandon(n) => if model.running().get(n - 1) is some(run) {
+        job.abandon(run.scheduled, run.attempt)
+        _ = model.unfinished.remove(model.position(run))
         model.forgive_overlap()
+      }
+      :report_failure(n) => if model.running().get(n - 1) is some(run) {
+        expect job.report_failure(run.scheduled, now, run.attempt)
+          == model.count_failure(run, model.retry_time(run, now))
+        model.remember(now)
+      }
+      :misreport(n, attempt) => if model.unfinished.get(n - 1) is some(entry) {
+        if entry.retry_at is not none or entry.attempts != attempt {
+          expect_refusal(edit job, entry.occurrences[0], attempt, now)
+        }
       }
       :pause | :resume => {
         model.is_paused = step.call is :pause
@@ -231,7 +317,8 @@ fn compare(rules: Rules, schedule: Schedule, seed: u64, steps: [Step]) {
     }
 
     expect job.waiting() == model.waiting.map(run => summary(run))
-    expect job.running() == model.running.map(run => summary(run))
+    expect job.running() == model.running()
+    expect job.retrying() == model.retrying()
     expect job.is_paused() == model.is_paused
     expect job.accounted_until() == model.last.0
   }
@@ -257,6 +344,9 @@ test "any two calls may come between the batches of one backlog" {
     max_running: 1,
     max_waiting: 2,
     batch_size: 2,
+    max_attempts: each(1, 2),
+    first_wait: 1,
+    longest_wait: 1,
   }
 
   // This leaves 40 to 100 unread. They fell during a run, and 50 and 60 during a pause too.
@@ -272,6 +362,7 @@ test "any two calls may come between the batches of one backlog" {
     :restart,
     :finish(1),
     :abandon(1),
+    :report_failure(1),
     :pause,
     :resume,
     :set_policy(looser),
@@ -308,11 +399,14 @@ fn any_rules(edit rng: random.Rng) -> Rules {
     max_running: 1 + rng.below(3),
     max_waiting: 1 + rng.below(3),
     batch_size: 1 + rng.below(3),
+    max_attempts: 1 + rng.below(4),
+    first_wait: pick(edit rng, [0, 1, 5, 20]),
+    longest_wait: pick(edit rng, [0, 3, 40, 40]),
   }
 }
 
 fn any_step(edit rng: random.Rng) -> Step {
-  call: Call = match rng.below(13) {
+  call: Call = match rng.below(17) {
     0 => :restart
     1..=3 => :finish(1 + rng.below(2))
     4 => :abandon(1 + rng.below(2))
@@ -323,6 +417,8 @@ fn any_step(edit rng: random.Rng) -> Step {
       period: pick(edit rng, [3, 5, 10, 30]),
       end: if rng.below(3) == 0 { u16(rng.below(1000)) } else { none },
     })
+    10..=12 => :report_failure(1 + rng.below(2))
+    13 => :misreport(1 + rng.below(2), 1 + rng.below(3))
     else => :nothing
   }
 

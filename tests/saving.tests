@@ -26,7 +26,10 @@ const first_format = concat([
 ])
 
 test "a saved controller reads back, and carries on where it stopped" {
-  expect eventful().save().bytes == first_format
+  expect eventful().save().bytes
+    == first_format
+      .replace(`1000}`, `1000,"max_attempts":1,"first_wait":60,"longest_wait":3600}`)
+      .replace(`]]}`, `]],"retry_times":[]}`)
   var job = Controller.restore(first_format)
   expect job == eventful()
   job.abandon(minute(10))

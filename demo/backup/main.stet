@@ -41,9 +41,9 @@ fn keep_backups() {
     var wake = tick.wake
     for decision in tick.decisions {
       match decision {
-        :started(run) => {
+        :started(run) | :retried(run) => {
           take_snapshot(run) catch e { Log.line("the snapshot failed: {e}") }
-          job.finish(run.scheduled, Clock.now())
+          job.finish(run.scheduled, Clock.now(), run.attempt)
           wake = :now  // The next tick saves the completion, and may start another run.
         }
         :merged(scheduled, cause, _) => Log.line("merged {scheduled} because of {cause}")

@@ -1,0 +1,178 @@
+// Retries and time limits, on an hourly job. Each case runs with and without a save and a restore
+// before every call.
+
+import recurring { AfterFailure, Controller, Decision, NotRunning, Policy, Retry, Run, Wake }
+import ./helpers { minute }
+
+fn at(hours: Int, minutes: Int) -> Moment { minute(60 * hours + minutes) }
+
+fn clock_time(time: Moment) -> Text {
+  minutes = (time - minute(0)) / 1m
+  "{minutes / 60}:{(minutes % 60).zero_pad(2)}"
+}
+
+type Schedule = hourly | daily | once
+
+fn Schedule.next(self, after: Moment) -> Moment? {
+  match self {
+    :hourly => after.round_down(1h) + 1h
+    :daily => (after - 1h).round_down(24h) + 25h
+    :once => if after < at(1, 0) { at(1, 0) } else { none }
+  }
+}
+
+type Job { controller: Controller, schedule: Schedule, restarts: Bool }
+
+// A job whose run for 1:00 has just started.
+fn started(policy: Policy, schedule: Schedule = :hourly) -> Job {
+  controller = Controller.new("snapshot", after: at(0, 30), policy: policy)
+  var job = Job { controller, schedule, restarts: each(false, true) }
+  expect job.tick(at(1, 0)).starts_with("start 1:00 x1; ")
+  job
+}
+
+fn Job.restart(edit self) {
+  if @restarts { @controller = Controller.restore(@controller.save()) }
+}
+
+// Describes the decisions, and then when to wake.
+fn Job.tick(edit self, now: Moment) -> Text {
+  schedule = @schedule
+  tick = @controller.tick(now, after => schedule.next(after))
+  @restart()
+  wake = match tick.wake {
+    :now => "now"
+    :at(time) => "wake {clock_time(time)}"
+    :idle => "idle"
+  }
+
+  (tick.decisions.map(describe) + [wake]).join("; ")
+}
+
+fn describe(decision: Decision) -> Text {
+  id = clock_time(decision.scheduled())
+  match decision {
+    :started(run) => "start {id} x{run.count}"
+    :merged(_, cause, into) => "merge {id} into {clock_time(into)} ({cause.name})"
+    :skipped(_, cause) => "skip {id} ({cause.name})"
+    :retried(run) => "retry {id} x{run.count} #{run.attempt}"
+  }
+}
+
+fn describe_outcome(outcome: AfterFailure) -> Text {
+  match outcome {
+    :retry(due) => "due {clock_time(due)}"
+    :given_up => "given up"
+  }
+}
+
+fn Job.fails_at(edit self, now: Moment, attempt: Int = 1, run: Moment = at(1, 0)) -> Text {
+  outcome = @controller.report_failure(run, now, attempt)
+  @restart()
+  describe_outcome(outcome)
+}
+
+fn Job.finish(edit self, now: Moment, attempt: Int = 1, run: Moment = at(1, 0)) {
+  @controller.finish(run, now, attempt)
+  @restart()
+}
+
+fn Job.set_policy(edit self, policy: Policy, now: Moment) {
+  @controller.set_policy(policy, now)
+  @restart()
+}
+
+test "the wait doubles up to the longest, and the last failure gives the run up" {
+  var job = started(Policy { max_attempts: 4, first_wait: 10m, longest_wait: 30m }, :daily)
+  expect job.fails_at(at(1, 5)) == "due 1:15"
+  expect job.tick(at(1, 14)) == "wake 1:15"
+  expect job.tick(at(1, 15)) == "retry 1:00 x1 #2; wake 25:00"
+  expect job.fails_at(at(1, 20), 2) == "due 1:40"
+  expect job.tick(at(1, 40)) == "retry 1:00 x1 #3; wake 25:00"
+  expect job.fails_at(at(1, 45), 3) == "due 2:15"
+  expect job.tick(at(2, 15)) == "retry 1:00 x1 #4; wake 25:00"
+  expect job.fails_at(at(2, 20), 4) == "given up"
+  expect job.tick(at(2, 20)) == "wake 25:00"
+}
+
+test "a run keeps its place while it waits for a retry, and nothing merges into it" {
+  var job = started(Policy { max_attempts: 2, first_wait: 1h })
+  expect job.fails_at(at(1, 30)) == "due 2:30"
+  expect job.tick(at(2, 0)) == "wake 2:30"
+  expect job.controller.waiting().map(run => run.scheduled) == [at(2, 0)]
+  expect job.controller.running().is_empty()
+  run = Run { scheduled: at(1, 0), latest: at(1, 0), count: 1, attempt: 2 }
+  expect job.controller.retrying() == [Retry { run, due: at(2, 30) }]
+  expect job.tick(at(2, 30)) == "retry 1:00 x1 #2; wake 3:00"
+  job.finish(at(2, 35), 2)
+  expect job.tick(at(2, 35)) == "start 2:00 x1; wake 3:00"
+}
+
+test "an occurrence that falls in that wait is skipped, if overlaps are" {
+  var job = started(Policy { max_attempts: 2, first_wait: 1h, on_overlap: :skip })
+  expect job.fails_at(at(1, 30)) == "due 2:30"
+  expect job.tick(at(2, 0)) == "skip 2:00 (overlap); wake 2:30"
+}
+
+test "a retry waits out a pause, and wakes nobody during it" {
+  var job = started(Policy { max_attempts: 2 })
+  expect job.fails_at(at(1, 5)) == "due 1:06"
+  job.controller.pause(at(1, 5))
+  job.restart()
+  expect job.tick(at(1, 5)) == "wake 2:00"
+  expect job.tick(at(1, 10)) == "wake 2:00"
+  job.controller.resume(at(1, 30))
+  job.restart()
+  expect job.tick(at(1, 30)) == "retry 1:00 x1 #2; wake 2:00"
+}
+
+test "retries keep to a limit that has been lowered" {
+  var job = started(Policy { max_attempts: 2, max_running: 2 })
+  expect job.tick(at(2, 0)) == "start 2:00 x1; wake 3:00"
+  for run in [at(1, 0), at(2, 0)] { expect job.fails_at(at(2, 10), run: run) == "due 2:11" }
+  job.set_policy(Policy { max_attempts: 2 }, at(2, 10))
+  expect job.tick(at(2, 11)) == "retry 1:00 x1 #2; wake 3:00"
+  job.finish(at(2, 15), 2)
+  expect job.tick(at(2, 15)) == "retry 2:00 x1 #2; wake 3:00"
+}
+
+test "two hundred attempts, after the schedule has ended" {
+  var job = started(Policy { max_attempts: 200 }, :once), now = at(1, 0)
+  for attempt in 1..200 {
+    due = now + ([1m, 2m, 4m, 8m, 16m, 32m].get(attempt - 1) else 1h)
+    expect job.fails_at(now, attempt) == "due {clock_time(due)}"
+    expect job.tick(now) == "wake {clock_time(due)}"
+    expect job.tick(due) == "retry 1:00 x1 #{attempt + 1}; idle"
+    now = due
+  }
+
+  expect job.fails_at(now, 200) == "given up"
+  expect job.tick(now) == "idle"
+}
+
+test "the oldest run is retried first, whichever was due first" {
+  var job = started(Policy { max_attempts: 2, max_running: 2 })
+  expect job.tick(at(2, 0)) == "start 2:00 x1; wake 3:00"
+  expect job.fails_at(at(2, 5), run: at(2, 0)) == "due 2:06"
+  expect job.fails_at(at(2, 10)) == "due 2:11"
+  expect job.tick(at(2, 11)) == "retry 1:00 x1 #2; retry 2:00 x1 #2; wake 3:00"
+}
+
+test "neither a later policy nor the clock moves or cancels a retry" {
+  var job = started(Policy { max_attempts: 2, first_wait: 10m })
+  expect job.fails_at(at(1, 5)) == "due 1:15"
+  job.set_policy(Policy { first_wait: 0s }, at(1, 6))
+  expect job.tick(at(0, 0)) == "wake 1:15"
+  expect job.tick(at(1, 15)) == "retry 1:00 x1 #2; wake 2:00"
+  expect job.fails_at(at(1, 16), 2) == "given up"
+}
+
+test "a report that names no attempt means the first" {
+  var job = started(Policy { max_attempts: 2 })
+  expect job.controller.finish(at(1, 0), at(1, 5), each(-1, 0, 2)) fails NotRunning { .. }
+  job.controller.report_failure(at(1, 0), at(1, 5))
+  expect job.tick(at(1, 6)) == "retry 1:00 x1 #2; wake 2:00"
+  expect job.controller.finish(at(1, 0), at(1, 7)) fails NotRunning { attempt: 1, .. }
+  expect job.controller.report_failure(at(1, 0), at(1, 7)) fails NotRunning { attempt: 1, .. }
+  expect job.controller.abandon(at(1, 0)) fails NotRunning { attempt: 1, .. }
+}
