@@ -31,7 +31,7 @@ fn make_call<E>(
       return tick.decisions
     }
     :finish(scheduled, now) => job.finish(scheduled, now) catch _ {}
-    :abandon(scheduled) => job.abandon(scheduled) catch _ {}
+    :abandon(scheduled) => _ = job.abandon(scheduled) catch _ {}
     :pause(now) => job.pause(now)
     :resume(now) => job.resume(now)
     :set_policy(changed, now) => job.set_policy(changed, now)

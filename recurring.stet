@@ -11,7 +11,7 @@ part terms, proofs/ticking
 must only panic explicitly
 
 import json { Json }
-import ./alarms { sooner }
+import ./alarms { sooner, start_of_time }
 import ./jitter
 import ./ledger { Ledger }
 import ./policy as policies
@@ -26,11 +26,22 @@ pub type Leeway = policies.Leeway
 pub type Cause = policies.Cause
 pub type Run = ledger.Run
 
+// When a retry is due. An abandoned attempt ended at an unknown time, so its retry doesn't wait.
+pub type Due = at(Moment) | next_tick
+
+// The first `now` at which a tick finds the retry due.
+fn Due.time(self) -> Moment {
+  match self {
+    :at(time) => time
+    :next_tick => start_of_time
+  }
+}
+
 // What follows an attempt that has failed.
-pub type AfterFailure = retry(due: Moment) | given_up
+pub type AfterFailure = retry(Due) | given_up
 
 // A run that's waiting for its next attempt, which is `run.attempt`.
-pub data Retry { run: Run, due: Moment }
+pub data Retry { run: Run, due: Due }
 
 // What became of one occurrence, or of a run that has started. `started` and `retried` ask the
 // caller to do the work.
@@ -90,10 +101,17 @@ pub type Controller {
   // The longest `max_jitter` that has been replaced since a tick last caught up. The caller may
   // have been told to sleep for that long after an occurrence, which mustn't then count as missed.
   former_jitter: Leeway? = none,
+
+  // How many of the runs that are waiting for a retry have been lost since a tick last caught up.
+  lost_runs: Size = 0,
 }
 
 // A controller can be a field of the user's own saved state, so that both are saved in one write.
-pub Controller is Json { is_saved = true }
+pub Controller is Json {
+  is_saved = true
+  omits_defaults = true
+}
+
 pub Controller is Equal
 
 type Occurrence { scheduled: Moment, due: Moment }
@@ -251,6 +269,7 @@ pub fn Controller.tick<E>(edit self, now: Moment, next: fn(Moment) -> Moment? fa
   @paused.forget_until(@last_due)
   @busy.forget_until(@last_due)
   @former_jitter = none
+  @lost_runs = 0
 
   decisions += @start_retries(now, @policy.batch_size - decisions.size)
   started = @start_runs(@policy.batch_size - decisions.size)
@@ -281,24 +300,21 @@ pub fn Controller.report_failure(
   attempt: Int = 1,
 ) -> ignorable AfterFailure fails NotRunning {
   run = @running_attempt(scheduled, attempt)
-  outcome = @fail_attempt(run, now + @policy.wait_after(run.attempt))
+  outcome = @fail_attempt(run, :at(now + @policy.wait_after(run.attempt)))
   @record(now)
   outcome
 }
 
-// Reports that a run ended at an unknown time, as in a crash. Unlike `finish`, this doesn't make
-// the occurrences that no tick has read yet count as overlapping it. The run isn't started again.
-pub fn Controller.abandon(edit self, scheduled: Moment, attempt: Int = 1) fails NotRunning {
+// Reports that an attempt ended at an unknown time, as in a crash. It counts as failed, but any
+// retry is due at the next tick, and the occurrences that no tick has read yet don't count as
+// overlapping it.
+pub fn Controller.abandon(edit self, scheduled: Moment, attempt: Int = 1) -> ignorable AfterFailure
+    fails NotRunning {
   claim fails == not (old self).is_running(scheduled)
   claim if fails { identical(self, old self) } else { @has_ended_only(scheduled, old self) }
   claim if succeeds { @has_forgiven(old self) }
 
-  _ = @running_attempt(scheduled, attempt)
-  @ledger.stop(scheduled, retry_at: none)
-
-  // No run starts until all that's due has been read, so this one held a place whenever an unread
-  // occurrence found the job busy, even if another call has ended that period since.
-  if not @is_busy() { @busy = Timeline.new() }
+  @lose_attempt(@running_attempt(scheduled, attempt), :next_tick)
 }
 
 // Stops runs from starting until `resume`. Those that have started carry on. Pausing a job that's
@@ -373,8 +389,8 @@ pub fn Controller.running(self) -> List<Run> {
 // The runs that are waiting for a retry, oldest first.
 pub fn Controller.retrying(self) -> List<Retry> {
   @ledger.retrying.values().sorted_by(run => run.scheduled).map(run => {
-    due = @ledger.retry_times.get(run.scheduled) else panic("each retry has a time")
-    Retry { run, due }
+    time = @ledger.retry_times.get(run.scheduled) else panic("each retry has a time")
+    Retry { run, due: if time == start_of_time { :next_tick } else { :at(time) } }
   })
 }
 
@@ -633,7 +649,7 @@ fn Controller.running_attempt(self, scheduled: Moment, attempt: Int) -> Run fail
 }
 
 // Ends a running attempt, and has a retry wait until `due` if the policy allows one.
-fn Controller.fail_attempt(edit self, run: Run, due: Moment) -> AfterFailure {
+fn Controller.fail_attempt(edit self, run: Run, due: Due) -> AfterFailure {
   require @ledger.running.get(run.scheduled) == run
 
   if run.attempt >= @policy.max_attempts {
@@ -641,8 +657,21 @@ fn Controller.fail_attempt(edit self, run: Run, due: Moment) -> AfterFailure {
     return :given_up
   }
 
-  @ledger.stop(run.scheduled, retry_at: due)
+  @ledger.stop(run.scheduled, retry_at: due.time())
   :retry(due)
+}
+
+// Fails an attempt that was abandoned or timed out, and forgives the overlap that it caused.
+fn Controller.lose_attempt(edit self, run: Run, due: Due) -> AfterFailure {
+  require @ledger.running.get(run.scheduled) == run
+
+  outcome = @fail_attempt(run, due)
+  if outcome is :retry(_) { @lost_runs += 1 }
+
+  // No attempt starts until all that's due has been read, so each lost one held a place whenever an
+  // unread occurrence found the job busy, even if another call has ended that period since.
+  if @ledger.unfinished() - @lost_runs < @policy.max_running { @busy = Timeline.new() }
+  outcome
 }
 
 // Brings the history up to date with the present state.

@@ -2,7 +2,8 @@
 
 import random
 import recurring {
-  AfterFailure, Cause, Controller, Decision, NotRunning, Overflow, Policy, Retry, Rule, Run, Tick,
+  AfterFailure, Cause, Controller, Decision, Due, NotRunning, Overflow, Policy, Retry, Rule, Run,
+  Tick,
 }
 import ./helpers { minute }
 
@@ -78,7 +79,14 @@ data Step { shift: Shift, call: Call, ticks: Ticks }
 data State { since: Moment, is_paused: Bool, is_busy: Bool }
 
 // A run that has started and hasn't ended. `attempts` is how many of those have started.
-data Unfinished { occurrences: List<Moment>, attempts: Int, retry_at: Moment? = none }
+data Unfinished {
+  occurrences: List<Moment>,
+  attempts: Int,
+  retry_at: Due? = none,
+
+  // Whether its attempt was lost, and no tick has caught up since.
+  is_lost: Bool = false,
+}
 
 fn Unfinished.run(self) -> Run {
   Run {
@@ -127,13 +135,13 @@ fn Model.position(self, run: Run) -> Size {
   @unfinished.find_where(entry => entry.occurrences[0] == run.scheduled) else panic("no such run")
 }
 
-fn Model.retry_time(self, run: Run, now: Moment) -> Moment {
+fn Model.retry_time(self, run: Run, now: Moment) -> Due {
   var wait: Duration = @policy.first_wait
   for _ in 1..run.attempt { wait += wait }
-  now + min(wait, @policy.longest_wait)
+  :at(now + min(wait, @policy.longest_wait))
 }
 
-fn Model.count_failure(edit self, run: Run, due: Moment) -> AfterFailure {
+fn Model.count_failure(edit self, run: Run, due: Due) -> AfterFailure {
   at = @position(run)
   if run.attempt + 1 <= @policy.max_attempts {
     @unfinished[at].retry_at = due
@@ -142,6 +150,10 @@ fn Model.count_failure(edit self, run: Run, due: Moment) -> AfterFailure {
 
   _ = @unfinished.remove(at)
   :given_up
+}
+
+fn due_time(retry: Retry, now: Moment) -> Moment {
+  if retry.due is :at(time) { time } else { now }
 }
 
 fn Model.can_retry(self) -> Bool { not @is_paused and @running().size < @policy.max_running }
@@ -182,8 +194,9 @@ fn Model.tick(edit self, now: Moment, limit: Int) -> Tick {
   }
 
   @old_windows.clear()
+  for edit entry in @unfinished { entry.is_lost = false }
   for retry in @retrying() {
-    if retry.due <= now and @can_retry() and decisions.size < limit {
+    if due_time(retry, now) <= now and @can_retry() and decisions.size < limit {
       edit entry = @unfinished[@position(retry.run)]
       entry = Unfinished { occurrences: entry.occurrences, attempts: entry.attempts + 1 }
       decisions.push(:retried(entry.run()))
@@ -199,7 +212,7 @@ fn Model.tick(edit self, now: Moment, limit: Int) -> Tick {
   @remember(now)
   var times = List<Moment>()
   if @unread() is some((_, due)) { times.push(due) }
-  if @can_retry() { times += @retrying().map(retry => retry.due) }
+  if @can_retry() { times += @retrying().map(retry => due_time(retry, now)) }
   if @can_start() or times.any(time => time <= now) { return Tick { decisions, wake: :now } }
   Tick { decisions, wake: if times.min() is some(time) { :at(time) } else { :idle } }
 }
@@ -222,10 +235,14 @@ fn Model.rule_at(self, scheduled: Moment, due: Moment, now: Moment) -> (Cause, R
   none
 }
 
-// If there's a free place, the job is taken never to have been busy.
-fn Model.forgive_overlap(edit self) {
-  if @is_busy() { return }
-  for edit state in @history { state.is_busy = false }
+// If there'd be a free place without the lost runs, the job is taken never to have been busy.
+fn Model.lose(edit self, run: Run, due: Due) -> AfterFailure {
+  @unfinished[@position(run)].is_lost = true
+  if @unfinished.count(entry => not entry.is_lost) < @policy.max_running {
+    for edit state in @history { state.is_busy = false }
+  }
+
+  @count_failure(run, due)
 }
 
 fn summary(run: [Moment]) -> Run {
@@ -275,9 +292,7 @@ fn compare(rules: Rules, schedule: Schedule, seed: u64, steps: [Step]) {
         model.remember(now)
       }
       :abandon(n) => if model.running().get(n - 1) is some(run) {
-        job.abandon(run.scheduled, run.attempt)
-        _ = model.unfinished.remove(model.position(run))
-        model.forgive_overlap()
+        expect job.abandon(run.scheduled, run.attempt) == model.lose(run, :next_tick)
       }
       :report_failure(n) => if model.running().get(n - 1) is some(run) {
         expect job.report_failure(run.scheduled, now, run.attempt)

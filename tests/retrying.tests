@@ -1,7 +1,7 @@
 // Retries and time limits, on an hourly job. Each case runs with and without a save and a restore
 // before every call.
 
-import recurring { AfterFailure, Controller, Decision, NotRunning, Policy, Retry, Run, Wake }
+import recurring { AfterFailure, Controller, Decision, Due, NotRunning, Policy, Retry, Run }
 import ./helpers { minute }
 
 fn at(hours: Int, minutes: Int) -> Moment { minute(60 * hours + minutes) }
@@ -61,7 +61,8 @@ fn describe(decision: Decision) -> Text {
 
 fn describe_outcome(outcome: AfterFailure) -> Text {
   match outcome {
-    :retry(due) => "due {clock_time(due)}"
+    :retry(:at(time)) => "due {clock_time(time)}"
+    :retry(:next_tick) => "due at the next tick"
     :given_up => "given up"
   }
 }
@@ -75,6 +76,12 @@ fn Job.fails_at(edit self, now: Moment, attempt: Int = 1, run: Moment = at(1, 0)
 fn Job.finish(edit self, now: Moment, attempt: Int = 1, run: Moment = at(1, 0)) {
   @controller.finish(run, now, attempt)
   @restart()
+}
+
+fn Job.abandon(edit self, attempt: Int = 1, run: Moment = at(1, 0)) -> Text {
+  outcome = @controller.abandon(run, attempt)
+  @restart()
+  describe_outcome(outcome)
 }
 
 fn Job.set_policy(edit self, policy: Policy, now: Moment) {
@@ -102,7 +109,7 @@ test "a run keeps its place while it waits for a retry, and nothing merges into 
   expect job.controller.waiting().map(run => run.scheduled) == [at(2, 0)]
   expect job.controller.running().is_empty()
   run = Run { scheduled: at(1, 0), latest: at(1, 0), count: 1, attempt: 2 }
-  expect job.controller.retrying() == [Retry { run, due: at(2, 30) }]
+  expect job.controller.retrying() == [Retry { run, due: :at(at(2, 30)) }]
   expect job.tick(at(2, 30)) == "retry 1:00 x1 #2; wake 3:00"
   job.finish(at(2, 35), 2)
   expect job.tick(at(2, 35)) == "start 2:00 x1; wake 3:00"
@@ -175,4 +182,44 @@ test "a report that names no attempt means the first" {
   expect job.controller.finish(at(1, 0), at(1, 7)) fails NotRunning { attempt: 1, .. }
   expect job.controller.report_failure(at(1, 0), at(1, 7)) fails NotRunning { attempt: 1, .. }
   expect job.controller.abandon(at(1, 0)) fails NotRunning { attempt: 1, .. }
+}
+
+test "an abandoned attempt is retried at the next tick, and the time since is downtime" {
+  var job = started(Policy { max_attempts: 2, on_overlap: :skip })
+  expect job.abandon() == "due at the next tick"
+  expect job.controller.retrying().map(retry => retry.due) == [Due.next_tick]
+  expect job.tick(at(4, 30))
+    == "merge 3:00 into 2:00 (downtime); merge 4:00 into 2:00 (downtime); retry 1:00 x1 #2; wake 5:00"
+  job.finish(at(4, 35), 2)
+  expect job.tick(at(4, 35)) == "start 2:00 x3; wake 5:00"
+}
+
+test "abandoning uses up attempts, even with the clock set back" {
+  var job = started(Policy { max_attempts: 2 })
+  expect job.abandon() == "due at the next tick"
+  expect job.tick(at(0, 0)) == "retry 1:00 x1 #2; wake 2:00"
+  expect job.abandon(2) == "given up"
+}
+
+// Runs for 1:00 and 2:00 are unfinished, and only one is allowed now.
+fn crowded() -> Job {
+  policy = Policy { max_attempts: 2, first_wait: 1h, on_overlap: :skip }
+  var job = started(Policy { ..policy, max_running: 2 })
+  expect job.tick(at(2, 0)) == "start 2:00 x1; wake 3:00"
+  job.set_policy(policy, at(2, 10))
+  job
+}
+
+test "losing every run forgives the overlap, though their retries fill every place" {
+  var job = crowded()
+  for run in [at(1, 0), at(2, 0)] { expect job.abandon(run: run) == "due at the next tick" }
+  expect job.tick(at(3, 30)) == "retry 1:00 x1 #2; wake 4:00"
+  expect job.controller.waiting().map(run => run.scheduled) == [at(3, 0)]
+}
+
+test "losing one run doesn't forgive the place that another kept for its retry" {
+  var job = crowded()
+  expect job.fails_at(at(2, 20)) == "due 3:20"
+  expect job.abandon(run: at(2, 0)) == "due at the next tick"
+  expect job.tick(at(3, 30)) == "skip 3:00 (overlap); retry 1:00 x1 #2; wake 4:00"
 }
