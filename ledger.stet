@@ -1,5 +1,5 @@
 // Keeps account of a job's occurrences: how far the schedule has been read, which runs are waiting,
-// and which are unfinished. It knows nothing of clocks or policies.
+// running or between attempts. It knows nothing of clocks or policies.
 
 import json { Json }
 import ./alarms { Alarms }
@@ -20,6 +20,7 @@ pub type Ledger {
   pub readonly read_until: Moment,
   pub readonly waiting: Deque<Run>,
   pub readonly running: Map<Moment, Run>,
+  pub readonly deadlines: Alarms = Alarms.new(),
 
   // The runs that are between attempts, and when their retries are due.
   pub readonly retrying: Map<Moment, Run> = Map(),
@@ -46,6 +47,7 @@ pub type Ledger {
   claim every scheduled, _ in @retrying { @retry_times.get(scheduled) is not none },
     "each retry must have a time"
   claim @retry_times.are_all_in(@retrying), "each retry's time must have a run"
+  claim @deadlines.are_all_in(@running), "each deadline must have a running attempt"
 
 pub Ledger is Json { omits_defaults = true }
 pub Ledger is Equal
@@ -81,22 +83,24 @@ pub fn Ledger.skip(edit self, scheduled: Moment) {
 }
 
 // Starts the run that has waited longest.
-pub fn Ledger.start(edit self) -> Run {
+pub fn Ledger.start(edit self, deadline: Moment?) -> Run {
   require not @waiting.is_empty()
 
   run = @waiting[0]
   @waiting.pop_front()
   @running[run.scheduled] = run
+  @deadlines.set(run.scheduled, deadline)
   run
 }
 
 // Starts the next attempt of a run that's waiting for it.
-pub fn Ledger.retry(edit self, scheduled: Moment) -> Run {
+pub fn Ledger.retry(edit self, scheduled: Moment, deadline: Moment?) -> Run {
   require @retrying.has(scheduled)
 
   run = @retrying.swap_remove(scheduled) else panic("the run is waiting for a retry")
   @retry_times.set(scheduled, none)
   @running[scheduled] = run
+  @deadlines.set(scheduled, deadline)
   run
 }
 
@@ -106,6 +110,7 @@ pub fn Ledger.stop(edit self, scheduled: Moment, retry_at: Moment?) {
     and (retry_at is none or run.attempt < Int.max_value())
 
   run = @running.swap_remove(scheduled) else panic("the run is running")
+  @deadlines.set(scheduled, none)
   if retry_at is none { return }
   @retrying[scheduled] = Run { ..run, attempt: run.attempt + 1 }
   @retry_times.set(scheduled, retry_at)

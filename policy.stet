@@ -4,6 +4,7 @@ import time
 
 pub type Positive = Int where it >= 1
 pub type Leeway = time.Seconds where it >= 0s
+pub type TimeLimit = time.Seconds where it > 0s
 
 // What to do with an occurrence that couldn't start when it was due.
 pub type Rule =
@@ -34,7 +35,7 @@ pub data Policy {
   // Each occurrence is due some time less than this after it's scheduled.
   max_jitter: Leeway = 0s,
 
-  // How many runs may be unfinished at once.
+  // How many runs may be unfinished at once, counting those that are waiting for a retry.
   max_running: Positive = 1,
 
   // How many runs the rules may leave waiting, and what happens to further occurrences.
@@ -49,6 +50,9 @@ pub data Policy {
   max_attempts: Positive = 1,
   first_wait: Leeway = 1m,
   longest_wait: Leeway = 1h,
+
+  // How long an attempt may run before a tick reports that it has timed out.
+  time_limit: TimeLimit? = none,
 }
 
 // What becomes of an occurrence as it's read.
@@ -64,6 +68,9 @@ internal fn Policy.fate(self, cause: Cause, waiting: Size) -> Fate {
     :wait => :queued
   }
 }
+
+// When an attempt that starts at `now` times out, if it ever does.
+internal fn Policy.deadline(self, now: Moment) -> Moment? { now + try @time_limit }
 
 // How long a run waits for its retry, once this attempt has failed.
 internal fn Policy.wait_after(self, attempt: Positive) -> Duration {

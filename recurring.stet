@@ -11,7 +11,7 @@ part terms, proofs/ticking
 must only panic explicitly
 
 import json { Json }
-import ./alarms { sooner, start_of_time }
+import ./alarms { Alarm, sooner, start_of_time }
 import ./jitter
 import ./ledger { Ledger }
 import ./policy as policies
@@ -23,6 +23,7 @@ pub type Policy = policies.Policy
 pub type Rule = policies.Rule
 pub type Overflow = policies.Overflow
 pub type Leeway = policies.Leeway
+pub type TimeLimit = policies.TimeLimit
 pub type Cause = policies.Cause
 pub type Run = ledger.Run
 
@@ -44,17 +45,18 @@ pub type AfterFailure = retry(Due) | given_up
 pub data Retry { run: Run, due: Due }
 
 // What became of one occurrence, or of a run that has started. `started` and `retried` ask the
-// caller to do the work.
+// caller to do the work, and `timed_out` to stop it.
 pub type Decision =
   | started(Run)
   | merged(scheduled: Moment, cause: Cause, into: Moment)  // `into` is a run that starts later.
   | skipped(scheduled: Moment, cause: Cause)
   | retried(Run)
+  | timed_out(run: Run, outcome: AfterFailure)
 
 // The occurrence or the run that a decision is about.
 pub fn Decision.scheduled(self) -> Moment {
   match self {
-    :started(run) | :retried(run) => run.scheduled
+    :started(run) | :retried(run) | :timed_out(run, _) => run.scheduled
     :merged(scheduled, _, _) | :skipped(scheduled, _) => scheduled
   }
 }
@@ -62,8 +64,8 @@ pub fn Decision.scheduled(self) -> Moment {
 // When to call `tick` again. Also call it after anything else that changes the controller.
 pub type Wake =
   | now         // The batch was full, and there's more to do.
-  | at(Moment)  // The next occurrence comes due then, or a retry that could start.
-  | idle        // There's neither, and the schedule has ended.
+  | at(Moment)  // An occurrence, a deadline or a retry that could start comes due then.
+  | idle        // There's none of those to wait for.
 
 pub data Tick { decisions: List<Decision>, wake: Wake }
 
@@ -154,8 +156,7 @@ pub fn Controller.restore(saved: [u8]) -> Controller fails json.Error {
 // Returns the whole state as JSON. Store it durably before acting on a tick's decisions.
 pub fn Controller.save(self) -> Text { json.encode(self) }
 
-// Deals with one batch of the occurrences that are due at `now`, and starts the retries and
-// then the runs that may start.
+// Deals with one batch of what's due at `now`: time-outs, occurrences, retries and then new runs.
 //
 // `next` returns the first occurrence strictly after the time that it's given, or none if there are
 // no more. If it fails, or returns a time that isn't later, the tick fails and changes nothing.
@@ -255,9 +256,11 @@ pub fn Controller.tick<E>(edit self, now: Moment, next: fn(Moment) -> Moment? fa
   }
 
   // The whole batch is read first, since a failure after a change would lose its decisions.
-  batch = @read_batch(now, next)
+  overdue = @ledger.deadlines.due(now, @policy.batch_size)
+  batch = @read_batch(now, @policy.batch_size - overdue.size, next)
+  var decisions = @time_out(overdue, now)
   @record(now)
-  var decisions = @enter_all(batch.occurrences, now)
+  decisions += @enter_all(batch.occurrences, now)
   spec entered = self
   proof entering_is_not_early(old self, entered, batch.occurrences, decisions, now)
   proof entering_is_fair(old self, entered, batch.occurrences, decisions, now, next)
@@ -269,10 +272,16 @@ pub fn Controller.tick<E>(edit self, now: Moment, next: fn(Moment) -> Moment? fa
   @paused.forget_until(@last_due)
   @busy.forget_until(@last_due)
   @former_jitter = none
+
+  // Nor does anything start while there are time-outs that didn't fit in the batch.
+  if @ledger.deadlines.earliest() is some(deadline) and deadline <= now {
+    return Tick { decisions, wake: :now }
+  }
+
   @lost_runs = 0
 
   decisions += @start_retries(now, @policy.batch_size - decisions.size)
-  started = @start_runs(@policy.batch_size - decisions.size)
+  started = @start_runs(now, @policy.batch_size - decisions.size)
   @record(now)
   proof starting_keeps_accounts(old self, entered, self, decisions, started, now)
   proof starting_is_fair(old self, entered, self, decisions, started, now, next)
@@ -300,7 +309,7 @@ pub fn Controller.report_failure(
   attempt: Int = 1,
 ) -> ignorable AfterFailure fails NotRunning {
   run = @running_attempt(scheduled, attempt)
-  outcome = @fail_attempt(run, :at(now + @policy.wait_after(run.attempt)))
+  outcome = @fail_attempt(run, @retry_due(run, now))
   @record(now)
   outcome
 }
@@ -397,11 +406,15 @@ pub fn Controller.retrying(self) -> List<Retry> {
 // The time of the latest occurrence that has been dealt with, or at first the `after` of `new`.
 pub fn Controller.accounted_until(self) -> Moment { @ledger.read_until }
 
-fn Controller.read_batch<E>(self, now: Moment, next: fn(Moment) -> Moment? fails E) -> Batch
-    fails BadSchedule | E {
-  claim if succeeds { result.occurrences.size <= @policy.batch_size }
+fn Controller.read_batch<E>(
+  self,
+  now: Moment,
+  at_most: Int,
+  next: fn(Moment) -> Moment? fails E,
+) -> Batch fails BadSchedule | E {
+  claim if succeeds { result.occurrences.size <= max(at_most, 0) }
   claim if succeeds and result.next_due is some(due) and due <= now {
-    result.occurrences.size == @policy.batch_size
+    result.occurrences.size >= at_most
   }
 
   claim if succeeds { are_in_order(result.occurrences, @accounted_until()) }
@@ -438,7 +451,7 @@ fn Controller.read_batch<E>(self, now: Moment, next: fn(Moment) -> Moment? fails
 
   var occurrences = List<Occurrence>(), after = @ledger.read_until, last_due = @last_due
   loop {
-    decreases @policy.batch_size - occurrences.size
+    decreases at_most - occurrences.size
     invariant after == end_of(occurrences, @accounted_until())
 
     // The occurrences that have been read, and those still ahead, make up the whole schedule.
@@ -458,14 +471,22 @@ fn Controller.read_batch<E>(self, now: Moment, next: fn(Moment) -> Moment? fails
 
     // Jitter may be longer than the gap between occurrences, but never puts them out of order.
     due = max(scheduled + @jitter(scheduled), last_due)
-    if due > now or occurrences.size >= @policy.batch_size {
-      return Batch { occurrences, next_due: due }
-    }
+    if due > now or occurrences.size >= at_most { return Batch { occurrences, next_due: due } }
 
     occurrences.push(Occurrence { scheduled, due })
     after = scheduled
     last_due = due
   }
+}
+
+fn Controller.time_out(edit self, overdue: [Alarm], now: Moment) -> List<Decision> {
+  var decisions = List<Decision>()
+  for alarm in overdue {
+    run = @ledger.running.get(alarm.id) else panic("only a running attempt has a deadline")
+    decisions.push(:timed_out(run, @lose_attempt(run, @retry_due(run, now))))
+  }
+
+  decisions
 }
 
 fn Controller.enter_all(edit self, occurrences: [Occurrence], now: Moment) -> List<Decision> {
@@ -589,13 +610,13 @@ fn Controller.hindrance(self, scheduled: Moment, due: Moment, now: Moment) -> Ca
 fn Controller.start_retries(edit self, now: Moment, at_most: Int) -> List<Decision> {
   var decisions = List<Decision>()
   for alarm in @ledger.retry_times.due(now, min(at_most, @room_for_retries())) {
-    decisions.push(:retried(@ledger.retry(alarm.id)))
+    decisions.push(:retried(@ledger.retry(alarm.id, @policy.deadline(now))))
   }
 
   decisions
 }
 
-fn Controller.start_runs(edit self, at_most: Int) -> List<Decision> {
+fn Controller.start_runs(edit self, now: Moment, at_most: Int) -> List<Decision> {
   claim identical(self, Controller { ..old self, ledger: @ledger })
   claim @accounted_until() == old @accounted_until()
   claim every decision in result { decision.scheduled() <= @accounted_until() }
@@ -629,7 +650,7 @@ fn Controller.start_runs(edit self, at_most: Int) -> List<Decision> {
     decreases at_most - decisions.size
     invariant identical(self, Controller { ..old self, ledger: @ledger })
 
-    decisions.push(:started(@ledger.start()))
+    decisions.push(:started(@ledger.start(@policy.deadline(now))))
   }
 
   decisions
@@ -639,13 +660,17 @@ fn Controller.start_runs(edit self, at_most: Int) -> List<Decision> {
 fn Controller.wake(self, next_due: Moment?, now: Moment) -> Wake {
   if @can_start() { return :now }
   next_retry = if @room_for_retries() > 0 { @ledger.retry_times.earliest() } else { none }
-  time = sooner(next_due, next_retry) else return :idle
+  time = sooner(next_due, sooner(@ledger.deadlines.earliest(), next_retry)) else return :idle
   if time <= now { :now } else { :at(time) }
 }
 
 fn Controller.running_attempt(self, scheduled: Moment, attempt: Int) -> Run fails NotRunning {
   if @ledger.running.get(scheduled) is some(run) and run.attempt == attempt { return run }
   fail NotRunning { scheduled, attempt }
+}
+
+fn Controller.retry_due(self, failed: Run, now: Moment) -> Due {
+  :at(now + @policy.wait_after(failed.attempt))
 }
 
 // Ends a running attempt, and has a retry wait until `due` if the policy allows one.

@@ -3,7 +3,14 @@
 
 import recurring { Controller, Policy }
 
-data Totals { runs: Int = 0, covered: Int = 0, merged: Int = 0, skipped: Int = 0 }
+data Totals {
+  runs: Int = 0,
+  covered: Int = 0,
+  merged: Int = 0,
+  skipped: Int = 0,
+  retried: Int = 0,
+  timed_out: Int = 0,
+}
 
 fn second(n: Int) -> Moment { Moment.epoch() + n * 1s }
 
@@ -27,7 +34,11 @@ fn catch_up(edit job: Controller, now: Moment, finishes_runs: Bool = true) -> To
         }
         :merged(_, _, _) => totals.merged += 1
         :skipped(_, _) => totals.skipped += 1
-        :retried(_) => panic("no run has failed")
+        :retried(run) => {
+          totals.retried += 1
+          if finishes_runs { job.finish(run.scheduled, now, run.attempt) }
+        }
+        :timed_out(_, _) => totals.timed_out += 1
       }
     }
 
@@ -75,6 +86,31 @@ fn main() {
     for run in job.running() { job.finish(run.scheduled, second(million)) }
     totals
   })
+
+  // Each retry takes a tick of its own, while all the others are due too.
+  many = 200_000
+  check(
+    "many time-outs at once, retried one at a time",
+    Totals { retried: many, skipped: 1 },
+    () => {
+      policy = Policy {
+        on_downtime: :wait,
+        max_waiting: many,
+        max_running: many,
+        max_attempts: 2,
+        first_wait: 1s,
+        time_limit: 1s,
+      }
+
+      var job = Controller.new("job", after: second(0), policy: policy)
+      _ = catch_up(edit job, second(many), finishes_runs: false)
+      job.set_policy(Policy { ..policy, max_running: 1, on_overlap: :skip }, second(many))
+      lost = catch_up(edit job, second(many + 1))
+      if lost != Totals { timed_out: many, skipped: 1 } { panic("the time-outs gave {lost}") }
+      job = Controller.restore(job.save())
+      catch_up(edit job, second(many + 2))
+    },
+  )
 
   check(
     "a million pauses with no tick",

@@ -10,6 +10,7 @@ import ./helpers { minute }
 type Few = Int where 1 <= it <= 3
 type Attempts = Int where 1 <= it <= 4
 type Minutes = Int where 0 <= it <= 40
+type Limit = Int where 1 <= it <= 40
 
 // Rules are drawn from small ranges, so that a short test reaches each limit.
 data Rules {
@@ -25,6 +26,7 @@ data Rules {
   max_attempts: Attempts,
   first_wait: Minutes,
   longest_wait: Minutes,
+  time_limit: Limit?,
 }
 
 fn Rules.policy(self) -> Policy {
@@ -41,6 +43,7 @@ fn Rules.policy(self) -> Policy {
     max_attempts: @max_attempts,
     first_wait: @first_wait * 1m,
     longest_wait: @longest_wait * 1m,
+    time_limit: if @time_limit is some(limit) { limit * 1m } else { none },
   }
 }
 
@@ -82,6 +85,7 @@ data State { since: Moment, is_paused: Bool, is_busy: Bool }
 data Unfinished {
   occurrences: List<Moment>,
   attempts: Int,
+  deadline: Moment?,
   retry_at: Due? = none,
 
   // Whether its attempt was lost, and no tick has caught up since.
@@ -94,6 +98,8 @@ fn Unfinished.run(self) -> Run {
     attempt: if @retry_at is none { @attempts } else { @attempts + 1 },
   }
 }
+
+fn Unfinished.is_overdue(self, now: Moment) -> Bool { @deadline is some(time) and now >= time }
 
 type Model {
   seed: u64,
@@ -145,6 +151,7 @@ fn Model.count_failure(edit self, run: Run, due: Due) -> AfterFailure {
   at = @position(run)
   if run.attempt + 1 <= @policy.max_attempts {
     @unfinished[at].retry_at = due
+    @unfinished[at].deadline = none
     return :retry(due)
   }
 
@@ -165,12 +172,20 @@ fn Model.remember(edit self, now: Moment) {
 
 fn Model.can_start(self) -> Bool { not @is_paused and not @is_busy() and @waiting.size > 0 }
 
-// Reads at most `limit` occurrences, and makes at most `limit` decisions.
+// Deals with at most `limit` time-outs and occurrences, and makes at most `limit` decisions.
 fn Model.tick(edit self, now: Moment, limit: Int) -> Tick {
   @remember(now)
   var decisions = List<Decision>(), entered = 0
+  for entry in copy @unfinished {
+    if entry.is_overdue(now) and decisions.size < limit {
+      decisions.push(:timed_out(entry.run(), @lose(entry.run(), @retry_time(entry.run(), now))))
+      @remember(now)
+    }
+  }
+
+  room = limit - decisions.size
   while @unread() is some((scheduled, due)) and due <= now {
-    if entered == limit { return Tick { decisions, wake: :now } }
+    if entered == room { return Tick { decisions, wake: :now } }
     entered += 1
     @last = (scheduled, due)
     var (cause, rule) = @rule_at(scheduled, due, now) else {
@@ -194,11 +209,13 @@ fn Model.tick(edit self, now: Moment, limit: Int) -> Tick {
   }
 
   @old_windows.clear()
+  if @unfinished.any(entry => entry.is_overdue(now)) { return Tick { decisions, wake: :now } }
+  deadline = @policy.time_limit.map(allowed => now + allowed)
   for edit entry in @unfinished { entry.is_lost = false }
   for retry in @retrying() {
     if due_time(retry, now) <= now and @can_retry() and decisions.size < limit {
       edit entry = @unfinished[@position(retry.run)]
-      entry = Unfinished { occurrences: entry.occurrences, attempts: entry.attempts + 1 }
+      entry = Unfinished { occurrences: entry.occurrences, attempts: entry.attempts + 1, deadline }
       decisions.push(:retried(entry.run()))
     }
   }
@@ -206,11 +223,11 @@ fn Model.tick(edit self, now: Moment, limit: Int) -> Tick {
   while @can_start() and decisions.size < limit {
     occurrences = @waiting.remove(0)
     decisions.push(:started(summary(occurrences)))
-    @unfinished.push(Unfinished { occurrences, attempts: 1 })
+    @unfinished.push(Unfinished { occurrences, attempts: 1, deadline })
   }
 
   @remember(now)
-  var times = List<Moment>()
+  var times = @unfinished.filter_map(entry => entry.deadline)
   if @unread() is some((_, due)) { times.push(due) }
   if @can_retry() { times += @retrying().map(retry => due_time(retry, now)) }
   if @can_start() or times.any(time => time <= now) { return Tick { decisions, wake: :now } }
@@ -362,6 +379,7 @@ test "any two calls may come between the batches of one backlog" {
     max_attempts: each(1, 2),
     first_wait: 1,
     longest_wait: 1,
+    time_limit: none,
   }
 
   // This leaves 40 to 100 unread. They fell during a run, and 50 and 60 during a pause too.
@@ -417,6 +435,7 @@ fn any_rules(edit rng: random.Rng) -> Rules {
     max_attempts: 1 + rng.below(4),
     first_wait: pick(edit rng, [0, 1, 5, 20]),
     longest_wait: pick(edit rng, [0, 3, 40, 40]),
+    time_limit: if rng.below(2) == 0 { pick(edit rng, [1, 5, 10, 40]) } else { none },
   }
 }
 

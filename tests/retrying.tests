@@ -1,7 +1,9 @@
 // Retries and time limits, on an hourly job. Each case runs with and without a save and a restore
 // before every call.
 
-import recurring { AfterFailure, Controller, Decision, Due, NotRunning, Policy, Retry, Run }
+import recurring {
+  AfterFailure, BadSchedule, Controller, Decision, Due, NotRunning, Policy, Retry, Run,
+}
 import ./helpers { minute }
 
 fn at(hours: Int, minutes: Int) -> Moment { minute(60 * hours + minutes) }
@@ -27,7 +29,9 @@ type Job { controller: Controller, schedule: Schedule, restarts: Bool }
 fn started(policy: Policy, schedule: Schedule = :hourly) -> Job {
   controller = Controller.new("snapshot", after: at(0, 30), policy: policy)
   var job = Job { controller, schedule, restarts: each(false, true) }
-  expect job.tick(at(1, 0)).starts_with("start 1:00 x1; ")
+  wake = if policy.time_limit is some(limit) { at(1, 0) + limit } else { schedule.next(at(1, 0)) }
+  expect job.tick(at(1, 0))
+    == "start 1:00 x1; {wake.map(time => "wake {clock_time(time)}") else "idle"}"
   job
 }
 
@@ -56,6 +60,7 @@ fn describe(decision: Decision) -> Text {
     :merged(_, cause, into) => "merge {id} into {clock_time(into)} ({cause.name})"
     :skipped(_, cause) => "skip {id} ({cause.name})"
     :retried(run) => "retry {id} x{run.count} #{run.attempt}"
+    :timed_out(run, outcome) => "time out {id} #{run.attempt}, {describe_outcome(outcome)}"
   }
 }
 
@@ -222,4 +227,62 @@ test "losing one run doesn't forgive the place that another kept for its retry" 
   expect job.fails_at(at(2, 20)) == "due 3:20"
   expect job.abandon(run: at(2, 0)) == "due at the next tick"
   expect job.tick(at(3, 30)) == "skip 3:00 (overlap); retry 1:00 x1 #2; wake 4:00"
+}
+
+test "an attempt times out at its deadline, and a late report on it can't end the next" {
+  var job = started(Policy { max_attempts: 2, time_limit: 20m })
+  expect job.tick(at(1, 20) - 1us) == "wake 1:20"
+  expect job.tick(at(1, 20)) == "time out 1:00 #1, due 1:21; wake 1:21"
+  expect job.tick(at(1, 21)) == "retry 1:00 x1 #2; wake 1:41"
+  expect job.finish(at(1, 25), 1) fails NotRunning { .. }
+  expect job.tick(at(1, 41)) == "time out 1:00 #2, given up; wake 2:00"
+}
+
+const one_hour = Policy { time_limit: 1h, on_overlap: :skip }
+
+test "a time-out frees the place for an occurrence in the same tick" {
+  var job = started(one_hour)
+  expect job.tick(at(2, 0)) == "time out 1:00 #1, given up; start 2:00 x1; wake 3:00"
+}
+
+test "a time-out counts towards the batch" {
+  var job = started(Policy { ..one_hour, batch_size: 1 })
+  expect job.tick(at(2, 0)) == "time out 1:00 #1, given up; now"
+  expect job.tick(at(2, 0)) == "start 2:00 x1; wake 3:00"
+}
+
+test "a report is accepted after the deadline, until a tick has reported the time-out" {
+  var job = started(one_hour)
+  job.finish(at(2, 10))
+  expect job.tick(at(2, 10)) == "skip 2:00 (overlap); wake 3:00"
+}
+
+test "a time-out that will be retried forgives a missed occurrence, but not one that's on time" {
+  (now, expected) = each(
+    (at(2, 0), "due 2:01; skip 2:00 (overlap); wake 2:01"),
+    (at(2, 1), "due 2:02; skip 2:00 (overlap); wake 2:02"),
+    (at(2, 2), "due 2:03; wake 2:03"),
+  )
+
+  var job = started(Policy { ..one_hour, max_attempts: 2 })
+  expect job.tick(now) == "time out 1:00 #1, {expected}"
+}
+
+test "an attempt times out during a pause, by the limit that it started with" {
+  var job = started(Policy { time_limit: 20m })
+  job.set_policy(Policy { max_attempts: 2, time_limit: each(1m, 1h) }, at(1, 1))
+  job.controller.pause(at(1, 1))
+  expect job.tick(at(0, 0)) == "wake 1:20"
+  expect job.tick(at(1, 30)) == "time out 1:00 #1, due 1:31; wake 2:00"
+}
+
+test "with no wait, the tick that reports a time-out starts the retry" {
+  var job = started(Policy { max_attempts: 2, first_wait: 0s, time_limit: 20m }, :once)
+  expect job.tick(at(1, 20)) == "time out 1:00 #1, due 1:20; retry 1:00 x1 #2; wake 1:40"
+}
+
+test "a tick whose schedule fails loses no time-out" {
+  var job = started(Policy { time_limit: 20m })
+  expect job.controller.tick(at(1, 20), after => after) fails BadSchedule { .. }
+  expect job.tick(at(1, 20)) == "time out 1:00 #1, given up; wake 2:00"
 }

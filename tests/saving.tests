@@ -29,7 +29,7 @@ test "a saved controller reads back, and carries on where it stopped" {
   expect eventful().save().bytes
     == first_format
       .replace(`1000}`, `1000,"max_attempts":1,"first_wait":60,"longest_wait":3600}`)
-      .replace(`]]}`, `]],"retry_times":[]}`)
+      .replace(`]]}`, `]],"deadlines":[],"retry_times":[]}`)
   var job = Controller.restore(first_format)
   expect job == eventful()
   job.abandon(minute(10))
@@ -51,6 +51,61 @@ test "a saved state that contradicts itself is refused" {
   )
 
   expect Controller.restore(first_format.replace(right, wrong)) fails json.Error { .. }
+}
+
+test "an old save's unfinished run is a first attempt, with no time limit" {
+  var job = Controller.restore(first_format)
+  job.set_policy(Policy { ..job.policy, max_attempts: 2, time_limit: 1s }, minute(55))
+  expect tick_at(edit job, 59) == "merge 50 into 30 (pause)"
+  expect job.report_failure(minute(10), minute(59), attempt: 1) == :retry(:at(minute(60)))
+}
+
+// The run for minute 10 is waiting for a retry, 20 has a deadline, and 30 is waiting to start.
+fn retrying() -> Controller {
+  var job =
+    controller(Policy { on_downtime: :wait, max_running: 2, max_attempts: 3, time_limit: 9m })
+  _ = tick_at(edit job, 35)
+  job.abandon(minute(10))
+  job
+}
+
+// What the first release with retries wrote for that.
+const retrying_format = concat([
+  `{"job":"backup","seed":0,"policy":{"on_pause":"merge","on_overlap":"merge",`,
+  `"on_downtime":"wait","grace":60,"max_jitter":0,"max_running":2,"max_waiting":1000,`,
+  `"on_full_queue":"merge","batch_size":1000,"max_attempts":3,"first_wait":60,"longest_wait":3600,`,
+  `"time_limit":540},"ledger":{"read_until":"1970-01-01T00:30:00.000Z",`,
+  `"waiting":[{"scheduled":"1970-01-01T00:30:00.000Z","latest":"1970-01-01T00:30:00.000Z",`,
+  `"count":1}],"running":[["1970-01-01T00:20:00.000Z",{"scheduled":"1970-01-01T00:20:00.000Z",`,
+  `"latest":"1970-01-01T00:20:00.000Z","count":1}]],"deadlines":[{"id":"1970-01-01T00:20:00.000Z",`,
+  `"time":"1970-01-01T00:44:00.000Z"}],"retrying":[["1970-01-01T00:10:00.000Z",`,
+  `{"scheduled":"1970-01-01T00:10:00.000Z","latest":"1970-01-01T00:10:00.000Z","count":1,`,
+  `"attempt":2}]],"retry_times":[{"id":"1970-01-01T00:10:00.000Z",`,
+  `"time":"-016298-09-08T13:14:56.576512Z"}]},"last_due":"1970-01-01T00:30:00.000Z",`,
+  `"paused":{"flips":[]},"busy":{"flips":[]},"lost_runs":1}`,
+])
+
+test "retries and deadlines read back" {
+  expect retrying().save().bytes == retrying_format
+  expect Controller.restore(retrying_format) == retrying()
+}
+
+test "saved retries and deadlines that contradict the runs are refused" {
+  (right, wrong) = each(
+    (`"deadlines":[{"id":"1970-01-01T00:20`, `"deadlines":[{"id":"1970-01-01T00:10`),
+    (`"retry_times":[{"id":"1970-01-01T00:10`, `"retry_times":[{"id":"1970-01-01T00:20`),
+    (
+      `"retry_times":[`,
+      `"retry_times":[{"id":"1970-01-01T00:20:00Z","time":"1970-01-01T00:50:00Z"},`,
+    ),
+    (`T00:20`, `T00:10`),
+    (`"attempt":2`, `"attempt":1`),
+    (`"count":1}],`, `"count":1,"attempt":2}],`),
+    (`"time_limit":540`, `"time_limit":0`),
+    (`"max_attempts":3`, `"max_attempts":0`),
+  )
+
+  expect Controller.restore(retrying_format.replace(right, wrong)) fails json.Error { .. }
 }
 
 test "a save that was cut short is refused" {
