@@ -51,13 +51,13 @@ pub type Decision =
   | merged(scheduled: Moment, cause: Cause, into: Moment)  // `into` is a run that starts later.
   | skipped(scheduled: Moment, cause: Cause)
   | retried(Run)
-  | timed_out(run: Run, outcome: AfterFailure)
+  | timed_out(scheduled: Moment, attempt: Int, outcome: AfterFailure)
 
 // The occurrence or the run that a decision is about.
 pub fn Decision.scheduled(self) -> Moment {
   match self {
-    :started(run) | :retried(run) | :timed_out(run, _) => run.scheduled
-    :merged(scheduled, _, _) | :skipped(scheduled, _) => scheduled
+    :started(run) | :retried(run) => run.scheduled
+    :merged(scheduled, _, _) | :skipped(scheduled, _) | :timed_out(scheduled, _, _) => scheduled
   }
 }
 
@@ -483,7 +483,8 @@ fn Controller.time_out(edit self, overdue: [Alarm], now: Moment) -> List<Decisio
   var decisions = List<Decision>()
   for alarm in overdue {
     run = @ledger.running.get(alarm.id) else panic("only a running attempt has a deadline")
-    decisions.push(:timed_out(run, @lose_attempt(run, @retry_due(run, now))))
+    outcome = @lose_attempt(run, @retry_due(run, now))
+    decisions.push(:timed_out(run.scheduled, run.attempt, outcome))
   }
 
   decisions

@@ -215,7 +215,7 @@ pub spec fn starts_in_order(decisions: [Decision], from: Int, until: Int) -> Boo
 // Whether the policy asks for this, for the cause that the decision gives.
 pub spec fn is_allowed(decision: Decision, policy: Policy) -> Bool {
   match decision {
-    :started(_) | :retried(_) | :timed_out(_, _) => true
+    :started(_) | :retried(_) | :timed_out(_, _, _) => true
     :merged(_, :pause, _) => policy.on_pause == :merge
     :merged(_, :overlap, _) => policy.on_overlap == :merge
     :merged(_, :downtime, _) => policy.on_downtime == :merge
@@ -229,7 +229,7 @@ pub spec fn is_allowed(decision: Decision, policy: Policy) -> Bool {
 
 pub spec fn Decision.cause(self) -> Cause? {
   match self {
-    :started(_) | :retried(_) | :timed_out(_, _) => none
+    :started(_) | :retried(_) | :timed_out(_, _, _) => none
     :merged(_, cause, _) | :skipped(_, cause) => cause
   }
 }

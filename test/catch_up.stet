@@ -38,7 +38,7 @@ fn catch_up(edit job: Controller, now: Moment, finishes_runs: Bool = true) -> To
           totals.retried += 1
           if finishes_runs { job.finish(run.scheduled, now, run.attempt) }
         }
-        :timed_out(_, _) => totals.timed_out += 1
+        :timed_out(_, _, _) => totals.timed_out += 1
       }
     }
 

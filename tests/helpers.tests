@@ -22,7 +22,7 @@ fn describe(decision: Decision) -> Text {
       "merge {minutes(scheduled)} into {minutes(into)} ({cause.name})"
     :skipped(scheduled, cause) => "skip {minutes(scheduled)} ({cause.name})"
     :retried(run) => "retry {minutes(run.scheduled)} x{run.count} as attempt {run.attempt}"
-    :timed_out(run, _) => "time out {minutes(run.scheduled)}"
+    :timed_out(scheduled, _, _) => "time out {minutes(scheduled)}"
   }
 }
 

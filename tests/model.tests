@@ -178,7 +178,8 @@ fn Model.tick(edit self, now: Moment, limit: Int) -> Tick {
   var decisions = List<Decision>(), entered = 0
   for entry in copy @unfinished {
     if entry.is_overdue(now) and decisions.size < limit {
-      decisions.push(:timed_out(entry.run(), @lose(entry.run(), @retry_time(entry.run(), now))))
+      run = entry.run()
+      decisions.push(:timed_out(run.scheduled, run.attempt, @lose(run, @retry_time(run, now))))
       @remember(now)
     }
   }

@@ -60,7 +60,7 @@ fn describe(decision: Decision) -> Text {
     :merged(_, cause, into) => "merge {id} into {clock_time(into)} ({cause.name})"
     :skipped(_, cause) => "skip {id} ({cause.name})"
     :retried(run) => "retry {id} x{run.count} #{run.attempt}"
-    :timed_out(run, outcome) => "time out {id} #{run.attempt}, {describe_outcome(outcome)}"
+    :timed_out(_, attempt, outcome) => "time out {id} #{attempt}, {describe_outcome(outcome)}"
   }
 }
 

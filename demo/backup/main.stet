@@ -48,7 +48,7 @@ fn keep_backups() {
         }
         :merged(scheduled, cause, _) => Log.line("merged {scheduled} because of {cause}")
         :skipped(scheduled, cause) => Log.line("skipped {scheduled} because of {cause}")
-        :timed_out(_, _) => panic("the agent sets no time limit")
+        :timed_out(_, _, _) => panic("the agent sets no time limit")
       }
     }
 
