@@ -1,9 +1,10 @@
 // A backup agent. Each night, within half an hour of 02:00 UTC, it copies notes.txt into
-// snapshots/. It runs until it's stopped, and takes one snapshot for any nights that it missed.
+// snapshots/, and tries up to three times. It runs until it's stopped, and takes one snapshot for
+// any nights that it missed.
 
 import clock
 import io
-import recurring { Controller, Policy, Run }
+import recurring { AfterFailure, Controller, Policy, Run }
 import zone { Zone }
 
 const state_file: Path = "snapshots/controller.json"
@@ -18,18 +19,35 @@ fn load_or_create() -> Controller {
   Controller.restore(saved)
 }
 
-fn take_snapshot(run: Run) {
-  Log.line("taking the snapshot for {run.scheduled}")
-  io.save("snapshots/notes-{run.scheduled.seconds()}.txt", io.read("notes.txt"))
+fn take_snapshot(edit job: Controller, run: Run) {
+  if run.attempt == 1 {
+    Log.line("taking the snapshot for {run.scheduled}")
+  } else {
+    Log.line("retrying the snapshot for {run.scheduled} as attempt {run.attempt}")
+  }
+
+  io.save("snapshots/notes-{run.scheduled.seconds()}.txt", io.read("notes.txt")) catch e {
+    Log.line("the snapshot failed: {e}")
+    return log_outcome(run, job.report_failure(run.scheduled, Clock.now(), run.attempt))
+  }
+
+  job.finish(run.scheduled, Clock.now(), run.attempt)
+}
+
+fn log_outcome(run: Run, outcome: AfterFailure) {
+  if outcome is :given_up { Log.line("gave up on the snapshot for {run.scheduled}") }
 }
 
 fn keep_backups() {
   nightly = zone.parse_cron("0 2 * * *")
   utc = Zone.new_utc()
   var job = load_or_create()
+
+  // A save from before there were retries allows one attempt, and `abandon` would go by that.
+  job.set_policy(Policy { ..job.policy, max_attempts: 3 }, Clock.now())
   for run in job.running() {
     Log.line("the snapshot for {run.scheduled} may have been interrupted")
-    job.abandon(run.scheduled)
+    log_outcome(run, job.abandon(run.scheduled, run.attempt))
   }
 
   loop {
@@ -42,8 +60,7 @@ fn keep_backups() {
     for decision in tick.decisions {
       match decision {
         :started(run) | :retried(run) => {
-          take_snapshot(run) catch e { Log.line("the snapshot failed: {e}") }
-          job.finish(run.scheduled, Clock.now(), run.attempt)
+          take_snapshot(edit job, run)
           wake = :now  // The next tick saves the completion, and may start another run.
         }
         :merged(scheduled, cause, _) => Log.line("merged {scheduled} because of {cause}")

@@ -55,4 +55,41 @@ test "no night is reported twice, whatever crashes or fails"
 
   nights = reported_nights(Log.lines)
   expect Set.of(nights).size == nights.size
+
+  // Nor is an attempt made twice, or a fourth one at all.
+  tries = attempts(Log.lines)
+  expect Set.of(tries).size == tries.size and not tries.any(line => line.ends_with("attempt 4"))
+}
+
+// The attempts that the log says were made.
+fn attempts(lines: [Text]) -> List<Text> {
+  lines.filter(
+    line => line.contains("taking the snapshot") or line.contains("retrying the snapshot")
+  )
+}
+
+fn run_for(time: Duration) {
+  io.make_folders("snapshots")
+  _ = tasks.within(time, () => keep_backups())
+}
+
+test "a night that keeps failing is tried three times, and so is the next"
+    with Log = FakeLog.new(), Fs, Disk, FileInfo, FileControl = FakeDisk.new() {
+  _ = clock.sleep_until(Clock.now().round_up(24h))
+  run_for(48h)
+  expect reported_nights(Log.lines).size == 2 and attempts(Log.lines).size == 6
+  expect Log.lines.count(line => line.contains("gave up")) == 2
+}
+
+test "a save from before retries gets them, even for the night that was interrupted"
+    with Log = FakeLog.new(), Fs, Disk, FileInfo, FileControl = disk_with_notes() {
+  night = Clock.now().round_down(1s)
+  var job = Controller.new("nightly snapshot", after: night - 1s)
+  _ = job.tick(night, after => after + 1s)
+  io.make_folders("snapshots")
+  io.save(state_file, job.save())
+
+  run_for(1m)
+  expect attempts(Log.lines).size == 1 and Log.lines.any(line => line.ends_with("as attempt 2"))
+  expect io.read("snapshots/notes-{night.seconds()}.txt") == "milk".bytes
 }
