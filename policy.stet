@@ -74,6 +74,8 @@ internal fn Policy.deadline(self, now: Moment) -> Moment? { now + try @time_limi
 
 // How long a run waits for its retry, once this attempt has failed.
 internal fn Policy.wait_after(self, attempt: Positive) -> Duration {
+  claim result.micros() == min(@first_wait.micros() * (1 << (attempt - 1)), @longest_wait.micros())
+
   // 60 doublings take even a microsecond to the longest Duration, where multiplying stops.
   min(@first_wait * (1 << min(attempt - 1, 60)), @longest_wait)
 }

@@ -5,14 +5,15 @@ part proofs/lemmas
 import ./jitter
 import ./recurring {
   Cause, Controller, Decision, Policy, Run, extras, extras_started, merges_into, starts,
-  starts_in_order, times_ahead, times_reported, times_started,
+  starts_in_order, is_about_occurrence, losses, times_ahead, times_reported, times_started,
 }
 
 // Everything that a user can do. Each call has its own time, so the clock may move in any way.
 pub type Call =
   | tick(now: Moment)
-  | finish(scheduled: Moment, now: Moment)
-  | abandon(scheduled: Moment)
+  | finish(scheduled: Moment, now: Moment, attempt: Int)
+  | report_failure(scheduled: Moment, now: Moment, attempt: Int)
+  | abandon(scheduled: Moment, attempt: Int)
   | pause(now: Moment)
   | resume(now: Moment)
   | set_policy(policy: Policy, now: Moment)
@@ -30,8 +31,11 @@ fn make_call<E>(
       tick = job.tick(now, next) catch _ { return [] }
       return tick.decisions
     }
-    :finish(scheduled, now) => job.finish(scheduled, now) catch _ {}
-    :abandon(scheduled) => _ = job.abandon(scheduled) catch _ {}
+    :finish(scheduled, now, attempt) => job.finish(scheduled, now, attempt) catch _ {}
+    :report_failure(scheduled, now, attempt) => _ = job.report_failure(
+      scheduled, now, attempt,
+    ) catch _ {}
+    :abandon(scheduled, attempt) => _ = job.abandon(scheduled, attempt) catch _ {}
     :pause(now) => job.pause(now)
     :resume(now) => job.resume(now)
     :set_policy(changed, now) => job.set_policy(changed, now)
@@ -222,9 +226,10 @@ pub fn tick_on_sound_schedule(edit job: Controller, now: Moment, answers: Map<Mo
   })
 }
 
-// A job that's free and not paused goes to sleep, and is woken within the grace period. Whatever
-// its policy and its past, the occurrence that it slept for gets a run, which starts at once unless
-// there's a backlog to read first. This knows nothing of causes, so it can't share their mistakes.
+// A job that's free and not paused goes to sleep, and is woken within the grace period, with an
+// occurrence due. Whatever its policy and its past, that occurrence gets a run, which starts at
+// once unless there's more to do first. It's only left for the next tick if time-outs fill the
+// batch. This knows nothing of causes, so it can't share their mistakes.
 fn wake_on_time<E>(
   edit job: Controller,
   now: Moment,
@@ -233,19 +238,25 @@ fn wake_on_time<E>(
 ) -> ProofOnly<Bool> {
   claim if succeeds { result }
 
-  :at(due) = job.tick(now, next).wake else return proof_only(true)
-  is_free = not job.is_paused() and job.running().size < job.policy.max_running
-  is_on_time = due <= woken and woken - due <= job.policy.grace
+  :at(told) = job.tick(now, next).wake else return proof_only(true)
+  is_free =
+    not job.is_paused() and job.running().size + job.retrying().size < job.policy.max_running
+  is_on_time = told <= woken and woken - told <= job.policy.grace
   if not is_free or not is_on_time { return proof_only(true) }
 
-  scheduled = next(job.accounted_until()) else return proof_only(false)
+  // If no occurrence is due, it was woken for a deadline or a retry.
+  scheduled = next(job.accounted_until()) else return proof_only(job.has_alarm_at(told))
   spec asleep = job
+  spec due = max(scheduled + asleep.jitter(scheduled), asleep.earliest_due())
+  prove asleep.next_due(next) == due and told <= due
+  prove due <= woken or asleep.has_alarm_at(told)
   prove asleep.waiting_count() == 0 and scheduled > asleep.accounted_until()
   prove asleep.due_time(next, scheduled) == due
   prove asleep.times_pending(next, scheduled) == 1
-  prove every cause: Cause { not asleep.is_cause(cause, scheduled, due, woken, 0) }
 
   tick = job.tick(woken, next)
+  spec lost = losses(tick.decisions)
+  prove every cause: Cause { not asleep.is_cause(cause, scheduled, due, woken, 0, lost) }
   prove every time: Moment {
     if time < scheduled {
       times_reported(tick.decisions, time) + job.times_waiting(time) == 0
@@ -253,15 +264,20 @@ fn wake_on_time<E>(
   }
 
   proof first_gets_run(asleep, job, tick.decisions, scheduled, woken, next)
-  prove job.accounted_until() > asleep.accounted_until()
-  prove job.accounted_until() >= scheduled
-  prove times_ahead(next, job.accounted_until(), scheduled) == 0
+  spec is_read = job.accounted_until() > asleep.accounted_until()
+  prove if is_read { job.accounted_until() >= scheduled }
+  prove if is_read { times_ahead(next, job.accounted_until(), scheduled) == 0 }
 
-  // So it has been read, and the lemma leaves it no fate but a run.
-  prove times_reported(tick.decisions, scheduled) + job.times_waiting(scheduled) == 1
+  // If it has been read, the lemma leaves it no fate but a run.
+  prove if is_read {
+    times_reported(tick.decisions, scheduled) + job.times_waiting(scheduled) == 1
+  }
+
   proof_only(
     times_started(tick.decisions, scheduled) == 1
       or (tick.wake is :now and job.times_waiting(scheduled) == 1)
+      or (tick.wake is :now and not is_read and lost.timed_out == job.policy.batch_size)
+      or (due > woken and asleep.has_alarm_at(told))
   )
 }
 

@@ -6,12 +6,12 @@
 
 pub module
 
-part terms, proofs/ticking
+part terms, proofs/ticking, proofs/stages
 
 must only panic explicitly
 
 import json { Json }
-import ./alarms { Alarm, sooner, start_of_time }
+import ./alarms { Alarm, is_ascending, sooner, start_of_time }
 import ./jitter
 import ./ledger { Ledger }
 import ./policy as policies
@@ -132,7 +132,8 @@ pub fn Controller.new(
   claim result.job == job and result.seed == seed and result.policy == policy
   claim result.accounted_until() == after and result.earliest_due() == after
   claim result.replaced_jitter() == 0s
-  claim result.waiting_count() == 0 and result.running_count() == 0 and not result.is_paused()
+  claim result.waiting_count() == 0 and result.places_taken() == 0 and not result.is_paused()
+  claim result.lost_count() == 0 and every id: Moment { result.stage(id) is :absent }
   claim every time: Moment { not result.was_paused(time) and not result.was_busy(time) }
 
   Controller {
@@ -166,7 +167,9 @@ pub fn Controller.tick<E>(edit self, now: Moment, next: fn(Moment) -> Moment? fa
   claim if fails { identical(self, old self) }
   claim @job == old @job and @seed == old @seed
   claim identical(@policy, old @policy) and @is_paused() == (old self).is_paused()
-  claim if succeeds { @has_recorded(now, old self) }
+  claim if succeeds {
+    @has_recorded(now, old self, losses(result.decisions).timed_out)
+  }
 
   // An occurrence only ever moves from the schedule to the queue, or from either to a decision.
   claim if succeeds {
@@ -211,18 +214,24 @@ pub fn Controller.tick<E>(edit self, now: Moment, next: fn(Moment) -> Moment? fa
     @queues_only_owed_runs(result.decisions, old self, now, next)
   }
 
-  claim if succeeds {
-    @running_count() == old @running_count() + starts(result.decisions)
+  claim if succeeds { @counts_places(result.decisions, old self) }
+
+  // Runs start, time out and are retried only as the decisions say, and none of that comes early.
+  claim if succeeds { @follows_decisions(result.decisions, old self, now) }
+  claim if succeeds { (old self).misses_no_deadline(result.decisions, now) }
+
+  claim if succeeds and starts(result.decisions) + retries(result.decisions) > 0 {
+    not @is_paused() and not @has_backlog(now, next) and @running_count() <= @policy.max_running
   }
 
-  claim if succeeds {
-    every id: Moment {
-      @is_running(id) == ((old self).is_running(id) or times_started(result.decisions, id) > 0)
-    }
-  }
+  claim if succeeds and starts(result.decisions) > 0 { @places_taken() <= @policy.max_running }
 
-  claim if succeeds and starts(result.decisions) > 0 {
-    not @is_paused() and @running_count() <= @policy.max_running
+  // A lost run is left out of later forgiving until a tick has caught up, and no longer.
+  claim if succeeds {
+    lost = losses(result.decisions)
+    (@lost_count() == 0 and not @has_backlog(now, next))
+      or (result.wake is :now
+        and @lost_count() == old @lost_count() + lost.timed_out - lost.given_up)
   }
 
   // The runs' counts agree with the merges that are reported.
@@ -239,16 +248,20 @@ pub fn Controller.tick<E>(edit self, now: Moment, next: fn(Moment) -> Moment? fa
 
   // The caller is only told to sleep when there's nothing to do.
   claim if succeeds and result.wake is not :now {
-    @ledger.waiting.is_empty() or @is_paused() or @running_count() >= @policy.max_running
+    @ledger.waiting.is_empty() or @is_paused() or @has_no_free_place()
   }
 
-  claim if succeeds and result.wake is :at(time) {
-    time > now
-      and next(@accounted_until()) is some(scheduled)
-      and time == max(scheduled + @jitter(scheduled), @earliest_due())
+  claim if succeeds and result.wake is not :now { @sleeps_until(result.wake, @next_due(next), now) }
+
+  claim if succeeds and next(@accounted_until()) is some(scheduled) {
+    scheduled > @accounted_until()
   }
 
-  claim if succeeds and result.wake is :idle { next(@accounted_until()) is none }
+  // Only time-outs come before an occurrence that's due.
+  claim if succeeds and (old self).has_backlog(now, next) {
+    @accounted_until() > old @accounted_until()
+      or losses(result.decisions).timed_out == @policy.batch_size
+  }
 
   // A caller who's told to call again at once isn't left spinning.
   claim if succeeds and result.wake is :now {
@@ -258,12 +271,21 @@ pub fn Controller.tick<E>(edit self, now: Moment, next: fn(Moment) -> Moment? fa
   // The whole batch is read first, since a failure after a change would lose its decisions.
   overdue = @ledger.deadlines.due(now, @policy.batch_size)
   batch = @read_batch(now, @policy.batch_size - overdue.size, next)
-  var decisions = @time_out(overdue, now)
+  timed_out = @time_out(overdue, now)
+  spec relieved = self
   @record(now)
-  decisions += @enter_all(batch.occurrences, now)
+  fates = @enter_all(batch.occurrences, now)
   spec entered = self
-  proof entering_is_not_early(old self, entered, batch.occurrences, decisions, now)
-  proof entering_is_fair(old self, entered, batch.occurrences, decisions, now, next)
+  proof entering_is_not_early(old self, entered, batch.occurrences, timed_out, fates, now)
+  proof entering_keeps_accounts(old self, relieved, entered, timed_out, fates, now)
+  proof entering_is_fair(old self, entered, batch.occurrences, timed_out, fates, now, next)
+  proof deadlines_are_met(old self, overdue, timed_out, fates, now)
+  var decisions = timed_out + fates
+  prove losses(decisions).timed_out == overdue.size
+  prove @has_recorded(now, old self, overdue.size)
+  prove if @accounted_until() > old @accounted_until() {
+    times_read(batch.occurrences, @accounted_until()) >= 1
+  }
 
   // Nothing starts until the backlog is read, or each batch would be merged into a run of its own.
   if batch.next_due is some(due) and due <= now { return Tick { decisions, wake: :now } }
@@ -273,28 +295,45 @@ pub fn Controller.tick<E>(edit self, now: Moment, next: fn(Moment) -> Moment? fa
   @busy.forget_until(@last_due)
   @former_jitter = none
 
-  // Nor does anything start while there are time-outs that didn't fit in the batch.
-  if @ledger.deadlines.earliest() is some(deadline) and deadline <= now {
-    return Tick { decisions, wake: :now }
-  }
+  // If some time-outs didn't fit in the batch, the next tick carries on with them.
+  is_overdue = @ledger.deadlines.earliest() is some(deadline) and deadline <= now
+  if not is_overdue { @lost_runs = 0 }
 
-  @lost_runs = 0
-
-  decisions += @start_retries(now, @policy.batch_size - decisions.size)
-  started = @start_runs(now, @policy.batch_size - decisions.size)
+  spec ready = self
+  prove if is_overdue { decisions.size == @policy.batch_size }
+  started = @start_all(now, @policy.batch_size - decisions.size)
+  spec done = self
   @record(now)
   proof starting_keeps_accounts(old self, entered, self, decisions, started, now)
   proof starting_is_fair(old self, entered, self, decisions, started, now, next)
+  proof starting_keeps_stages(old self, entered, ready, done, self, decisions, started, now)
+  proof recording_again(old self, entered, done, self, now, overdue.size)
   decisions += started
-  Tick { decisions, wake: @wake(batch.next_due, now) }
+  prove losses(decisions).timed_out == overdue.size
+  prove if is_overdue {
+    @lost_count() == old @lost_count() + overdue.size - losses(decisions).given_up
+  }
+
+  prove decisions.size > 0
+    or @accounted_until() > old @accounted_until()
+    or (not @can_start() and every time: Moment {
+      if @has_alarm_at(time) { time > now }
+    })
+
+  wake = @wake(batch.next_due, now)
+  prove if is_overdue { wake is :now }
+  Tick { decisions, wake }
 }
 
 // Reports that an attempt ended at `now`, and that its run needs no other.
 pub fn Controller.finish(edit self, scheduled: Moment, now: Moment, attempt: Int = 1)
     fails NotRunning {
-  claim fails == not (old self).is_running(scheduled)
+  claim fails == not (old self).is_running_attempt(scheduled, attempt)
   claim if fails { identical(self, old self) } else { @has_ended_only(scheduled, old self) }
-  claim if succeeds { @has_recorded(now, old self) }
+  claim if succeeds { @stage(scheduled) is :absent }
+  claim if succeeds {
+    @has_recorded(now, old self, lost: 0) and @lost_count() == old @lost_count()
+  }
 
   _ = @running_attempt(scheduled, attempt)
   @ledger.stop(scheduled, retry_at: none)
@@ -308,6 +347,21 @@ pub fn Controller.report_failure(
   now: Moment,
   attempt: Int = 1,
 ) -> ignorable AfterFailure fails NotRunning {
+  claim fails == not (old self).is_running_attempt(scheduled, attempt)
+  claim if fails { identical(self, old self) } else { @has_ended_only(scheduled, old self) }
+  claim if succeeds {
+    @stage(scheduled) == after_failure(
+      (old self).stage(scheduled),
+      result,
+      @policy,
+      :at(retry_time(@policy, attempt, now)),
+    )
+  }
+
+  claim if succeeds {
+    @has_recorded(now, old self, lost: 0) and @lost_count() == old @lost_count()
+  }
+
   run = @running_attempt(scheduled, attempt)
   outcome = @fail_attempt(run, @retry_due(run, now))
   @record(now)
@@ -319,9 +373,16 @@ pub fn Controller.report_failure(
 // overlapping it.
 pub fn Controller.abandon(edit self, scheduled: Moment, attempt: Int = 1) -> ignorable AfterFailure
     fails NotRunning {
-  claim fails == not (old self).is_running(scheduled)
+  claim fails == not (old self).is_running_attempt(scheduled, attempt)
   claim if fails { identical(self, old self) } else { @has_ended_only(scheduled, old self) }
-  claim if succeeds { @has_forgiven(old self) }
+  claim if succeeds {
+    @stage(scheduled) == after_failure((old self).stage(scheduled), result, @policy, :next_tick)
+  }
+
+  claim if succeeds { @has_forgiven(old self, 1) }
+  claim if succeeds {
+    @lost_count() == old @lost_count() + Int(result is :retry(_))
+  }
 
   @lose_attempt(@running_attempt(scheduled, attempt), :next_tick)
 }
@@ -329,7 +390,7 @@ pub fn Controller.abandon(edit self, scheduled: Moment, attempt: Int = 1) -> ign
 // Stops runs from starting until `resume`. Those that have started carry on. Pausing a job that's
 // paused already does nothing.
 pub fn Controller.pause(edit self, now: Moment) {
-  claim @is_paused() and @has_recorded(now, old self)
+  claim @is_paused() and @has_recorded(now, old self, lost: 0)
   claim identical(self, Controller { ..old self, paused: @paused, busy: @busy })
 
   @paused.set(true, now)
@@ -337,7 +398,7 @@ pub fn Controller.pause(edit self, now: Moment) {
 }
 
 pub fn Controller.resume(edit self, now: Moment) {
-  claim not @is_paused() and @has_recorded(now, old self)
+  claim not @is_paused() and @has_recorded(now, old self, lost: 0)
   claim identical(self, Controller { ..old self, paused: @paused, busy: @busy })
 
   @paused.set(false, now)
@@ -347,7 +408,7 @@ pub fn Controller.resume(edit self, now: Moment) {
 // Changes the policy for the occurrences that no tick has read yet. Runs that are waiting or
 // unfinished are kept, even if there are more than the new limits allow.
 pub fn Controller.set_policy(edit self, policy: Policy, now: Moment) {
-  claim @is_paused() == (old self).is_paused() and @has_recorded(now, old self)
+  claim @is_paused() == (old self).is_paused() and @has_recorded(now, old self, lost: 0)
   claim identical(self, Controller {
     ..old self,
     policy,
@@ -397,6 +458,11 @@ pub fn Controller.running(self) -> List<Run> {
 
 // The runs that are waiting for a retry, oldest first.
 pub fn Controller.retrying(self) -> List<Retry> {
+  claim result.size == @places_taken() - @running_count()
+  claim every retry in result {
+    @stage(retry.run.scheduled) == :retrying(retry.run, retry.due.time())
+  }
+
   @ledger.retrying.values().sorted_by(run => run.scheduled).map(run => {
     time = @ledger.retry_times.get(run.scheduled) else panic("each retry has a time")
     Retry { run, due: if time == start_of_time { :next_tick } else { :at(time) } }
@@ -418,6 +484,10 @@ fn Controller.read_batch<E>(
   }
 
   claim if succeeds { are_in_order(result.occurrences, @accounted_until()) }
+  claim if succeeds and result.occurrences.size > 0 {
+    end_of(result.occurrences, @accounted_until()) > @accounted_until()
+  }
+
   claim if succeeds {
     end_of(result.occurrences, @accounted_until()) <= max(now, @accounted_until())
   }
@@ -428,6 +498,11 @@ fn Controller.read_batch<E>(
           + times_ahead(next, end_of(result.occurrences, @accounted_until()), time)
         == times_ahead(next, @accounted_until(), time)
     }
+  }
+
+  claim if succeeds {
+    end = end_of(result.occurrences, @accounted_until())
+    if next(end) is some(scheduled) { scheduled > end }
   }
 
   claim if succeeds {
@@ -480,8 +555,64 @@ fn Controller.read_batch<E>(
 }
 
 fn Controller.time_out(edit self, overdue: [Alarm], now: Moment) -> List<Decision> {
+  proved require is_ascending(overdue)
+  proved require every alarm in overdue {
+    @ledger.deadlines.time_of(alarm.id) == alarm.time and alarm.time <= now
+  }
+
+  claim identical(self, Controller {
+    ..old self,
+    ledger: @ledger,
+    busy: @busy,
+    lost_runs: @lost_runs,
+  })
+
+  claim @accounted_until() == old @accounted_until()
+    and identical(@ledger.waiting, old @ledger.waiting)
+  claim result.size == overdue.size and losses(result).timed_out == result.size
+  claim every decision in result {
+    decision is :timed_out(_, _, _) and decision.scheduled() <= @accounted_until()
+  }
+
+  claim every alarm in overdue { time_outs_of(result, alarm.id) > 0 }
+  claim every alarm in overdue { @ledger.deadlines.time_of(alarm.id) is none }
+  claim @follows_decisions(result, old self, now) and @has_forgiven(old self, result.size)
+  claim @running_count() == old @running_count() - result.size
+  claim @places_taken() == old @places_taken() - losses(result).given_up
+  claim @lost_count() == old @lost_count() + result.size - losses(result).given_up
+  claim every id: Moment {
+    if @ledger.deadlines.time_of(id) is some(time) {
+      (old self).ledger.deadlines.time_of(id) == time
+    }
+  }
+
   var decisions = List<Decision>()
-  for alarm in overdue {
+  for done, alarm in overdue {
+    invariant identical(self, Controller {
+      ..old self,
+      ledger: @ledger,
+      busy: @busy,
+      lost_runs: @lost_runs,
+    })
+
+    invariant decisions.size == done and losses(decisions).timed_out == done
+    invariant @places_taken() - @lost_count() == old @places_taken() - old @lost_count() - done
+    invariant every time: Moment {
+      @was_busy(time) == ((old self).was_busy(time) and not (old self).forgives(done))
+    }
+
+    invariant every i in done..overdue.size {
+      @ledger.deadlines.time_of(overdue[i].id) == overdue[i].time
+    }
+
+    invariant every earlier in overdue[..done] {
+      time_outs_of(decisions, earlier.id) > 0 and @ledger.deadlines.time_of(earlier.id) is none
+    }
+
+    invariant every id: Moment {
+      @stage(id) == after_decisions((old self).stage(id), id, decisions, @policy, now)
+    }
+
     run = @ledger.running.get(alarm.id) else panic("only a running attempt has a deadline")
     outcome = @lose_attempt(run, @retry_due(run, now))
     decisions.push(:timed_out(run.scheduled, run.attempt, outcome))
@@ -494,13 +625,13 @@ fn Controller.enter_all(edit self, occurrences: [Occurrence], now: Moment) -> Li
   proved require are_in_order(occurrences, @accounted_until())
   proved require @is_up_to_date(now) and every occurrence in occurrences { occurrence.due <= now }
   claim identical(self, Controller { ..old self, ledger: @ledger, last_due: @last_due })
-  claim identical(@ledger.running, old @ledger.running)
+  claim @has_same_attempts(old self)
   claim @accounted_until() == end_of(occurrences, old @accounted_until())
   claim @last_due == (occurrences.last()?.due else old @last_due)
   claim every decision in result { decision.scheduled() <= @accounted_until() }
   claim result.size <= occurrences.size and starts(result) == 0
   claim every decision in result {
-    decision is not :started(_) and is_allowed(decision, @policy)
+    decision is :merged(_, _, _) | :skipped(_, _) and is_allowed(decision, @policy)
   }
 
   claim @keeps_queue_limit(old self) and old @queue_front() <= @queue_front()
@@ -551,11 +682,11 @@ fn Controller.enter(edit self, occurrence: Occurrence, now: Moment) -> Decision?
   require occurrence.scheduled > @accounted_until()
   proved require @is_up_to_date(now) and occurrence.due <= now
   claim identical(self, Controller { ..old self, ledger: @ledger, last_due: occurrence.due })
-  claim identical(@ledger.running, old @ledger.running)
+  claim @has_same_attempts(old self)
   claim @accounted_until() == occurrence.scheduled
   claim @keeps_queue_limit(old self) and old @queue_front() <= @queue_front()
   claim if result is some(decision) {
-    decision is not :started(_)
+    decision is :merged(_, _, _) | :skipped(_, _)
       and decision.scheduled() == occurrence.scheduled
       and is_allowed(decision, @policy)
   }
@@ -608,9 +739,63 @@ fn Controller.hindrance(self, scheduled: Moment, due: Moment, now: Moment) -> Ca
   none
 }
 
+// Starts the retries that may start, and then the new runs.
+fn Controller.start_all(edit self, now: Moment, at_most: Int) -> List<Decision> {
+  proved require at_most >= 0
+  claim identical(self, Controller { ..old self, ledger: @ledger })
+  claim @accounted_until() == old @accounted_until()
+  claim every decision in result {
+    decision is :started(_) | :retried(_) and decision.scheduled() <= @accounted_until()
+  }
+
+  claim result.size <= at_most and starts(result) + retries(result) == result.size
+  claim losses(result) == Losses {}
+  claim @counts_places(result, old self) and @follows_decisions(result, old self, now)
+  claim @waiting_count() == old @waiting_count() - starts(result)
+  claim old @queue_front() <= @queue_front()
+  claim starts_in_order(result, old @queue_front(), @queue_front())
+  claim if result.size > 0 { not @is_paused() and @running_count() <= @policy.max_running }
+  claim if starts(result) > 0 { @places_taken() <= @policy.max_running }
+  claim if result.size == 0 {
+    @has_same_attempts(old self) and (at_most == 0 or not (@can_start() or @can_retry_at(now)))
+  }
+
+  claim @moves_from_queue(result, old self)
+
+  retried = @start_retries(now, at_most)
+  spec between = self
+  started = @start_runs(now, at_most - retried.size)
+  proof follows_on(old self, between, self, retried, started, now)
+  retried + started
+}
+
 fn Controller.start_retries(edit self, now: Moment, at_most: Int) -> List<Decision> {
+  claim identical(self, Controller { ..old self, ledger: @ledger })
+  claim @accounted_until() == old @accounted_until()
+    and identical(@ledger.waiting, old @ledger.waiting)
+  claim result.size <= max(at_most, 0)
+  claim every decision in result {
+    decision is :retried(run) and run.scheduled <= @accounted_until()
+  }
+
+  claim @running_count() == old @running_count() + result.size
+    and @places_taken() == old @places_taken()
+  claim @follows_decisions(result, old self, now)
+  claim if result.size > 0 { not @is_paused() and @running_count() <= @policy.max_running }
+  claim if result.size == 0 {
+    identical(self, old self) and (at_most <= 0 or not @can_retry_at(now))
+  }
+
+  due = @ledger.retry_times.due(now, min(at_most, @room_for_retries()))
   var decisions = List<Decision>()
-  for alarm in @ledger.retry_times.due(now, min(at_most, @room_for_retries())) {
+  for done, alarm in due {
+    invariant identical(self, Controller { ..old self, ledger: @ledger })
+    invariant decisions.size == done and (done > 0 or identical(self, old self))
+    invariant every i in done..due.size { @ledger.retry_times.time_of(due[i].id) == due[i].time }
+    invariant every id: Moment {
+      @stage(id) == after_decisions((old self).stage(id), id, decisions, @policy, now)
+    }
+
     decisions.push(:retried(@ledger.retry(alarm.id, @policy.deadline(now))))
   }
 
@@ -623,33 +808,39 @@ fn Controller.start_runs(edit self, now: Moment, at_most: Int) -> List<Decision>
   claim every decision in result { decision.scheduled() <= @accounted_until() }
   claim result.size <= max(at_most, 0) and every decision in result { decision is :started(_) }
   claim @running_count() == old @running_count() + result.size
+  claim @places_taken() == old @places_taken() + result.size
   claim @waiting_count() == old @waiting_count() - result.size
   claim old @queue_front() <= @queue_front()
   claim starts_in_order(result, old @queue_front(), @queue_front())
   claim result.size >= at_most or not @can_start()
-  claim if result.size > 0 { not @is_paused() and @running_count() <= @policy.max_running }
-  claim every time: Moment {
-    times_reported(result, time) + @times_waiting(time) == (old self).times_waiting(time)
-  }
-
-  claim every id: Moment {
-    times_started(result, id) + @times_waiting(id) == (old self).times_waiting(id)
-  }
-
-  claim every id: Moment {
-    extras_started(result, id) + @extras_waiting(id) == (old self).extras_waiting(id)
-  }
-
-  claim every id: Moment {
-    @is_running(id) == ((old self).is_running(id) or times_started(result, id) > 0)
-  }
-
-  claim every time: Moment { @runs_ahead(result, time) == (old self).waiting_before(time) }
+  claim if result.size > 0 { not @is_paused() and @places_taken() <= @policy.max_running }
+  claim if result.size == 0 { identical(self, old self) }
+  claim @moves_from_queue(result, old self) and @follows_decisions(result, old self, now)
 
   var decisions = List<Decision>()
   while @can_start() and decisions.size < at_most {
     decreases at_most - decisions.size
     invariant identical(self, Controller { ..old self, ledger: @ledger })
+    invariant decisions.size > 0 or identical(self, old self)
+    invariant every time: Moment {
+      times_reported(decisions, time) + @times_waiting(time) == (old self).times_waiting(time)
+    }
+
+    invariant every id: Moment {
+      times_started(decisions, id) + @times_waiting(id) == (old self).times_waiting(id)
+    }
+
+    invariant every id: Moment {
+      extras_started(decisions, id) + @extras_waiting(id) == (old self).extras_waiting(id)
+    }
+
+    invariant every time: Moment {
+      @runs_ahead(decisions, time) == (old self).waiting_before(time)
+    }
+
+    invariant every id: Moment {
+      @stage(id) == after_decisions((old self).stage(id), id, decisions, @policy, now)
+    }
 
     decisions.push(:started(@ledger.start(@policy.deadline(now))))
   }
@@ -659,6 +850,12 @@ fn Controller.start_runs(edit self, now: Moment, at_most: Int) -> List<Decision>
 
 // When a tick that has read the backlog asks for the next.
 fn Controller.wake(self, next_due: Moment?, now: Moment) -> Wake {
+  claim if @ledger.deadlines.earliest() is some(deadline) and deadline <= now { result is :now }
+  claim if result is not :now { not @can_start() and @sleeps_until(result, next_due, now) }
+  claim if result is :now {
+    @can_start() or any time: Moment { time <= now and (next_due == time or @has_alarm_at(time)) }
+  }
+
   if @can_start() { return :now }
   next_retry = if @room_for_retries() > 0 { @ledger.retry_times.earliest() } else { none }
   time = sooner(next_due, sooner(@ledger.deadlines.earliest(), next_retry)) else return :idle
@@ -671,12 +868,18 @@ fn Controller.running_attempt(self, scheduled: Moment, attempt: Int) -> Run fail
 }
 
 fn Controller.retry_due(self, failed: Run, now: Moment) -> Due {
+  claim result == :at(retry_time(@policy, failed.attempt, now))
+
   :at(now + @policy.wait_after(failed.attempt))
 }
 
 // Ends a running attempt, and has a retry wait until `due` if the policy allows one.
 fn Controller.fail_attempt(edit self, run: Run, due: Due) -> AfterFailure {
   require @ledger.running.get(run.scheduled) == run
+  claim @has_ended_only(run.scheduled, old self) and identical(@ledger.waiting, old @ledger.waiting)
+  claim @stage(run.scheduled)
+    == after_failure((old self).stage(run.scheduled), result, @policy, due)
+  claim identical(self, Controller { ..old self, ledger: @ledger })
 
   if run.attempt >= @policy.max_attempts {
     @ledger.stop(run.scheduled, retry_at: none)
@@ -690,6 +893,11 @@ fn Controller.fail_attempt(edit self, run: Run, due: Due) -> AfterFailure {
 // Fails an attempt that was abandoned or timed out, and forgives the overlap that it caused.
 fn Controller.lose_attempt(edit self, run: Run, due: Due) -> AfterFailure {
   require @ledger.running.get(run.scheduled) == run
+  claim @has_ended_only(run.scheduled, old self) and identical(@ledger.waiting, old @ledger.waiting)
+  claim @stage(run.scheduled)
+    == after_failure((old self).stage(run.scheduled), result, @policy, due)
+  claim identical(@paused, old @paused) and @has_forgiven(old self, 1)
+  claim @lost_count() == old @lost_count() + Int(result is :retry(_))
 
   outcome = @fail_attempt(run, due)
   if outcome is :retry(_) { @lost_runs += 1 }

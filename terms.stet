@@ -30,8 +30,14 @@ pub spec fn Controller.has_backlog<E>(
   now: Moment,
   next: fn(Moment) -> Moment? fails E,
 ) -> Bool {
+  @next_due(next) is some(due) and due <= now
+}
+
+// When the first unread occurrence is due.
+pub spec fn Controller.next_due<E>(self, next: fn(Moment) -> Moment? fails E) -> Moment? {
   answer = next(@accounted_until()) catch _ { none }
-  answer is some(scheduled) and max(scheduled + @jitter(scheduled), @earliest_due()) <= now
+  scheduled = try answer
+  max(scheduled + @jitter(scheduled), @earliest_due())
 }
 
 // When the unread occurrence at `time` is due: once it and all before it have waited out their
@@ -85,17 +91,155 @@ pub spec fn Controller.is_running(self, scheduled: Moment) -> Bool {
   @ledger.running.has(scheduled)
 }
 
-pub spec fn Controller.has_no_free_place(self) -> Bool { @running_count() >= @policy.max_running }
+// The runs that are running or waiting for a retry.
+pub spec fn Controller.places_taken(self) -> Int { @running_count() + @ledger.retrying.size }
 
-// One run has ended. The others carry on, and so does a pause, and what's yet to run is untouched.
+pub spec fn Controller.has_no_free_place(self) -> Bool { @places_taken() >= @policy.max_running }
+
+// Where a run stands. It's `absent` before it starts and after it ends, and never `impossible`.
+pub spec type Stage =
+  | absent
+  | running(run: Run, deadline: Moment?)
+  | retrying(run: Run, due: Moment)
+  | impossible
+
+pub spec fn Controller.stage(self, id: Moment) -> Stage {
+  if @ledger.running.get(id) is some(run) { return :running(run, @ledger.deadlines.time_of(id)) }
+  run = @ledger.retrying.get(id) else return :absent
+  if @ledger.retry_times.time_of(id) is some(due) { :retrying(run, due) } else { :impossible }
+}
+
+pub spec fn Controller.is_running_attempt(self, id: Moment, attempt: Int) -> Bool {
+  @stage(id) is :running(run, _) and run.attempt == attempt
+}
+
+// The time of the retry of an attempt that fails at `now`. This mustn't call `wait_after`.
+pub spec fn retry_time(policy: Policy, attempt: Int, now: Moment) -> Moment {
+  opaque
+  now
+    + min(policy.first_wait.micros() * (1 << max(attempt - 1, 0)), policy.longest_wait.micros())
+      * 1us
+}
+
+// The stage that follows a failure, if `outcome` is the right answer to it.
+pub spec fn after_failure(stage: Stage, outcome: AfterFailure, policy: Policy, due: Due) -> Stage {
+  :running(run, _) = stage else return :impossible
+  if run.attempt >= policy.max_attempts {
+    return if outcome is :given_up { :absent } else { :impossible }
+  }
+
+  if outcome != :retry(due) { return :impossible }
+  :retrying(
+    Run { ..run, attempt: run.attempt + 1 },
+    if due is :at(time) { time } else { start_of_time },
+  )
+}
+
+// The stage that follows a decision about a run, if a tick at `now` may make that decision.
+pub spec fn after_decision(stage: Stage, decision: Decision, policy: Policy, now: Moment) -> Stage {
+  deadline: Moment? = if policy.time_limit is some(limit) { now + limit } else { none }
+  match decision {
+    :started(run) if stage is :absent and run.attempt == 1 => :running(run, deadline)
+    :retried(run) if stage is :retrying(failed, due) and run == failed and due <= now =>
+      :running(run, deadline)
+    :timed_out(_, attempt, outcome)
+      if stage is :running(run, some(time)) and run.attempt == attempt and time <= now =>
+        after_failure(stage, outcome, policy, :at(retry_time(policy, attempt, now)))
+    :merged(_, _, _) | :skipped(_, _) => stage
+    else => :impossible
+  }
+}
+
+pub spec fn after_decisions(
+  stage: Stage,
+  id: Moment,
+  decisions: [Decision],
+  policy: Policy,
+  now: Moment,
+) -> Stage {
+  last = decisions.last() else return stage
+  before = after_decisions(stage, id, decisions[..decisions.size - 1], policy, now)
+  if last.scheduled() == id { after_decision(before, last, policy, now) } else { before }
+}
+
+// Each decision was one that its run's stage allowed, and nothing else has changed any run's stage.
+pub spec fn Controller.follows_decisions(
+  self,
+  decisions: [Decision],
+  before: Controller,
+  now: Moment,
+) -> Bool {
+  opaque
+  every id: Moment {
+    @stage(id) == after_decisions(before.stage(id), id, decisions, before.policy, now)
+  }
+}
+
+// Whether a deadline falls at `time`, or a retry that could start then.
+pub spec fn Controller.has_alarm_at(self, time: Moment) -> Bool {
+  could_retry = not @is_paused() and @running_count() < @policy.max_running
+  any id: Moment {
+    @ledger.deadlines.time_of(id) == time
+      or (could_retry and @ledger.retry_times.time_of(id) == time)
+  }
+}
+
+// Whether `wake` is the earliest of those times and `next_due`, and is still to come.
+pub spec fn Controller.sleeps_until(self, wake: Wake, next_due: Moment?, now: Moment) -> Bool {
+  opaque
+  is_earliest = every time: Moment {
+    if next_due == time or @has_alarm_at(time) { wake is :at(told) and told <= time }
+  }
+
+  is_earliest and if wake is :at(told) { told > now and (next_due == told or @has_alarm_at(told)) }
+}
+
+// Each attempt whose deadline had come has timed out, unless time-outs filled the batch.
+pub spec fn Controller.misses_no_deadline(self, decisions: [Decision], now: Moment) -> Bool {
+  opaque
+  losses(decisions).timed_out >= @policy.batch_size or every id: Moment {
+    if @stage(id) is :running(_, some(deadline)) and deadline <= now {
+      time_outs_of(decisions, id) > 0
+    }
+  }
+}
+
+// One attempt has ended. Other runs carry on, and so does a pause, and what's yet to run is
+// untouched.
 pub spec fn Controller.has_ended_only(self, scheduled: Moment, before: Controller) -> Bool {
-  identical(self, Controller { ..before, ledger: @ledger, paused: @paused, busy: @busy })
+  identical(self, Controller {
+    ..before,
+    ledger: @ledger,
+    paused: @paused,
+    busy: @busy,
+    lost_runs: @lost_runs,
+  })
     and @accounted_until() == before.accounted_until()
     and @queue() == before.queue()
     and @is_paused() == before.is_paused()
-    and every run: Moment {
-      @is_running(run) == (before.is_running(run) and run != scheduled)
-    }
+    and @stage(scheduled) is not :impossible
+    and not @is_running(scheduled)
+    and @running_count() == before.running_count() - 1
+    and @places_taken() == before.places_taken() - Int(@stage(scheduled) is :absent)
+    and every other: Moment { other == scheduled or @stage(other) == before.stage(other) }
+}
+
+// How many runs are waiting for the retry of an attempt that was lost since a tick last caught up.
+pub spec fn Controller.lost_count(self) -> Int { @lost_runs }
+
+// Whether losing this many more attempts forgives the overlap: the other runs leave a place free.
+pub spec fn Controller.forgives(self, lost: Int) -> Bool {
+  lost > 0 and @places_taken() - @lost_count() - lost < @policy.max_running
+}
+
+// How many attempts a tick has timed out, and how many of their runs it has given up.
+pub spec data Losses { timed_out: Int = 0, given_up: Int = 0 }
+
+pub spec fn losses(decisions: [Decision]) -> Losses {
+  Losses {
+    timed_out: decisions.count(decision => decision is :timed_out(_, _, _)),
+    given_up: decisions.count(decision => decision is :timed_out(_, _, :given_up)),
+  }
 }
 
 // What the controller remembers about a time. The next two definitions say how calls change that.
@@ -103,27 +247,48 @@ pub spec fn Controller.was_paused(self, time: Moment) -> Bool { @paused.was_on(t
 pub spec fn Controller.was_busy(self, time: Moment) -> Bool { @busy.was_on(time) }
 
 // The present state counts from `now` onward. The rest of the past is as it was, at every time when
-// an occurrence could still be due.
-pub spec fn Controller.has_recorded(self, now: Moment, before: Controller) -> Bool {
+// an occurrence could still be due, unless losing `lost` attempts has forgiven the overlap.
+pub spec fn Controller.has_recorded(self, now: Moment, before: Controller, lost: Int) -> Bool {
   every time: Moment {
     if time >= now {
       @was_paused(time) == @is_paused() and @was_busy(time) == @has_no_free_place()
     } else if time >= @earliest_due() {
-      @was_paused(time) == before.was_paused(time) and @was_busy(time) == before.was_busy(time)
+      @was_paused(time) == before.was_paused(time)
+        and @was_busy(time) == (before.was_busy(time) and not before.forgives(lost))
     }
   }
 }
 
-// If there's a free place now, no unread occurrence counts as having found the job busy.
-pub spec fn Controller.has_forgiven(self, before: Controller) -> Bool {
+// If the lost attempts are forgiven, no unread occurrence counts as having found the job busy.
+pub spec fn Controller.has_forgiven(self, before: Controller, lost: Int) -> Bool {
   every time: Moment {
     @was_paused(time) == before.was_paused(time)
-      and @was_busy(time) == (before.was_busy(time) and @has_no_free_place())
+      and @was_busy(time) == (before.was_busy(time) and not before.forgives(lost))
   }
 }
 
+// Each start, retry and time-out takes or leaves one place, or changes how it's held.
+pub spec fn Controller.counts_places(self, decisions: [Decision], before: Controller) -> Bool {
+  lost = losses(decisions)
+  @running_count()
+      == before.running_count() + starts(decisions) + retries(decisions) - lost.timed_out
+    and @places_taken() == before.places_taken() + starts(decisions) - lost.given_up
+}
+
+pub spec fn is_about_occurrence(decision: Decision) -> Bool {
+  decision is :started(_) | :merged(_, _, _) | :skipped(_, _)
+}
+
 pub spec fn times_reported(decisions: [Decision], time: Moment) -> Int {
-  decisions.count(decision => decision.scheduled() == time)
+  decisions.count(decision => is_about_occurrence(decision) and decision.scheduled() == time)
+}
+
+pub spec fn retries(decisions: [Decision]) -> Int {
+  decisions.count(decision => decision is :retried(_))
+}
+
+pub spec fn time_outs_of(decisions: [Decision], id: Moment) -> Int {
+  decisions.count(decision => decision is :timed_out(scheduled, _, _) and scheduled == id)
 }
 
 pub spec fn starts(decisions: [Decision]) -> Int {
@@ -191,7 +356,7 @@ pub spec fn Controller.reads_nothing_early(
 // The queue is within `max_waiting`, or is no longer than it was, or every run in it has a place.
 pub spec fn Controller.keeps_queue_limit(self, before: Controller) -> Bool {
   @waiting_count() <= max(@policy.max_waiting, before.waiting_count())
-    or @running_count() + @waiting_count() <= @policy.max_running
+    or @places_taken() + @waiting_count() <= @policy.max_running
 }
 
 // The earliest time that a run which hasn't started can be scheduled for, in microseconds.
@@ -235,8 +400,8 @@ pub spec fn Decision.cause(self) -> Cause? {
 }
 
 // Whether `cause` is what holds up the occurrence at `time`, which was due at `due`, and is read at
-// `now` with `ahead` runs in the queue. This follows the table in README.md, and mustn't call
-// `hindrance` or `fate`, which it checks.
+// `now` with `ahead` runs in the queue, after the tick's time-outs. This follows the table in
+// README.md, and mustn't call `hindrance` or `fate`, which it checks.
 pub spec fn Controller.is_cause(
   self,
   cause: Cause,
@@ -244,12 +409,19 @@ pub spec fn Controller.is_cause(
   due: Moment,
   now: Moment,
   ahead: Int,
+  lost: Losses,
 ) -> Bool {
   opaque
   was_paused = if due >= now { @is_paused() } else { @was_paused(due) }
-  was_busy = if due >= now { @has_no_free_place() } else { @was_busy(due) }
+  taken = @places_taken() - lost.given_up
+  was_busy = if due >= now {
+    taken >= @policy.max_running
+  } else {
+    @was_busy(due) and not @forgives(lost.timed_out)
+  }
+
   is_late = now - due > @policy.grace and now - (time + @replaced_jitter()) > @policy.grace
-  is_crowded_out = not is_late and @running_count() + ahead >= @policy.max_running
+  is_crowded_out = not is_late and taken + ahead >= @policy.max_running
   is_overlap = not was_paused and (was_busy or is_crowded_out)
   is_downtime = not was_paused and not was_busy and is_late
   match cause {
@@ -271,10 +443,11 @@ pub spec fn Controller.is_owed_run(
   due: Moment,
   now: Moment,
   ahead: Int,
+  lost: Losses,
 ) -> Bool {
   opaque
   every cause: Cause {
-    if @is_cause(cause, time, due, now, ahead) {
+    if @is_cause(cause, time, due, now, ahead, lost) {
       not is_allowed(:skipped(due, cause), @policy)
         and (ahead == 0 or not is_allowed(:merged(due, cause, due), @policy))
     }
@@ -293,7 +466,14 @@ pub spec fn Controller.gives_true_causes<E>(
   every decision in decisions {
     time = decision.scheduled()
     if decision.cause() is some(cause) {
-      before.is_cause(cause, time, before.due_time(next, time), now, @runs_ahead(decisions, time))
+      before.is_cause(
+        cause,
+        time,
+        before.due_time(next, time),
+        now,
+        @runs_ahead(decisions, time),
+        losses(decisions),
+      )
     }
   }
 }
@@ -310,7 +490,13 @@ pub spec fn Controller.queues_only_owed_runs<E>(
   every time: Moment {
     if time > before.accounted_until()
         and times_started(decisions, time) + @times_waiting(time) > 0 {
-      before.is_owed_run(time, before.due_time(next, time), now, @runs_ahead(decisions, time))
+      before.is_owed_run(
+        time,
+        before.due_time(next, time),
+        now,
+        @runs_ahead(decisions, time),
+        losses(decisions),
+      )
     }
   }
 }
@@ -326,6 +512,32 @@ pub spec fn Controller.waiting_before(self, time: Moment) -> Int {
 
 pub spec fn started_before(decisions: [Decision], time: Moment) -> Int {
   decisions.count(decision => decision is :started(run) and run.scheduled < time)
+}
+
+spec fn Controller.has_same_attempts(self, other: Controller) -> Bool {
+  identical(@ledger.running, other.ledger.running)
+    and identical(@ledger.retrying, other.ledger.retrying)
+    and @ledger.deadlines == other.ledger.deadlines
+    and @ledger.retry_times == other.ledger.retry_times
+}
+
+spec fn Controller.can_retry_at(self, now: Moment) -> Bool {
+  @room_for_retries() > 0
+    and any id: Moment { @ledger.retry_times.time_of(id) is some(due) and due <= now }
+}
+
+// The runs that have left the queue are just those that `decisions` start, as they were.
+spec fn Controller.moves_from_queue(self, decisions: [Decision], before: Controller) -> Bool {
+  every time: Moment {
+    times_reported(decisions, time) + @times_waiting(time) == before.times_waiting(time)
+  }
+    and every id: Moment {
+      times_started(decisions, id) + @times_waiting(id) == before.times_waiting(id)
+    }
+    and every id: Moment {
+      extras_started(decisions, id) + @extras_waiting(id) == before.extras_waiting(id)
+    }
+    and every time: Moment { @runs_ahead(decisions, time) == before.waiting_before(time) }
 }
 
 spec fn Controller.is_up_to_date(self, now: Moment) -> Bool {
@@ -346,6 +558,7 @@ spec fn Controller.has_true_cause(
       occurrence.due,
       now,
       @waiting_before(occurrence.scheduled),
+      Losses {},
     )
 }
 
@@ -356,6 +569,7 @@ spec fn Controller.is_rightly_queued(self, occurrence: Occurrence, now: Moment) 
       occurrence.due,
       now,
       @waiting_before(occurrence.scheduled),
+      Losses {},
     )
 }
 

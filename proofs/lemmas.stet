@@ -65,15 +65,16 @@ proof fn first_gets_run<E>(
 
   require job.gives_true_causes(decisions, before, now, next)
   require every cause: Cause {
-    not before.is_cause(cause, first, before.due_time(next, first), now, 0)
+    not before.is_cause(cause, first, before.due_time(next, first), now, 0, losses(decisions))
   }
 
   require starts_in_order(decisions, before.queue_front(), job.queue_front())
-  claim every decision in decisions { decision.scheduled() >= first }
   claim times_started(decisions, first) == times_reported(decisions, first)
   claim if job.times_waiting(first) > 0 { starts(decisions) == 0 and job.waiting_count() > 0 }
 
-  prove every decision in decisions { decision.scheduled() >= first }
+  prove every decision in decisions {
+    if is_about_occurrence(decision) { decision.scheduled() >= first }
+  }
 
   prove every run in job.queue() { run.scheduled >= first } by {
     prove job.times_waiting(run.scheduled) > 0

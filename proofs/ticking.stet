@@ -7,6 +7,7 @@ proof fn entering_is_not_early(
   before: Controller,
   after: Controller,
   occurrences: [Occurrence],
+  timed_out: [Decision],
   decisions: [Decision],
   now: Moment,
 ) {
@@ -19,7 +20,43 @@ proof fn entering_is_not_early(
       == before.times_waiting(time) + times_read(occurrences, time)
   }
 
-  claim after.reads_nothing_early(decisions, before, now)
+  require every decision in timed_out { decision is :timed_out(_, _, _) }
+  claim after.reads_nothing_early(timed_out + decisions, before, now)
+  claim every time: Moment {
+    times_reported(timed_out + decisions, time) == times_reported(decisions, time)
+  }
+}
+
+proof fn entering_keeps_accounts(
+  before: Controller,
+  relieved: Controller,
+  after: Controller,
+  timed_out: [Decision],
+  decisions: [Decision],
+  now: Moment,
+) {
+  require every decision in timed_out { decision is :timed_out(_, _, _) }
+  require every decision in decisions { decision is :merged(_, _, _) | :skipped(_, _) }
+  require relieved.follows_decisions(timed_out, before, now), after.has_same_attempts(relieved)
+  require relieved.policy == before.policy,
+    identical(relieved.ledger.waiting, before.ledger.waiting)
+  require after.accounts_for_merges(decisions, relieved)
+  claim after.accounts_for_merges(timed_out + decisions, before)
+  claim after.follows_decisions(timed_out + decisions, before, now)
+  claim losses(timed_out + decisions) == losses(timed_out)
+  claim starts(timed_out + decisions) == 0 and retries(timed_out + decisions) == 0
+
+  prove every id: Moment {
+    extras_started(timed_out, id) == 0 and merges_into(timed_out, id) == 0
+  }
+
+  prove every id: Moment {
+    after_decisions(relieved.stage(id), id, decisions, before.policy, now) == relieved.stage(id)
+  } by {
+    fates_change_no_stage(relieved.stage(id), id, decisions, before.policy, now)
+  }
+
+  follows_on(before, relieved, after, timed_out, decisions, now)
 }
 
 proof fn starting_keeps_accounts(
@@ -32,7 +69,7 @@ proof fn starting_keeps_accounts(
 ) {
   require entered.reads_nothing_early(decisions, before, now),
     entered.accounts_for_merges(decisions, before)
-  require every decision in started { decision is :started(_) }
+  require every decision in started { decision is :started(_) | :retried(_) }
   require every id: Moment {
     times_reported(started, id) + after.times_waiting(id) == entered.times_waiting(id)
   }
@@ -49,15 +86,17 @@ proof fn starting_keeps_accounts(
   claim after.accounts_for_merges(decisions + started, before)
 }
 
-// The two states would judge any occurrence that's due by `now` in the same way.
-spec fn Controller.judges_like(self, before: Controller, now: Moment) -> Bool {
+// This state, after the losses, would judge any occurrence that's due by `now` as `before` would if
+// it were told of them.
+spec fn Controller.judges_like(self, before: Controller, now: Moment, lost: Losses) -> Bool {
   @policy == before.policy
     and @replaced_jitter() == before.replaced_jitter()
-    and @running_count() == before.running_count()
+    and @places_taken() == before.places_taken() - lost.given_up
     and @is_paused() == before.is_paused()
     and every time: Moment {
       if time < now {
-        @was_paused(time) == before.was_paused(time) and @was_busy(time) == before.was_busy(time)
+        @was_paused(time) == before.was_paused(time)
+          and @was_busy(time) == (before.was_busy(time) and not before.forgives(lost.timed_out))
       }
     }
 }
@@ -68,9 +107,10 @@ proof fn judged_alike(
   occurrence: Occurrence,
   now: Moment,
   ahead: Int,
+  lost: Losses,
 ) {
-  require a.judges_like(b, now)
-  claim agree_on(a, b, occurrence, now, ahead)
+  require a.judges_like(b, now, lost)
+  claim agree_on(a, b, occurrence, now, ahead, lost)
 }
 
 spec fn agree_on(
@@ -79,12 +119,14 @@ spec fn agree_on(
   occurrence: Occurrence,
   now: Moment,
   ahead: Int,
+  lost: Losses,
 ) -> Bool {
   time = occurrence.scheduled
   due = occurrence.due
-  a.is_owed_run(time, due, now, ahead) == b.is_owed_run(time, due, now, ahead)
+  a.is_owed_run(time, due, now, ahead, Losses {}) == b.is_owed_run(time, due, now, ahead, lost)
     and every cause: Cause {
-      a.is_cause(cause, time, due, now, ahead) == b.is_cause(cause, time, due, now, ahead)
+      a.is_cause(cause, time, due, now, ahead, Losses {})
+        == b.is_cause(cause, time, due, now, ahead, lost)
     }
 }
 
@@ -93,11 +135,15 @@ proof fn entering_is_fair<E>(
   before: Controller,
   after: Controller,
   occurrences: [Occurrence],
+  timed_out: [Decision],
   decisions: [Decision],
   now: Moment,
   next: fn(Moment) -> Moment? fails E,
 ) {
-  require after.judges_like(before, now), starts(decisions) == 0
+  spec all = timed_out + decisions
+
+  require after.judges_like(before, now, losses(all)), starts(all) == 0
+  require every decision in timed_out { decision is :timed_out(_, _, _) }
   require every occurrence in occurrences {
     occurrence.due == before.due_time(next, occurrence.scheduled)
       and after.is_rightly_queued(occurrence, now)
@@ -113,17 +159,31 @@ proof fn entering_is_fair<E>(
     }
   }
 
-  claim after.gives_true_causes(decisions, before, now, next)
-  claim after.queues_only_owed_runs(decisions, before, now, next)
+  claim after.gives_true_causes(all, before, now, next)
+  claim after.queues_only_owed_runs(all, before, now, next)
 
   prove every time: Moment {
-    started_before(decisions, time) == 0 and times_started(decisions, time) == 0
+    started_before(all, time) == 0 and times_started(all, time) == 0
   }
 
   prove every occurrence in occurrences {
-    agree_on(after, before, occurrence, now, after.waiting_before(occurrence.scheduled))
+    agree_on(
+      after,
+      before,
+      occurrence,
+      now,
+      after.waiting_before(occurrence.scheduled),
+      losses(all),
+    )
   } by {
-    judged_alike(after, before, occurrence, now, after.waiting_before(occurrence.scheduled))
+    judged_alike(
+      after,
+      before,
+      occurrence,
+      now,
+      after.waiting_before(occurrence.scheduled),
+      losses(all),
+    )
   }
 }
 
@@ -140,7 +200,7 @@ proof fn starting_is_fair<E>(
 ) {
   require entered.gives_true_causes(decisions, before, now, next)
   require entered.queues_only_owed_runs(decisions, before, now, next)
-  require every decision in started { decision is :started(_) }
+  require every decision in started { decision is :started(_) | :retried(_) }
   require every time: Moment {
     after.runs_ahead(started, time) == entered.waiting_before(time)
   }
@@ -149,6 +209,28 @@ proof fn starting_is_fair<E>(
     times_started(started, id) + after.times_waiting(id) == entered.times_waiting(id)
   }
 
+  claim losses(decisions + started) == losses(decisions)
   claim after.gives_true_causes(decisions + started, before, now, next)
   claim after.queues_only_owed_runs(decisions + started, before, now, next)
+}
+
+// Forgetting what's too old to matter, and recording the present again, keeps the rest of the past.
+proof fn recording_again(
+  before: Controller,
+  entered: Controller,
+  done: Controller,
+  after: Controller,
+  now: Moment,
+  lost: Int,
+) {
+  require entered.has_recorded(now, before, lost), after.has_recorded(now, done, lost: 0)
+  require after.last_due == entered.last_due
+  require every time: Moment {
+    if time >= entered.last_due {
+      done.was_paused(time) == entered.was_paused(time)
+        and done.was_busy(time) == entered.was_busy(time)
+    }
+  }
+
+  claim after.has_recorded(now, before, lost)
 }

@@ -1,0 +1,91 @@
+// Carries what each part of a tick does to the runs' stages through to the whole tick.
+
+part of recurring
+
+proof fn after_both(
+  stage: Stage,
+  id: Moment,
+  first: [Decision],
+  second: [Decision],
+  policy: Policy,
+  now: Moment,
+) {
+  claim after_decisions(stage, id, first + second, policy, now)
+    == after_decisions(after_decisions(stage, id, first, policy, now), id, second, policy, now)
+
+  if second.size > 0 {
+    after_both(stage, id, first, second[..second.size - 1], policy, now)
+  }
+}
+
+proof fn fates_change_no_stage(
+  stage: Stage,
+  id: Moment,
+  fates: [Decision],
+  policy: Policy,
+  now: Moment,
+) {
+  require every decision in fates { decision is :merged(_, _, _) | :skipped(_, _) }
+  claim after_decisions(stage, id, fates, policy, now) == stage
+
+  if fates.size > 0 {
+    fates_change_no_stage(stage, id, fates[..fates.size - 1], policy, now)
+  }
+}
+
+proof fn follows_on(
+  before: Controller,
+  between: Controller,
+  after: Controller,
+  first: [Decision],
+  second: [Decision],
+  now: Moment,
+) {
+  require between.follows_decisions(first, before, now),
+    after.follows_decisions(second, between, now)
+  require between.policy == before.policy
+  claim after.follows_decisions(first + second, before, now)
+
+  prove every id: Moment {
+    after.stage(id) == after_decisions(before.stage(id), id, first + second, before.policy, now)
+  } by {
+    after_both(before.stage(id), id, first, second, before.policy, now)
+  }
+}
+
+proof fn deadlines_are_met(
+  before: Controller,
+  overdue: [Alarm],
+  timed_out: [Decision],
+  fates: [Decision],
+  now: Moment,
+) {
+  require losses(timed_out).timed_out == overdue.size
+  require every alarm in overdue { time_outs_of(timed_out, alarm.id) > 0 }
+  require overdue.size >= before.policy.batch_size or every id: Moment {
+    if before.ledger.deadlines.time_of(id) is some(time) and time <= now {
+      overdue.has(Alarm { id, time })
+    }
+  }
+
+  claim before.misses_no_deadline(timed_out + fates, now)
+}
+
+proof fn starting_keeps_stages(
+  before: Controller,
+  entered: Controller,
+  ready: Controller,
+  done: Controller,
+  after: Controller,
+  decisions: [Decision],
+  started: [Decision],
+  now: Moment,
+) {
+  require entered.follows_decisions(decisions, before, now), ready.has_same_attempts(entered)
+  require done.follows_decisions(started, ready, now), after.has_same_attempts(done)
+  require ready.policy == before.policy, before.misses_no_deadline(decisions, now)
+  claim after.follows_decisions(decisions + started, before, now)
+  claim before.misses_no_deadline(decisions + started, now)
+
+  follows_on(before, ready, after, decisions, started, now)
+}
