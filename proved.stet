@@ -1,11 +1,12 @@
 // This file is only here for its proofs, and the package's users can't import it.
 
-part proofs/lemmas
+part proofs/lemmas, proofs/attempts
 
 import ./jitter
 import ./recurring {
-  Cause, Controller, Decision, Policy, Run, extras, extras_started, merges_into, starts,
-  starts_in_order, is_about_occurrence, losses, times_ahead, times_reported, times_started,
+  Cause, Controller, Decision, Policy, Run, Stage, after_decision, after_decisions, extras,
+  extras_started, merges_into, starts, starts_in_order, is_about_occurrence, losses, times_ahead,
+  times_reported, times_started,
 }
 
 // Everything that a user can do. Each call has its own time, so the clock may move in any way.
@@ -20,9 +21,11 @@ pub type Call =
 
 pub data Outcome { job: Controller, decisions: List<Decision> }
 
-// Makes one call, and returns any decisions. The caller carries on if it fails.
+// Makes one call, and returns any decisions. The caller carries on if it fails. A run that a report
+// ends, as finished or given up, is added to `ended`.
 fn make_call<E>(
   edit job: Controller,
+  edit ended: List<Moment>,
   call: Call,
   next: fn(Moment) -> Moment? fails E,
 ) -> List<Decision> {
@@ -31,11 +34,18 @@ fn make_call<E>(
       tick = job.tick(now, next) catch _ { return [] }
       return tick.decisions
     }
-    :finish(scheduled, now, attempt) => job.finish(scheduled, now, attempt) catch _ {}
-    :report_failure(scheduled, now, attempt) => _ = job.report_failure(
-      scheduled, now, attempt,
-    ) catch _ {}
-    :abandon(scheduled, attempt) => _ = job.abandon(scheduled, attempt) catch _ {}
+    :finish(scheduled, now, attempt) => {
+      job.finish(scheduled, now, attempt) catch _ { return [] }
+      ended.push(scheduled)
+    }
+    :report_failure(scheduled, now, attempt) => {
+      outcome = job.report_failure(scheduled, now, attempt) catch _ { return [] }
+      if outcome is :given_up { ended.push(scheduled) }
+    }
+    :abandon(scheduled, attempt) => {
+      outcome = job.abandon(scheduled, attempt) catch _ { return [] }
+      if outcome is :given_up { ended.push(scheduled) }
+    }
     :pause(now) => job.pause(now)
     :resume(now) => job.resume(now)
     :set_policy(changed, now) => job.set_policy(changed, now)
@@ -64,7 +74,7 @@ fn replay<E>(
   claim every time: Moment { times_reported(result.decisions, time) <= 1 }
 
   var job = Controller.new(name, after: start, policy: policy, seed: seed)
-  var decisions = List<Decision>()
+  var decisions = List<Decision>(), ended = List<Moment>()
   for call in calls {
     invariant every time: Moment {
       times_reported(decisions, time) + job.times_pending(next, time)
@@ -75,7 +85,7 @@ fn replay<E>(
       if time > job.accounted_until() { times_reported(decisions, time) == 0 }
     }
 
-    decisions += make_call(edit job, call, next)
+    decisions += make_call(edit job, edit ended, call, next)
   }
 
   Outcome { job, decisions }
@@ -106,6 +116,10 @@ pub fn replay_any_schedule(
 
 // A call, and the schedule at that time.
 pub data Step { call: Call, answers: Map<Moment, Answer> }
+
+fn take_step(edit job: Controller, edit ended: List<Moment>, step: Step) -> List<Decision> {
+  make_call(edit job, edit ended, step.call, after => look_up(step.answers, after))
+}
 
 // These hold even if the schedule changes from one call to the next.
 pub fn replay_changing_schedule(
@@ -157,7 +171,7 @@ pub fn replay_changing_schedule(
   }
 
   var job = Controller.new(name, after: start, policy: policy, seed: seed)
-  var decisions = List<Decision>()
+  var decisions = List<Decision>(), ended = List<Moment>()
   for step in steps {
     invariant every time: Moment {
       times_reported(decisions, time) + job.times_waiting(time)
@@ -186,7 +200,7 @@ pub fn replay_changing_schedule(
       }
     }
 
-    decisions += make_call(edit job, step.call, after => look_up(step.answers, after))
+    decisions += take_step(edit job, edit ended, step)
   }
 
   prove every id: Moment { has_true_count(job, decisions, id) } by {
@@ -214,6 +228,118 @@ spec fn are_limited_to(limit: Int, first: Policy, steps: [Step]) -> Bool {
   is_limited_to(limit, first) and every step in steps {
     if step.call is :set_policy(policy, _) { is_limited_to(limit, policy) }
   }
+}
+
+pub data History { job: Controller, decisions: List<Decision>, ended: List<Moment> }
+
+// What becomes of the runs that start. `limit` is any number that no `max_attempts` is above.
+pub fn replay_attempts(
+  name: Str,
+  start: Moment,
+  policy: Policy,
+  seed: u64,
+  steps: [Step],
+  limit: Int,
+) -> History {
+  proved require policy.max_attempts <= limit and every step in steps {
+    if step.call is :set_policy(changed, _) { changed.max_attempts <= limit }
+  }
+
+  // A run that has started is running, is waiting for a retry, or has ended exactly once.
+  claim every id: Moment {
+    times_started(result.decisions, id) <= 1
+      and Int(result.job.stage(id) is :running(_, _) | :retrying(_, _))
+          + times_ended(result.decisions, result.ended, id)
+        == times_started(result.decisions, id)
+  }
+
+  // No run is tried more often than the most generous of the policies allows.
+  claim every id: Moment { attempts_of(result.decisions, id) <= limit }
+
+  // The attempt that's running is the latest: its number is how many have been started.
+  claim every id: Moment {
+    if result.job.stage(id) is :running(run, _) { run.attempt == attempts_of(result.decisions, id) }
+  }
+
+  // A retry is of a run that has started, and has the same count.
+  claim every decision in result.decisions {
+    if decision is :retried(run) { was_started(result.decisions, run) }
+  }
+
+  var job = Controller.new(name, after: start, policy: policy, seed: seed)
+  var decisions = List<Decision>(), ended = List<Moment>()
+  for step in steps {
+    invariant job.policy.max_attempts <= limit
+    invariant every time: Moment {
+      times_reported(decisions, time) + job.times_waiting(time)
+        <= Int(time <= job.accounted_until())
+    }
+
+    invariant every id: Moment {
+      fits(job.stage(id), id, decisions, ended.count_of(id), limit)
+    }
+
+    spec before = job
+    spec ended_before = ended
+    made = take_step(edit job, edit ended, step)
+    prove every id: Moment { times_reported(decisions + made, id) <= 1 }
+    prove every id: Moment {
+      is_step(before, job, id, step.call, made, ended.count_of(id) - ended_before.count_of(id))
+    }
+
+    prove every id: Moment {
+      fits(job.stage(id), id, decisions + made, ended.count_of(id), limit)
+    } by {
+      step_fits(
+        before,
+        job,
+        id,
+        step.call,
+        decisions,
+        made,
+        ended_before.count_of(id),
+        ended.count_of(id),
+        limit,
+      )
+    }
+
+    decisions += made
+  }
+
+  prove every id: Moment { times_started(decisions, id) <= 1 } by {
+    extras_of_started(decisions, id)
+  }
+
+  prove every decision in decisions {
+    if decision is :retried(run) { was_started(decisions, run) }
+  } by {
+    prove fits(
+      job.stage(decision.scheduled()),
+      decision.scheduled(),
+      decisions,
+      ended.count_of(decision.scheduled()),
+      limit,
+    )
+  }
+
+  History { job, decisions, ended }
+}
+
+spec fn attempts_of(decisions: [Decision], id: Moment) -> Int {
+  times_started(decisions, id)
+    + decisions.count(decision => decision is :retried(run) and run.scheduled == id)
+}
+
+spec fn times_given_up(decisions: [Decision], id: Moment) -> Int {
+  decisions.count(decision => decision is :timed_out(scheduled, _, :given_up) and scheduled == id)
+}
+
+spec fn times_ended(decisions: [Decision], ended: [Moment], id: Moment) -> Int {
+  ended.count_of(id) + times_given_up(decisions, id)
+}
+
+spec fn was_started(decisions: [Decision], run: Run) -> Bool {
+  decisions.has(:started(Run { ..run, attempt: 1 }))
 }
 
 // A tick never fails on a schedule that moves forward.
