@@ -18,7 +18,6 @@ pub Alarms is StandIn {
   fn stand_in(self) -> List<Alarm> {
     claim lists(result, @tree)
 
-    proof finds_due(@tree, all_ids, end_of_time)
     @due(end_of_time, Int.max_value())
   }
 
@@ -194,7 +193,6 @@ fn with_time(take tree: Tree, span: Span, id: Moment, time: Moment?) -> Tree {
     return if time is some(at) { :leaf(Alarm { id, time: at }) } else { :empty }
   }
 
-  proof splits(tree, span)
   var (older, newer) = split(tree, span)
   if id <= span.middle() {
     older = with_time(older, span.older(), id, time)

@@ -182,7 +182,6 @@ pub fn replay_changing_schedule(
       extras_started(decisions, id) + job.extras_waiting(id) == merges_into(decisions, id)
     }
 
-    invariant job.job == name and job.seed == seed
     invariant if keeps_jitter(policy, steps) { job.policy.max_jitter == policy.max_jitter }
     invariant if keeps_jitter(policy, steps) {
       every time: Moment {

@@ -102,7 +102,6 @@ proof fn tick_fits(
   if made.last() is some(last) {
     earlier = made[..made.size - 1]
     between = after_decisions(stage, id, earlier, policy, now)
-    prove history + made == (history + earlier) + [last]
     tick_fits(stage, id, history, earlier, ends, limit, policy, now)
     if last.scheduled() == id {
       decision_fits(between, history + earlier, last, ends, limit, policy, now)
@@ -132,7 +131,5 @@ proof fn step_fits(
   if made.size > 0 and call is :tick(now) {
     extras_of_started(history + made, id)
     tick_fits(before.stage(id), id, history, made, ends, limit, before.policy, now)
-  } else {
-    prove history + made == history
   }
 }

@@ -84,8 +84,6 @@ proof fn same_tree(a: Tree, b: Tree, span: Span) {
   decreases (span.last - span.first).micros()
   claim a == b
 
-  prove time_in(a, span.first) == time_in(b, span.first)
-
   if span.first < span.last {
     splits(a, span)
     splits(b, span)
@@ -104,7 +102,6 @@ proof fn has_earliest(tree: Tree, span: Span) {
     any id: Moment { time_in(tree, id) == tree.earliest() }
   }
 
-  if tree is :leaf(alarm) { prove time_in(tree, alarm.id) == alarm.time }
   if tree is :fork(_, older, newer) {
     joins(older, newer, span)
     has_earliest(older, span.older())

@@ -101,18 +101,6 @@ spec fn Controller.judges_like(self, before: Controller, now: Moment, lost: Loss
     }
 }
 
-proof fn judged_alike(
-  a: Controller,
-  b: Controller,
-  occurrence: Occurrence,
-  now: Moment,
-  ahead: Int,
-  lost: Losses,
-) {
-  require a.judges_like(b, now, lost)
-  claim agree_on(a, b, occurrence, now, ahead, lost)
-}
-
 spec fn agree_on(
   a: Controller,
   b: Controller,
@@ -168,15 +156,6 @@ proof fn entering_is_fair<E>(
 
   prove every occurrence in occurrences {
     agree_on(
-      after,
-      before,
-      occurrence,
-      now,
-      after.waiting_before(occurrence.scheduled),
-      losses(all),
-    )
-  } by {
-    judged_alike(
       after,
       before,
       occurrence,
