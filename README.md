@@ -1,7 +1,8 @@
 # recurring
 
-Decides when a recurring job starts, with stable jitter, pauses, overlap rules and catch-up. Each
-occurrence is accounted for once, even through downtime or a clock that steps backward.
+Decides when a recurring job starts, with stable jitter, pauses, overlap rules, catch-up, retries and
+time limits. Each occurrence is accounted for once, even through downtime or a clock that steps
+backward.
 
 A `Controller` is a plain value for one job. It reads no clock and runs nothing. You give it the time
 and the schedule, and it tells you what to start and when to call again.
@@ -25,7 +26,7 @@ fn load() -> Controller {
 
 fn main() {
   var job = load()
-  for run in job.running() { job.abandon(run.scheduled) }  // A crash interrupted these.
+  for run in job.running() { job.abandon(run.scheduled, run.attempt) }  // A crash interrupted these.
 
   loop {
     tick = job.tick(Clock.now(), after => after.round_down(1h) + 1h)
@@ -33,9 +34,9 @@ fn main() {
 
     var wake = tick.wake
     for decision in tick.decisions {
-      :started(run) = decision else continue
+      :started(run) | :retried(run) = decision else continue
       Console.print("reporting on {run.count} hours, up to {run.latest}")
-      job.finish(run.scheduled, Clock.now())
+      job.finish(run.scheduled, Clock.now(), run.attempt)
       wake = :now
     }
 
@@ -48,8 +49,8 @@ fn main() {
 }
 ```
 
-demo/backup is a nightly backup agent on a cron schedule. demo/farm is a game that keeps its
-controller inside its own saved state.
+demo/backup is a nightly backup agent on a cron schedule, which tries each night up to three times.
+demo/farm is a game that keeps its controller inside its own saved state.
 
 ## Calls
 
@@ -57,22 +58,31 @@ controller inside its own saved state.
 |-|-|
 | `Controller.new(job, after, policy, seed)` | Starts with the first occurrence after `after`. The last two are optional. |
 | `tick(now, next)` | Deals with one batch of what's due. `next(t)` gives the first occurrence strictly after `t`, or none. |
-| `finish(scheduled, now)` | Reports that a run has ended. A run's id is its `scheduled` time. |
-| `abandon(scheduled)` | Reports that a run was lost, so occurrences that no tick has read yet don't count as overlapping it. |
-| `pause(now)`, `resume(now)` | No run starts in between. |
-| `set_policy(policy, now)` | Changes the policy for occurrences that no tick has read yet. |
+| `finish(scheduled, now, attempt)` | Reports that an attempt has ended its run. A run's id is its `scheduled` time. |
+| `report_failure(scheduled, now, attempt)` | Reports that an attempt has failed. It returns `:retry(:at(time))` or `:given_up`. |
+| `abandon(scheduled, attempt)` | Reports that an attempt was lost, so occurrences that no tick has read yet don't count as overlapping it. It returns `:retry(:next_tick)` or `:given_up`. |
+| `pause(now)`, `resume(now)` | No run or retry starts in between. |
+| `set_policy(policy, now)` | Changes the policy for occurrences that no tick has read yet, and for later attempts and failures. |
 | `save()`, `Controller.restore(saved)` | Write and read JSON. A controller can also be a field of your own `Json` type. |
-| `waiting()`, `running()`, `is_paused()`, `accounted_until()`, `jitter(scheduled)` | Read the state. |
+| `waiting()`, `running()`, `retrying()`, `is_paused()`, `accounted_until()`, `jitter(scheduled)` | Read the state. |
 
-A tick returns `decisions`, each about one occurrence:
+Attempts are numbered from 1, and a report that leaves out `attempt` means the first. A report on an
+attempt that isn't running fails with `NotRunning`.
 
+A tick returns `decisions`, in this order. Time-outs, occurrences, retries and starts each come oldest
+first, by their scheduled times.
+
+- `:timed_out(scheduled, attempt, outcome)`: stop the work. `outcome` is what `report_failure` would
+  have returned.
+- `:merged(scheduled, cause, into)`: the waiting run `into` will stand for this occurrence too. Or
+  `:skipped(scheduled, cause)`: this one won't run.
+- `:retried(run)`: do the work again, as attempt `run.attempt`.
 - `:started(run)`: do the work now. `run.count` is how many occurrences it stands for.
-- `:merged(scheduled, cause, into)`: the waiting run `into` will stand for this one too.
-- `:skipped(scheduled, cause)`: this one won't run.
 
-It also returns `wake`, which is `:now` if there's more to do, `:at(time)`, or `:idle` if the schedule
-has ended. Only a tick starts runs, so **tick again after `finish`, `abandon`, `resume` or
-`set_policy`.** Extra ticks do no harm.
+It also returns `wake`. That's `:now` if there's more to do, or else `:at(time)` for the earliest of the
+next occurrence, a deadline and a retry that could start, or `:idle` if there's none of those. Only a
+tick starts runs and retries, so **tick again after any report, `resume` or `set_policy`.** Extra ticks
+do no harm.
 
 ## Policy
 
@@ -86,24 +96,43 @@ there's none) or `:skip`. If several rules fit an occurrence, the first in this 
 | `on_downtime` | `:merge` | The rule for one that's first seen more than `grace` after it was due |
 | `grace` | `1m` | How late a tick may be. Keep it longer than the time between your ticks, if you poll |
 | `max_jitter` | `0s` | An occurrence is due at its scheduled time, plus a delay that's less than this |
-| `max_running` | 1 | How many runs may be unfinished at once |
+| `max_running` | 1 | How many runs may be unfinished at once, counting those that wait for a retry |
 | `max_waiting` | 1000 | How many runs `:wait` may queue |
 | `on_full_queue` | `:merge` | Whether an occurrence that can't be queued merges or is skipped |
 | `batch_size` | 1000 | The most occurrences that a tick reads, and the most decisions that it returns |
+| `max_attempts` | 1 | How many times a run may be tried |
+| `first_wait` | `1m` | How long after the first failure a retry is due. It doubles with each failure, and has no jitter |
+| `longest_wait` | `1h` | The most that any such wait can be |
+| `time_limit` | none | How long after the tick that started it an attempt times out |
 
 The delay is a hash of the seed, the job's name and the scheduled time. Give each machine its own seed
 to spread a fleet's runs. A new `max_jitter` can move an occurrence into the past. So until a tick has
 caught up after the change, an occurrence is only late once the old `max_jitter` and `grace` have
 passed too.
 
+## Retries and time limits
+
+An attempt fails if you report that, abandon it, or let it time out. If the policy at that moment
+allows no other, the run is given up and its place is free. Otherwise it's listed in `retrying()`, with
+its next attempt's number and due time. It keeps its place, so occurrences that fall meanwhile get
+`on_overlap`, even if your program is down. Nothing merges into it, and it's never skipped.
+
+The first tick at or after a deadline reports the time-out, even during a pause. Until then your own
+report is accepted. A time-out forgives overlap as `abandon` does. The controller stops no work itself,
+so stop a timed-out attempt before you start its retry.
+
 ## Crashes
 
 Save after each tick, **before** you act on its decisions, and let only one process use a saved
 controller. Then no decision is made twice. A crash just after the save can lose a tick's decisions
-before you've acted on them, but its started runs are still in `running()`. They hold their places
-until you report them, so `abandon` them before any other call. Do that even if you then repeat their
-work: `finish` says that a run lasted until now, so the downtime would get the rule for an overlap.
-Save after `pause`, `resume` and `set_policy` too.
+before you've acted on them, but its attempts are still in `running()`. They hold their places until
+you report them or they time out, so `abandon` them before you tick or lower `max_running`. Do that
+even if you then repeat their work: `finish` and `report_failure` say that an attempt lasted until
+now, so the downtime would get the rule for an overlap. Save after a report, `pause`, `resume` and
+`set_policy` too.
+
+A save from before retries still opens. Its unfinished runs are first attempts with no time limit, and
+its policy allows one attempt until you set another. Those earlier releases can't read today's saves.
 
 ## A wrong clock, or a new schedule
 
@@ -111,10 +140,12 @@ The controller believes every `now` that it's given.
 
 - **Ahead.** A tick deals with all that's due by then, and none of it runs again once the clock is put
   right. After catching up to a clock that's a year ahead, nothing new runs for a year, unless you make
-  a new controller.
+  a new controller. Every attempt whose deadline seems to have passed times out, and a deadline or a
+  retry that's set by the wrong clock stays that far ahead, holding its run's place.
 - **Behind.** Nothing is reopened, but the job's present state replaces the record of all later times.
   So after one call that's far behind, occurrences that no tick had read can run though they fell in a
-  pause, or be skipped for a pause that began after them.
+  pause, or be skipped for a pause that began after them. Deadlines and retries keep their times, so
+  they wait for the clock. One that's set by the wrong clock comes early once it's put right.
 - **A new schedule** is followed from the last occurrence that was read, and not from the time of the
   change. A daily job that's changed to hourly finds up to 23 occurrences that it "missed", and a game
   would pay for them. To avoid that, have the schedule return nothing before the time of the change.
@@ -126,14 +157,18 @@ A tick *reads* an occurrence when it queues, merges or skips it.
 
 After any sequence of calls:
 
-- Each occurrence up to `accounted_until()` is either waiting or in exactly one decision, and no other
-  time is. If the schedule changes between calls, still no time is reported twice.
+- Each occurrence up to `accounted_until()` is either waiting or was started, merged or skipped exactly
+  once, and no other time was. If the schedule changes between calls, still no time is reported twice.
 - Nothing has been read unless some tick's `now` had reached its jittered time. That's for a fixed
   `max_jitter`. If it changes, each tick keeps to the one in force. A run that's already waiting may
   start at any `now`.
 - A run's `count` is one more than the occurrences that were reported as merged into it. Each `into`
   names an earlier run, which is waiting or starts in the tick that reports the merge.
 - Runs have started in the order that they were scheduled, and ahead of all that are still waiting.
+- Each run that has started is running, is waiting for a retry, or has ended exactly once, as finished
+  or given up. The attempt that's running is its latest.
+- A retry is of a run that has started, and has the same count. No run is tried more often than the
+  highest `max_attempts` that you've set.
 
 In each tick:
 
@@ -142,21 +177,31 @@ In each tick:
   run that's waiting. Causes are judged by the controller's record of pauses and runs, and what each
   call does to that is proved too. NOTES.md says where the record can differ from what happened.
 - If a job is free and not paused, and your next call is a tick at the time that you were told or up
-  to `grace` later, the occurrence that you waited for gets a run. It starts in that tick, or else
-  it's waiting and `wake` is `:now`.
+  to `grace` later, the next occurrence gets a run if it's due by then. It starts in that tick, or
+  else it's waiting and `wake` is `:now`. The exception is a batch that's filled by time-outs, which
+  leaves it unread and says `:now`.
 - The queue only grows past `max_waiting` by runs that each have a free place.
-- Nothing starts while the job is paused, or beyond `max_running`. What starts is added to `running()`.
+- No run or retry starts while the job is paused or has a backlog, or beyond `max_running` attempts. A
+  new run also needs a place that isn't kept for a retry.
+- No retry starts before it's due, and no attempt times out before its deadline. Each attempt that
+  starts gets `now` plus the limit as its deadline, and each time-out gets the policy's outcome. A run
+  that no decision names stays as it was.
+- Each attempt whose deadline has come times out, unless time-outs fill the batch.
 - `accounted_until()` never moves back, or forward past `now`.
 - The tick ends if the schedule's calls do, and returns at most `batch_size` decisions. It succeeds on
   any schedule that moves forward, and if it fails, it changes nothing.
 - If `wake` is `:now`, the tick made a decision or read an occurrence.
-- Unless `wake` is `:now`, no waiting run could start, and the next occurrence is due at exactly the
-  time given, which is in the future, or the schedule has ended. Only jitter puts off a due time.
+- Unless `wake` is `:now`, no waiting run could start. The time given is in the future, and is exactly
+  the earliest of the next occurrence, the deadlines and the retries that could start. `:idle` means
+  that there's none. Only jitter puts off an occurrence's due time.
 
 Of the other calls:
 
-- `finish` and `abandon` end just the run that's named, and fail exactly when it isn't running.
-  They leave the queue alone, and so do `pause`, `resume` and `set_policy`.
+- A report ends just the attempt that's named. It fails exactly when that isn't running, and then
+  changes nothing. `finish` ends the run. A failure gives it up, or sets its retry for the time in the
+  answer, by the policy's attempts and waits.
+- Reports leave the queue and the other runs alone. `pause`, `resume` and `set_policy` change no run,
+  deadline or retry.
 - Restoring a save gives an equal controller. The delay is within `max_jitter`, and given that, it
   depends only on the seed, the job's name and the scheduled time.
 
@@ -166,24 +211,29 @@ words.
 
 ## What's only tested
 
-- What `run.latest` says, that a merge joins the newest waiting run, the order and the counts in
-  `running()`, and that the batch size doesn't change the decisions. These, and all that a tick
-  returns, are compared with a slow model. Its histories have clock steps, restores, pauses,
-  completions and new policies, jitter and schedules, also between the batches of one backlog, and
-  schedules that end.
-- That the order of your reports after a crash doesn't matter, unless you lower `max_running` below
-  the number of unfinished runs.
+- What `run.latest` says, that a merge joins the newest waiting run, the order of a tick's decisions,
+  the order, counts and attempts in `running()`, that `retrying()` lists each run once and in order,
+  just when a lost run counts again against forgiving another, and that the batch size doesn't change
+  the decisions. These, and all that a tick or a report returns, are compared with a slow model. Its
+  histories have clock steps, restores, pauses, completions, failures, time-outs, refused reports and
+  new policies, jitter and schedules, also between the batches of one backlog, and schedules that end.
+- That a save from before retries opens.
+- That the order of your reports after a crash doesn't matter, with one attempt for each run, unless
+  you lower `max_running` below the number of unfinished runs.
 - That changing `max_jitter` causes no downtime for a caller who ticks on time.
 - That a tick calls the schedule at most `batch_size + 1` times, and that catch-up takes linear time.
   A year of missed seconds, 31 million, takes about a second. That leaves out your saves, each of
-  which holds the whole queue.
+  which holds the whole queue. A tick doesn't search the unfinished runs: 200,000 of them start, time
+  out and are retried one at a time in about three seconds.
 - That jitter is evenly spread, and that its formula doesn't change.
-- That the backup demo reports no night twice through crashes and disk faults, and that the farm pays
-  for each harvest once, in any order of visits.
+- That the backup demo tries a failing night three times, and reports no night or attempt twice
+  through crashes and disk faults, and that the farm pays for each harvest once, in any order of
+  visits.
 
 ## What's checked at run time
 
 - That the schedule moves forward. If it doesn't, the tick fails with `BadSchedule`.
-- That the JSON given to `restore` isn't cut short, that its queue and pauses are in order, and that no
-  run is later than `accounted_until()`. Refusing such damage is tested. There's no checksum, so other
-  edits may be accepted, and a policy field that's missing gets its default.
+- That the JSON given to `restore` isn't cut short, that its queue and pauses are in order, that no
+  run is later than `accounted_until()`, and that deadlines and retries belong to the right runs.
+  Refusing such damage is tested. There's no checksum, so other edits may be accepted, and a policy
+  field that's missing gets its default.

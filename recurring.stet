@@ -295,7 +295,8 @@ pub fn Controller.tick<E>(edit self, now: Moment, next: fn(Moment) -> Moment? fa
   @busy.forget_until(@last_due)
   @former_jitter = none
 
-  // If some time-outs didn't fit in the batch, the next tick carries on with them.
+  // If some time-outs didn't fit, the next tick carries on with them. The batch is then full, so
+  // nothing starts.
   is_overdue = @ledger.deadlines.earliest() is some(deadline) and deadline <= now
   if not is_overdue { @lost_runs = 0 }
 
@@ -387,8 +388,8 @@ pub fn Controller.abandon(edit self, scheduled: Moment, attempt: Int = 1) -> ign
   @lose_attempt(@running_attempt(scheduled, attempt), :next_tick)
 }
 
-// Stops runs from starting until `resume`. Those that have started carry on. Pausing a job that's
-// paused already does nothing.
+// Stops runs and retries from starting until `resume`. Attempts that have started carry on, and can
+// time out. Pausing a job that's paused already does nothing.
 pub fn Controller.pause(edit self, now: Moment) {
   claim @is_paused() and @has_recorded(now, old self, lost: 0)
   claim identical(self, Controller { ..old self, paused: @paused, busy: @busy })
@@ -406,7 +407,8 @@ pub fn Controller.resume(edit self, now: Moment) {
 }
 
 // Changes the policy for the occurrences that no tick has read yet. Runs that are waiting or
-// unfinished are kept, even if there are more than the new limits allow.
+// unfinished are kept, even if there are more than the new limits allow, and so are the times of
+// their deadlines and retries.
 pub fn Controller.set_policy(edit self, policy: Policy, now: Moment) {
   claim @is_paused() == (old self).is_paused() and @has_recorded(now, old self, lost: 0)
   claim identical(self, Controller {
