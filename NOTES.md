@@ -1,21 +1,24 @@
 # Notes
 
 ## Open questions
-- **Is an occurrence that's still on time forgiven, if the lost run will be retried?** Here it isn't.
-  An attempt that's lost at 2:00:30 no longer held up 2:00, but its retry takes the place that 2:00
-  needs, so 2:00 is an overlap. From 2:01 it would be downtime. The alternative is to queue it, even
-  with `on_overlap: :skip`.
-- **Is "oldest first" by run, or by deadline and due time?** Here it's by the run's scheduled time,
-  among those whose times have come. The alternative would retry first whichever was due first.
+- **May a change of schedule ask for a tick first?** What the old schedule had due can't be lost
+  (rule 1), so the change reads it. Here it's refused, until you've ticked with the old schedule, if
+  that's more than a batch (rule 6), or if anything is due while an attempt is past its deadline, since
+  the time-out decides what held it up (rule 4). The alternative is to drop that backlog unreported.
+- **Where does a new schedule count from, if the clock has been set back?** Here it's from
+  `accounted_until()`, the last occurrence that was read or an earlier change, if that's later than
+  the change (rules 2, 9 and 13). So once 4:00 has run, a change at 3:50 to "an hour after the time
+  given" gives 5:00. The alternative is 4:50, which would pay for ten minutes twice.
 
 ## Rules that must always hold
 1. No occurrence is lost or reported twice: each one that's due is still waiting, or has been
    reported once as started, merged or skipped.
 2. Setting the clock back never brings an occurrence back.
-3. No occurrence is started, queued, merged or skipped until a tick's `now` has reached its jittered
-   time. Once it's queued it has come due for good, so it may start after the clock has been set back
-   to before that time. No run or retry starts while I've paused the job, or beside more attempts
-   than I allowed. A new run also needs a place that no run is keeping for its retry.
+3. No occurrence is started, queued, merged or skipped until the `now` of a tick, or of a change of
+   schedule, has reached its jittered time. Once it's queued it has come due for good, so it may start
+   after the clock has been set back to before that time. No run or retry starts while I've paused
+   the job, or beside more attempts than I allowed. A new run also needs a place that no run is
+   keeping for its retry.
 4. Nothing is skipped or merged unless my policy says so for what really held it up. If the job is
    free and not paused, and I tick when I'm told to, the occurrence that I waited for gets a run.
 5. Saving and restoring changes nothing, and never moves a run to another time.
@@ -33,6 +36,9 @@
 11. A retry never reports an occurrence as started again, or changes a run's count.
 12. No retry starts before it's due, and no attempt times out before its deadline. Saving, restoring
     or setting the clock back never moves either time, or gives a run more attempts.
+13. Once I've called `change_schedule`, the new schedule never gives me a run, a merge or a skip for a
+    time at or before the change, even after saving and restoring.
+14. Changing the schedule cancels no run that's waiting or unfinished, and moves no deadline or retry.
 
 ## Other rules
 - Jitter never reorders occurrences: one that would overtake comes due with the one before it, and
@@ -58,12 +64,17 @@
 - An attempt that's abandoned or times out is *lost*. That forgives the overlap for all that's still
   unread, even if the run will be retried, a tick saw it unfinished at a later time, or a new schedule
   puts an occurrence in an earlier run.
+- An occurrence that's still on time isn't forgiven if the lost run's retry takes the place that it
+  needs. So if an attempt is lost at 2:00:30, 2:00 is an overlap, though from 2:01 it would be downtime.
 - Forgiving is all or nothing, by the `max_running` in force when the attempt is lost. If the other
   runs still fill every place, what was missed stays an overlap, even from when the limit was higher.
   Runs that have been lost since a tick last caught up don't count among those others.
-- The schedule is always asked for what follows the last occurrence that was read. So if it's
-  changed, the new schedule's occurrences since then count as missed, or get the rule for the pause
-  or the run that they fell in.
+- The schedule is always asked for what follows the last occurrence that was read, or the last
+  `change_schedule` if that's later. So if a different one is passed without that call, its occurrences
+  since then count as missed, or get the rule for the pause or the run that they fell in.
+- At a change of schedule, an old occurrence that's due at that very moment still counts. One that's
+  still waiting out its jitter isn't due yet, so it never happens, and isn't reported.
+- A new schedule's occurrence can overlap a run of the old one, or merge into one that's waiting.
 - A tighter policy keeps the runs that are waiting or unfinished. A new `max_jitter`, longer or shorter,
   moves the occurrences that haven't been read, and can move one into a past pause or run.
 - A failed, abandoned or timed-out attempt is retried if the policy in force then allows another. A
@@ -76,6 +87,8 @@
 - A report is accepted until a tick has reported the time-out, however late it is.
 - A tick deals with time-outs, occurrences, retries and then new runs. Time-outs come during a pause
   too, and use up the batch, so those that don't fit and the occurrences wait for the next tick.
+- Among the time-outs or retries whose times have come, "oldest first" goes by the run's scheduled
+  time, and not by which deadline or retry came first.
 - A deadline or a retry that would fall after the last time that a Moment can hold falls at that time.
 - The backup demo tries each night up to three times, also if its save is from before retries.
 - A pause, or a time with no free place, is remembered until a tick has caught up and read an
