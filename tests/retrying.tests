@@ -1,17 +1,9 @@
 // Retries and time limits, on an hourly job. Each case runs with and without a save and a restore
 // before every call.
 
-import recurring {
-  AfterFailure, BadSchedule, Controller, Decision, Due, NotRunning, Policy, Retry, Run,
-}
+import recurring { BadSchedule, Controller, Due, NotRunning, Policy, Retry, Run }
 import ./helpers { minute }
-
-fn at(hours: Int, minutes: Int) -> Moment { minute(60 * hours + minutes) }
-
-fn clock_time(time: Moment) -> Text {
-  minutes = (time - minute(0)) / 1m
-  "{minutes / 60}:{(minutes % 60).zero_pad(2)}"
-}
+import ./hours { at, clock_time, describe_outcome, describe_tick }
 
 type Schedule = hourly | daily | once
 
@@ -39,37 +31,11 @@ fn Job.restart(edit self) {
   if @restarts { @controller = Controller.restore(@controller.save()) }
 }
 
-// Describes the decisions, and then when to wake.
 fn Job.tick(edit self, now: Moment) -> Text {
   schedule = @schedule
   tick = @controller.tick(now, after => schedule.next(after))
   @restart()
-  wake = match tick.wake {
-    :now => "now"
-    :at(time) => "wake {clock_time(time)}"
-    :idle => "idle"
-  }
-
-  (tick.decisions.map(describe) + [wake]).join("; ")
-}
-
-fn describe(decision: Decision) -> Text {
-  id = clock_time(decision.scheduled())
-  match decision {
-    :started(run) => "start {id} x{run.count}"
-    :merged(_, cause, into) => "merge {id} into {clock_time(into)} ({cause.name})"
-    :skipped(_, cause) => "skip {id} ({cause.name})"
-    :retried(run) => "retry {id} x{run.count} #{run.attempt}"
-    :timed_out(_, attempt, outcome) => "time out {id} #{attempt}, {describe_outcome(outcome)}"
-  }
-}
-
-fn describe_outcome(outcome: AfterFailure) -> Text {
-  match outcome {
-    :retry(:at(time)) => "due {clock_time(time)}"
-    :retry(:next_tick) => "due at the next tick"
-    :given_up => "given up"
-  }
+  describe_tick(tick)
 }
 
 fn Job.fails_at(edit self, now: Moment, attempt: Int = 1, run: Moment = at(1, 0)) -> Text {
