@@ -87,6 +87,15 @@ NotRunning is Shown {
   }
 }
 
+// The schedule can't change until ticks with the old one have caught up.
+pub data NotCaughtUp {}
+
+NotCaughtUp is Shown {
+  fn text(self) -> Text {
+    "tick with the old schedule until it has caught up, and then change it"
+  }
+}
+
 pub type Controller {
   pub readonly job: Text,
   pub readonly seed: u64,
@@ -297,7 +306,7 @@ pub fn Controller.tick<E>(edit self, now: Moment, next: fn(Moment) -> Moment? fa
 
   // If some time-outs didn't fit, the next tick carries on with them. The batch is then full, so
   // nothing starts.
-  is_overdue = @ledger.deadlines.earliest() is some(deadline) and deadline <= now
+  is_overdue = @has_overdue_attempt(now)
   if not is_overdue { @lost_runs = 0 }
 
   spec ready = self
@@ -434,6 +443,31 @@ pub fn Controller.set_policy(edit self, policy: Policy, now: Moment) {
   @record(now)
 }
 
+// Changes the schedule at `now`. `from` is the old one, and later ticks are given the new one,
+// which begins with its first occurrence strictly after `now`, or after `accounted_until` if that's
+// later.
+//
+// What the old schedule had due is queued, merged or skipped as in a tick, and the merges and skips
+// are returned. The rest of it never happens. Nothing starts or times out.
+//
+// It fails with NotCaughtUp if more than a batch is due, or if anything is due while an attempt is
+// waiting to be timed out. Then tick with the old schedule, and try again. A failure changes
+// nothing.
+pub fn Controller.change_schedule<E>(
+  edit self,
+  now: Moment,
+  from: fn(Moment) -> Moment? fails E,
+) -> List<Decision> fails NotCaughtUp | BadSchedule | E {
+  // A time-out may forgive an overlap, so no occurrence can be judged ahead of it.
+  batch = @read_batch(now, if @has_overdue_attempt(now) { 0 } else { @policy.batch_size }, from)
+  if batch.next_due is some(due) and due <= now { fail NotCaughtUp {} }
+
+  @record(now)
+  decisions = @enter_all(batch.occurrences, now)
+  @ledger.advance_to(now)
+  decisions
+}
+
 // The delay that's added to an occurrence that's scheduled for this time.
 pub fn Controller.jitter(self, scheduled: Moment) -> Duration {
   claim result == 0s or 0s < result < @policy.max_jitter
@@ -471,7 +505,8 @@ pub fn Controller.retrying(self) -> List<Retry> {
   })
 }
 
-// The time of the latest occurrence that has been dealt with, or at first the `after` of `new`.
+// The time of the latest occurrence that has been dealt with, or of the latest change of schedule
+// if that's later. At first it's the `after` of `new`.
 pub fn Controller.accounted_until(self) -> Moment { @ledger.read_until }
 
 fn Controller.read_batch<E>(
@@ -917,6 +952,10 @@ fn Controller.record(edit self, now: Moment) {
 }
 
 fn Controller.is_busy(self) -> Bool { @ledger.unfinished() >= @policy.max_running }
+
+fn Controller.has_overdue_attempt(self, now: Moment) -> Bool {
+  @ledger.deadlines.earliest() is some(deadline) and deadline <= now
+}
 
 // A retry has its place already, but the limit may have been lowered since it took it.
 fn Controller.room_for_retries(self) -> Int {

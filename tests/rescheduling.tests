@@ -1,0 +1,185 @@
+// Changing the schedule from now on. Each case runs with and without a save and a restore between
+// calls.
+
+import recurring { BadSchedule, Controller, NotCaughtUp, Policy }
+import ./hours { at, describe, describe_tick }
+
+type Schedule = hourly | daily(time_of_day: Duration) | interval(Duration) | once
+
+fn Schedule.next(self, after: Moment) -> Moment? {
+  match self {
+    :hourly => after.round_down(1h) + 1h
+    :daily(time_of_day) => (after - time_of_day).round_down(24h) + 24h + time_of_day
+    :interval(length) => after + length
+    :once => if after < at(1, 0) { at(1, 0) } else { none }
+  }
+}
+
+type Job { controller: Controller, schedule: Schedule, restarts: Bool }
+
+fn Job.new(schedule: Schedule, policy: Policy = Policy {}, after: Moment = at(0, 30)) -> Job {
+  controller = Controller.new("snapshot", after: after, policy: policy)
+  Job { controller, schedule, restarts: each(false, true) }
+}
+
+// A job whose run for 1:00 has just started.
+fn started(schedule: Schedule, policy: Policy) -> Job {
+  var job = Job.new(schedule, policy)
+  expect job.tick(at(1, 0)).starts_with("start 1:00 x1;")
+  job
+}
+
+// A job whose run for 1:00 finished at 1:05.
+fn finished(schedule: Schedule = :daily(1h), policy: Policy = Policy {}) -> Job {
+  var job = started(schedule, policy)
+  job.restart()
+  job.controller.finish(at(1, 0), at(1, 5))
+  job.restart()
+  job
+}
+
+fn Job.restart(edit self) {
+  if @restarts { @controller = Controller.restore(@controller.save()) }
+}
+
+fn Job.tick(edit self, now: Moment) -> Text {
+  @restart()
+  schedule = @schedule
+  tick = @controller.tick(now, after => schedule.next(after))
+  @restart()
+  describe_tick(tick)
+}
+
+fn Job.change(edit self, now: Moment, to: Schedule) -> Text {
+  @restart()
+  schedule = @schedule
+  decisions = @controller.change_schedule(now, from: after => schedule.next(after))
+  @schedule = to
+  @restart()
+  decisions.map(describe).join("; ")
+}
+
+test "a daily job that's made hourly late in the evening has missed nothing" {
+  var job = finished()
+  expect job.change(at(23, 30), to: :hourly) == ""
+  expect job.tick(at(23, 30)) == "wake 24:00"
+  expect job.tick(at(24, 0)) == "start 24:00 x1; wake 25:00"
+}
+
+test "without the call, it has missed every hour since its last run" {
+  var job = finished()
+  job.schedule = :hourly
+  merges = List.filled_by(21, i => "merge {3 + i}:00 into 2:00 (downtime)").join("; ")
+  expect job.tick(at(23, 30)) == "{merges}; start 2:00 x22; wake 24:00"
+}
+
+test "the new schedule begins strictly after the change, and can be missed from then on" {
+  var job = finished()
+  expect job.change(at(5, 0), to: :hourly) == ""
+  expect job.tick(at(5, 0)) == "wake 6:00"
+  expect job.tick(at(8, 30))
+    == "merge 7:00 into 6:00 (downtime); merge 8:00 into 6:00 (downtime); start 6:00 x3; wake 9:00"
+}
+
+test "an interval counts from the latest change" {
+  var job = Job.new(:interval(4h), after: at(0, 0))
+  expect job.tick(at(4, 0)) == "start 4:00 x1; wake 8:00"
+  job.controller.finish(at(4, 0), at(4, 0))
+  expect job.change(at(7, 10), to: :interval(1h)) == ""
+  expect job.tick(at(7, 10)) == "wake 8:10"
+  expect job.change(at(7, 40), to: :interval(2h)) == ""
+  expect job.tick(at(7, 40)) == "wake 9:40"
+}
+
+test "a pause lasts through a change" {
+  var job = finished(policy: Policy { on_pause: :skip })
+  job.controller.pause(at(2, 30))
+  expect job.change(at(5, 30), to: :hourly) == ""
+  expect job.controller.is_paused()
+  job.controller.resume(at(6, 30))
+  expect job.tick(at(6, 30)) == "skip 6:00 (pause); wake 7:00"
+}
+
+test "a change keeps a retry, and the run that's waiting behind it" {
+  var job = started(:hourly, Policy { max_attempts: 2, first_wait: 1h })
+  job.controller.report_failure(at(1, 0), at(1, 30))
+  expect job.tick(at(2, 0)) == "wake 2:30"
+  expect job.change(at(2, 10), to: :daily(9h)) == ""
+  expect job.tick(at(2, 10)) == "wake 2:30"
+  expect job.tick(at(2, 30)) == "retry 1:00 x1 #2; wake 9:00"
+  job.controller.finish(at(1, 0), at(2, 35), 2)
+  expect job.tick(at(2, 35)) == "start 2:00 x1; wake 9:00"
+}
+
+test "a schedule that has ended can be changed" {
+  var job = finished(:once)
+  expect job.tick(at(1, 5)) == "idle"
+  expect job.change(at(10, 15), to: :hourly) == ""
+  expect job.tick(at(10, 15)) == "wake 11:00"
+}
+
+test "what the old schedule had due still counts, up to the moment of the change" {
+  var job = finished(:hourly, Policy { batch_size: 3 })
+  expect job.change(at(4, 0), to: :daily(9h))
+    == "merge 3:00 into 2:00 (downtime); merge 4:00 into 2:00 (overlap)"
+  expect job.tick(at(4, 0)) == "start 2:00 x3; wake 9:00"
+}
+
+test "so does what a schedule had due if no tick ever saw it" {
+  var job = finished()
+  expect job.change(at(5, 30), to: :hourly) == ""
+  expect job.change(at(7, 30), to: :daily(9h)) == "merge 7:00 into 6:00 (downtime)"
+  expect job.tick(at(7, 30)) == "start 6:00 x2; wake 9:00"
+}
+
+test "an old occurrence that's still waiting out its jitter never happens" {
+  var job = Job.new(:daily(1h), Policy { max_jitter: 30m })
+  due = at(1, 0) + job.controller.jitter(at(1, 0))
+  expect due > at(1, 0)
+  is_due = each(false, true)
+  expect job.change(if is_due { due } else { due - 1us }, to: :hourly) == ""
+  tick = job.controller.tick(due, after => Schedule.hourly.next(after))
+  expect tick.decisions.map(describe).join("; ") == if is_due { "start 1:00 x1" } else { "" }
+  expect tick.wake == :at(at(2, 0) + job.controller.jitter(at(2, 0)))
+}
+
+test "a backlog of more than a batch needs a tick first" {
+  var job = finished(:hourly, Policy { batch_size: 2 })
+  before = copy job.controller
+  expect job.change(at(4, 30), to: :daily(9h)) fails NotCaughtUp {}
+  expect job.controller == before
+  expect job.tick(at(4, 30)) == "merge 3:00 into 2:00 (downtime); now"
+  expect job.change(at(4, 30), to: :daily(9h)) == "merge 4:00 into 2:00 (downtime)"
+  expect job.tick(at(4, 30)) == "start 2:00 x3; wake 9:00"
+}
+
+test "an occurrence behind a hung attempt needs a tick first, so it isn't skipped as an overlap" {
+  var job = started(:hourly, Policy { time_limit: 10m, on_overlap: :skip })
+  expect job.change(at(2, 30), to: :daily(9h)) fails NotCaughtUp {}
+  expect job.tick(at(2, 30)) == "time out 1:00 #1, given up; start 2:00 x1; wake 2:40"
+  expect job.change(at(2, 30), to: :daily(9h)) == ""
+}
+
+test "a deadline stays where it was, even if it has passed" {
+  var job = started(:daily(1h), Policy { time_limit: 10m })
+  expect job.change(at(1, 5), to: :hourly) == ""
+  expect job.tick(at(1, 5)) == "wake 1:10"
+  expect job.change(at(1, 30), to: :daily(9h)) == ""
+  expect job.tick(at(1, 30)) == "time out 1:00 #1, given up; wake 9:00"
+}
+
+test "a change with the clock set back reopens nothing" {
+  var job = finished()
+  expect job.change(at(0, 40), to: :hourly) == ""
+  expect job.tick(at(1, 0)) == "wake 2:00"
+  expect job.change(at(1, 50), to: :daily(9h)) == ""
+  expect job.change(at(1, 20), to: :interval(10m)) == ""
+  expect job.tick(at(1, 50)) == "wake 2:00"
+}
+
+test "an old schedule that doesn't move forward fails the change, which does nothing" {
+  var job = finished().controller
+  before = copy job
+  expect job.change_schedule(at(5, 0), from: _ => at(2, 0)) fails BadSchedule { .. }
+  expect job == before
+}
