@@ -113,6 +113,31 @@ fn main() {
   )
 
   check(
+    "a change of schedule behind a million occurrences",
+    Totals { runs: 1, covered: million, merged: million - 1 },
+    () => {
+      var job = Controller.new("job", after: second(0), policy: Policy { batch_size: million })
+      merged = job.change_schedule(second(million), from: after => after + 1s).size
+      Totals { ..catch_up(edit job, second(million)), merged }
+    },
+  )
+
+  // Each change queues one occurrence, behind all of those before it.
+  check(
+    "a million changes of schedule with no tick",
+    Totals { runs: million, covered: million },
+    () => {
+      policy = Policy { on_overlap: :wait, max_waiting: million }
+      var job = Controller.new("job", after: second(0), policy: policy)
+      for n in 1..=million {
+        _ = job.change_schedule(second(3 * n), from: after => after + 2s)
+      }
+
+      catch_up(edit job, second(3 * million))
+    },
+  )
+
+  check(
     "a million pauses with no tick",
     Totals { runs: 1, covered: million, merged: million - 1, skipped: million },
     () => {

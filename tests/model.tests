@@ -2,8 +2,8 @@
 
 import random
 import recurring {
-  AfterFailure, Cause, Controller, Decision, Due, NotRunning, Overflow, Policy, Retry, Rule, Run,
-  Tick,
+  AfterFailure, Cause, Controller, Decision, Due, NotCaughtUp, NotRunning, Overflow, Policy, Retry,
+  Rule, Run, Tick,
 }
 import ./helpers { minute }
 
@@ -69,7 +69,8 @@ type Call =
   | pause
   | resume
   | set_policy(Rules)
-  | set_schedule(Schedule)
+  | set_schedule(Schedule)  // The controller isn't told.
+  | change_schedule(Schedule)
 
 // What follows a call. A single tick may leave a backlog half read for the next call to meet.
 type Ticks = no_tick | one_tick | catch_up
@@ -106,7 +107,8 @@ type Model {
   policy: Policy,
   schedule: Schedule,
 
-  // The last occurrence that was read, and when it was due.
+  // The last occurrence that was read or a later change of schedule, and when that occurrence was
+  // due.
   last: (Moment, Moment) = (minute(0), minute(0)),
 
   // A run is the list of its occurrences.
@@ -188,25 +190,7 @@ fn Model.tick(edit self, now: Moment, limit: Int) -> Tick {
   while @unread() is some((scheduled, due)) and due <= now {
     if entered == room { return Tick { decisions, wake: :now } }
     entered += 1
-    @last = (scheduled, due)
-    var (cause, rule) = @rule_at(scheduled, due, now) else {
-      @waiting.push([scheduled])
-      continue
-    }
-
-    if rule == :wait and @waiting.size >= @policy.max_waiting {
-      cause = :full_queue
-      rule = if @policy.on_full_queue == :skip { :skip } else { :merge }
-    }
-
-    if rule == :skip {
-      decisions.push(:skipped(scheduled, cause))
-    } else if rule == :merge and edit @waiting.last() is some(run) {
-      run.push(scheduled)
-      decisions.push(:merged(scheduled, cause, run[0]))
-    } else {
-      @waiting.push([scheduled])
-    }
+    @enter(scheduled, due, now, edit decisions)
   }
 
   @old_windows.clear()
@@ -233,6 +217,50 @@ fn Model.tick(edit self, now: Moment, limit: Int) -> Tick {
   if @can_retry() { times += @retrying().map(retry => due_time(retry, now)) }
   if @can_start() or times.any(time => time <= now) { return Tick { decisions, wake: :now } }
   Tick { decisions, wake: if times.min() is some(time) { :at(time) } else { :idle } }
+}
+
+fn Model.enter(
+  edit self,
+  scheduled: Moment,
+  due: Moment,
+  now: Moment,
+  edit decisions: List<Decision>,
+) {
+  @last = (scheduled, due)
+  var (cause, rule) = @rule_at(scheduled, due, now) else {
+    @waiting.push([scheduled])
+    return
+  }
+
+  if rule == :wait and @waiting.size >= @policy.max_waiting {
+    cause = :full_queue
+    rule = if @policy.on_full_queue == :skip { :skip } else { :merge }
+  }
+
+  if rule == :skip {
+    decisions.push(:skipped(scheduled, cause))
+  } else if rule == :merge and edit @waiting.last() is some(run) {
+    run.push(scheduled)
+    decisions.push(:merged(scheduled, cause, run[0]))
+  } else {
+    @waiting.push([scheduled])
+  }
+}
+
+// Deals with all that the old schedule has due. It returns none if that needs a tick.
+fn Model.change_schedule(edit self, now: Moment, schedule: Schedule) -> List<Decision>? {
+  var changed = copy self, decisions = List<Decision>(), entered = 0
+  changed.remember(now)
+  while changed.unread() is some((scheduled, due)) and due <= now {
+    entered += 1
+    changed.enter(scheduled, due, now, edit decisions)
+  }
+
+  if entered > @policy.batch_size { return none }
+  if entered > 0 and @unfinished.any(entry => entry.is_overdue(now)) { return none }
+  if now > changed.last.0 { changed.last.0 = now }
+  self = Model { ..changed, schedule }
+  decisions
 }
 
 fn Model.rule_at(self, scheduled: Moment, due: Moment, now: Moment) -> (Cause, Rule)? {
@@ -288,6 +316,22 @@ fn catch_up(edit job: Controller, now: Moment, schedule: Schedule) -> Tick {
   }
 }
 
+// Returns none if the change is refused.
+fn try_change(edit job: Controller, now: Moment, from: Schedule) -> List<Decision>? {
+  before = copy job
+  var lookups = 0
+  decisions: List<Decision>? = job.change_schedule(now, after => {
+    lookups += 1
+    from.next(after)
+  }) catch NotCaughtUp(_) {
+    none
+  }
+
+  expect lookups <= job.policy.batch_size + 1
+  if decisions is none { expect job == before }
+  decisions
+}
+
 fn expect_refusal(edit job: Controller, scheduled: Moment, attempt: Int, now: Moment) {
   before = copy job
   expect job.finish(scheduled, now, attempt) fails NotRunning { .. }
@@ -335,6 +379,10 @@ fn compare(rules: Rules, schedule: Schedule, seed: u64, steps: [Step]) {
         model.remember(now)
       }
       :set_schedule(changed) => model.schedule = changed
+      :change_schedule(changed) => {
+        decisions = try_change(edit job, now, model.schedule)
+        expect decisions == model.change_schedule(now, changed)
+      }
     }
 
     match step.ticks {
@@ -403,6 +451,7 @@ test "any two calls may come between the batches of one backlog" {
     :set_policy(Rules { ..rules, max_jitter: 25 }),
     :set_schedule(Schedule { period: 7, end: none }),
     :set_schedule(Schedule { period: 10, end: 60 }),
+    :change_schedule(Schedule { period: 7, end: none }),
   ]
 
   var interruptions = List<Step>()
@@ -440,20 +489,25 @@ fn any_rules(edit rng: random.Rng) -> Rules {
   }
 }
 
+fn any_schedule(edit rng: random.Rng) -> Schedule {
+  Schedule {
+    period: pick(edit rng, [3, 5, 10, 30]),
+    end: if rng.below(3) == 0 { u16(rng.below(1000)) } else { none },
+  }
+}
+
 fn any_step(edit rng: random.Rng) -> Step {
-  call: Call = match rng.below(17) {
+  call: Call = match rng.below(18) {
     0 => :restart
     1..=3 => :finish(1 + rng.below(2))
     4 => :abandon(1 + rng.below(2))
     5 => :pause
     6 | 7 => :resume
     8 => :set_policy(any_rules(edit rng))
-    9 => :set_schedule(Schedule {
-      period: pick(edit rng, [3, 5, 10, 30]),
-      end: if rng.below(3) == 0 { u16(rng.below(1000)) } else { none },
-    })
+    9 => :set_schedule(any_schedule(edit rng))
     10..=12 => :report_failure(1 + rng.below(2))
     13 => :misreport(1 + rng.below(2), 1 + rng.below(3))
+    14 => :change_schedule(any_schedule(edit rng))
     else => :nothing
   }
 
