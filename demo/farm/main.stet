@@ -1,17 +1,22 @@
-// A wheat field that ripens every four hours, even while the player is away. It uses made-up times,
-// so it runs at once.
+// A wheat field that ripens every four hours, even while the player is away, or every hour once it
+// has been sped up. It uses made-up times, so it runs at once.
 
 import json { Json }
 import recurring { Controller }
 
 // The wheat and the controller are saved together, so a crash can't pay for a harvest twice.
-data Farm is Json { wheat: Int, harvests: Controller }
+data Farm is Json { wheat: Int, harvests: Controller, is_sped_up: Bool = false }
 
 const wheat_per_harvest = 5
 
+fn Farm.growing_time(self) -> Duration {
+  if @is_sped_up { 1h } else { 4h }
+}
+
 fn collect_harvests(edit farm: Farm, now: Moment) {
+  growing_time = farm.growing_time()
   loop {
-    tick = farm.harvests.tick(now, after => after + 4h)
+    tick = farm.harvests.tick(now, after => after + growing_time)
     var has_finished = false
     for decision in tick.decisions {
       :started(run) = decision else continue
@@ -26,21 +31,44 @@ fn collect_harvests(edit farm: Farm, now: Moment) {
   }
 }
 
+// The crop that's growing starts again, at the new speed. A field can only be sped up once.
+fn speed_up(edit farm: Farm, now: Moment) {
+  collect_harvests(edit farm, now)
+  if farm.is_sped_up { return }
+
+  // Once all that's ripe has been collected, the change has nothing to decide and isn't refused.
+  growing_time = farm.growing_time()
+  _ = farm.harvests.change_schedule(now, from: after => after + growing_time)
+  farm.is_sped_up = true
+  Console.print("The field now ripens every hour")
+}
+
+type Action = collect | speed_up
+
+fn visit(edit farm: Farm, action: Action, now: Moment) {
+  match action {
+    :collect => collect_harvests(edit farm, now)
+    :speed_up => speed_up(edit farm, now)
+  }
+}
+
 fn main() {
   planted = Moment.from_seconds(1_800_000_000)
   var saved = json.encode(Farm { wheat: 0, harvests: Controller.new("wheat", after: planted) })
-  visits = [
-    ("Four hours later", 4h),
-    ("After a weekend away", 53h),
-    ("With the clock turned back a day", 29h),
-    ("And forward again", 53h),
-    ("That evening", 57h),
+  visits: List<(Str, Duration, Action)> = [
+    ("Four hours later", 4h, :collect),
+    ("After a weekend away", 53h, :collect),
+    ("With the clock turned back a day", 29h, :collect),
+    ("And forward again", 53h, :collect),
+    ("That evening", 57h, :collect),
+    ("Spreading fertilizer before bed", 59h, :speed_up),
+    ("Eight hours later", 67h, :collect),
   ]
 
-  for (story, elapsed) in visits {
+  for (story, elapsed, action) in visits {
     Console.print("{story}...")
     var farm = json.decode_saved<Farm>(saved)
-    collect_harvests(edit farm, planted + elapsed)
+    visit(edit farm, action, planted + elapsed)
     saved = json.encode(farm)
   }
 }
