@@ -18,6 +18,7 @@ pub type Call =
   | pause(now: Moment)
   | resume(now: Moment)
   | set_policy(policy: Policy, now: Moment)
+  | change_schedule(now: Moment)
 
 pub data Outcome { job: Controller, decisions: List<Decision> }
 
@@ -49,12 +50,13 @@ fn make_call<E>(
     :pause(now) => job.pause(now)
     :resume(now) => job.resume(now)
     :set_policy(changed, now) => job.set_policy(changed, now)
+    :change_schedule(now) => return job.change_schedule(now, from: next) catch _ { [] }
   }
 
   []
 }
 
-// Makes the calls on a new controller, and collects all of its decisions.
+// Makes the calls on a new controller that keeps one schedule, and collects all of its decisions.
 fn replay<E>(
   name: Str,
   start: Moment,
@@ -63,6 +65,8 @@ fn replay<E>(
   calls: [Call],
   next: fn(Moment) -> Moment? fails E,
 ) -> Outcome {
+  proved require keeps_schedule(calls)
+
   // Each occurrence up to `accounted_until` is in the queue or was reported, exactly once. No other
   // time is.
   claim every time: Moment {
@@ -91,6 +95,10 @@ fn replay<E>(
   Outcome { job, decisions }
 }
 
+spec fn keeps_schedule(calls: [Call]) -> Bool {
+  every call in calls { call is not :change_schedule(_) }
+}
+
 pub type Answer = occurrence(Moment) | failure
 pub data ScheduleFailed {}
 
@@ -111,6 +119,8 @@ pub fn replay_any_schedule(
   calls: [Call],
   answers: Map<Moment, Answer>,
 ) -> Outcome {
+  proved require keeps_schedule(calls)
+
   replay(name, start, policy, seed, calls, after => look_up(answers, after))
 }
 
@@ -134,8 +144,8 @@ pub fn replay_changing_schedule(
     times_reported(result.decisions, time) + result.job.times_waiting(time) <= 1
   }
 
-  // Nothing is waiting or reported until some tick has been given its jittered time, or a later
-  // one.
+  // Nothing is waiting or reported until some tick or change of schedule has been given its
+  // jittered time, or a later one.
   claim if keeps_jitter(policy, steps) {
     every time: Moment {
       if times_reported(result.decisions, time) + result.job.times_waiting(time) > 0 {
@@ -216,7 +226,9 @@ spec fn keeps_jitter(first: Policy, steps: [Step]) -> Bool {
 }
 
 spec fn has_reached(steps: [Step], time: Moment) -> Bool {
-  any step in steps { step.call is :tick(now) and now >= time }
+  any step in steps {
+    step.call is :tick(now) | :change_schedule(now) and now >= time
+  }
 }
 
 spec fn is_limited_to(limit: Int, policy: Policy) -> Bool {
@@ -227,6 +239,103 @@ spec fn are_limited_to(limit: Int, first: Policy, steps: [Step]) -> Bool {
   is_limited_to(limit, first) and every step in steps {
     if step.call is :set_policy(policy, _) { is_limited_to(limit, policy) }
   }
+}
+
+// Changes any controller's schedule, and returns what's decided then and later.
+// The steps may have any schedules, and make further changes.
+fn replay_after_change<E>(
+  edit job: Controller,
+  now: Moment,
+  from: fn(Moment) -> Moment? fails E,
+  steps: [Step],
+) -> List<Decision> {
+  // Up to the time of the change, there's exactly what was waiting or the old schedule had due.
+  claim if succeeds {
+    every time: Moment {
+      if time <= now {
+        times_reported(result, time) + job.times_waiting(time)
+          == (old job).times_waiting(time) + (old job).times_due(from, time, now)
+      }
+    }
+  }
+
+  var decisions = job.change_schedule(now, from), ended = List<Moment>()
+  for step in steps {
+    invariant job.accounted_until() >= now
+    invariant every time: Moment {
+      if time <= now {
+        times_reported(decisions, time) + job.times_waiting(time)
+          == (old job).times_waiting(time) + (old job).times_due(from, time, now)
+      }
+    }
+
+    decisions += take_step(edit job, edit ended, step)
+  }
+
+  decisions
+}
+
+// Changes any controller's schedule to `next`, and returns what's decided while it keeps to that.
+fn follow_new_schedule<E>(
+  edit job: Controller,
+  now: Moment,
+  from: Map<Moment, Answer>,
+  calls: [Call],
+  next: fn(Moment) -> Moment? fails E,
+) -> List<Decision> {
+  proved require keeps_schedule(calls)
+  spec start = max(now, (old job).accounted_until())
+
+  // The new schedule counts from the change. Each of its occurrences up to `accounted_until` is in
+  // the queue or was reported, exactly once, and no other time after the change is.
+  claim if succeeds {
+    every time: Moment {
+      if time > start {
+        times_reported(result, time) + job.times_waiting(time)
+          == if time <= job.accounted_until() { times_ahead(next, start, time) } else { 0 }
+      }
+    }
+  }
+
+  _ = job.change_schedule(now, after => look_up(from, after))
+  var decisions = List<Decision>(), ended = List<Moment>()
+  for call in calls {
+    invariant every time: Moment {
+      if time > start {
+        times_reported(decisions, time) + job.times_pending(next, time)
+          == times_ahead(next, start, time)
+      }
+    }
+
+    invariant every time: Moment {
+      if time > job.accounted_until() { times_reported(decisions, time) == 0 }
+    }
+
+    decisions += make_call(edit job, edit ended, call, next)
+  }
+
+  decisions
+}
+
+pub fn change_any_schedule(
+  edit job: Controller,
+  now: Moment,
+  from: Map<Moment, Answer>,
+  steps: [Step],
+) {
+  _ = replay_after_change(edit job, now, after => look_up(from, after), steps)
+}
+
+pub fn follow_any_new_schedule(
+  edit job: Controller,
+  now: Moment,
+  from: Map<Moment, Answer>,
+  calls: [Call],
+  answers: Map<Moment, Answer>,
+) {
+  proved require keeps_schedule(calls)
+
+  _ = follow_new_schedule(edit job, now, from, calls, after => look_up(answers, after))
 }
 
 pub data History { job: Controller, decisions: List<Decision>, ended: List<Moment> }
@@ -345,10 +454,23 @@ spec fn was_started(decisions: [Decision], run: Run) -> Bool {
 pub fn tick_on_sound_schedule(edit job: Controller, now: Moment, answers: Map<Moment, Moment>) {
   claim succeeds
 
-  _ = job.tick(now, after => {
-    answer = try answers.get(after)
-    if answer > after { answer } else { none }
-  })
+  _ = job.tick(now, after => look_up_later(answers, after))
+}
+
+fn look_up_later(answers: Map<Moment, Moment>, after: Moment) -> Moment? {
+  answer = try answers.get(after)
+  if answer > after { answer } else { none }
+}
+
+fn change_after_tick(edit job: Controller, now: Moment, next: fn(Moment) -> Moment?) {
+  if job.tick(now, next).wake is not :now { _ = job.change_schedule(now, from: next) }
+}
+
+// Once a tick has caught up on such a schedule, a change at the same time never fails either.
+pub fn change_on_sound_schedule(edit job: Controller, now: Moment, answers: Map<Moment, Moment>) {
+  claim succeeds
+
+  change_after_tick(edit job, now, after => look_up_later(answers, after))
 }
 
 // A job that's free and not paused goes to sleep, and is woken within the grace period, with an

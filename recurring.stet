@@ -458,6 +458,52 @@ pub fn Controller.change_schedule<E>(
   now: Moment,
   from: fn(Moment) -> Moment? fails E,
 ) -> List<Decision> fails NotCaughtUp | BadSchedule | E {
+  claim terminates
+  claim if fails { identical(self, old self) }
+  claim if fails NotCaughtUp { (old self).has_backlog(now, from) }
+  claim if succeeds { @accounted_until() == max(now, old @accounted_until()) }
+
+  // The policy, any pause, the unfinished runs and their deadlines and retries are as they were.
+  claim identical(self, Controller {
+    ..old self,
+    ledger: @ledger,
+    last_due: @last_due,
+    paused: @paused,
+    busy: @busy,
+  })
+
+  claim @is_paused() == (old self).is_paused()
+  claim if succeeds { @has_recorded(now, old self, lost: 0) }
+  claim @running_count() == old @running_count() and @places_taken() == old @places_taken()
+  claim every id: Moment { @stage(id) == (old self).stage(id) }
+
+  // No run leaves the queue, and a run's count only changes by the merges that are reported.
+  claim every time: Moment { @times_waiting(time) >= (old self).times_waiting(time) }
+  claim if succeeds { @accounts_for_merges(result, old self) }
+  claim @keeps_queue_limit(old self) and old @queue_front() <= @queue_front()
+
+  // Each old occurrence that was due is queued or reported once, and nothing else is.
+  claim if succeeds {
+    every time: Moment {
+      times_reported(result, time) + @times_waiting(time)
+        == (old self).times_waiting(time) + (old self).times_due(from, time, now)
+    }
+  }
+
+  // Those are judged as they would be by a tick.
+  claim if succeeds { result.size <= @policy.batch_size }
+  claim if succeeds {
+    every decision in result {
+      decision is :merged(_, _, _) | :skipped(_, _)
+        and is_allowed(decision, @policy)
+        and decision.scheduled() <= @accounted_until()
+    }
+  }
+
+  claim if succeeds { @reads_nothing_early(result, old self, now) }
+  claim if succeeds { @gives_true_causes(result, old self, now, from) }
+  claim if succeeds { @queues_only_owed_runs(result, old self, now, from) }
+
   // A time-out may forgive an overlap, so no occurrence can be judged ahead of it.
   batch = @read_batch(now, if @has_overdue_attempt(now) { 0 } else { @policy.batch_size }, from)
   if batch.next_due is some(due) and due <= now { fail NotCaughtUp {} }
@@ -465,6 +511,8 @@ pub fn Controller.change_schedule<E>(
   @record(now)
   decisions = @enter_all(batch.occurrences, now)
   @ledger.advance_to(now)
+  proof entering_is_not_early(old self, self, batch.occurrences, [], decisions, now)
+  proof entering_is_fair(old self, self, batch.occurrences, [], decisions, now, from)
   decisions
 }
 
@@ -558,6 +606,15 @@ fn Controller.read_batch<E>(
   claim if succeeds {
     every occurrence in result.occurrences {
       occurrence.due == @due_time(next, occurrence.scheduled)
+    }
+  }
+
+  // None of the occurrences that are left is due before the first of them.
+  claim if succeeds {
+    every time: Moment {
+      if times_ahead(next, end_of(result.occurrences, @accounted_until()), time) > 0 {
+        result.next_due is some(due) and due <= @due_time(next, time)
+      }
     }
   }
 
@@ -677,6 +734,7 @@ fn Controller.enter_all(edit self, occurrences: [Occurrence], now: Moment) -> Li
       == (old self).times_waiting(time) + times_read(occurrences, time)
   }
 
+  claim every time: Moment { @times_waiting(time) >= (old self).times_waiting(time) }
   claim @accounts_for_merges(result, old self)
   claim every decision in result {
     any occurrence in occurrences { @has_true_cause(decision, occurrence, now) }

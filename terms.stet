@@ -50,6 +50,16 @@ pub spec fn Controller.due_time<E>(
   @latest_due(next, @accounted_until(), @earliest_due(), time)
 }
 
+// 1 if `time` is an unread occurrence that's due by `now`, and otherwise 0.
+pub spec fn Controller.times_due<E>(
+  self,
+  next: fn(Moment) -> Moment? fails E,
+  time: Moment,
+  now: Moment,
+) -> Int {
+  if @due_time(next, time) <= now { times_ahead(next, @accounted_until(), time) } else { 0 }
+}
+
 // The latest of `floor` and the jittered times of the occurrences from `after` up to `time`.
 pub spec fn Controller.latest_due<E>(
   self,
