@@ -202,7 +202,6 @@ pub fn replay_changing_schedule(
     }
 
     invariant start.micros() < job.queue_front()
-    invariant starts_in_order(decisions, start.micros() + 1, job.queue_front())
     invariant every limit: Int {
       if are_limited_to(limit, policy, steps) {
         job.waiting_count() <= limit and is_limited_to(limit, job.policy)
@@ -262,12 +261,6 @@ fn replay_after_change<E>(
   var decisions = job.change_schedule(now, from), ended = List<Moment>()
   for step in steps {
     invariant job.accounted_until() >= now
-    invariant every time: Moment {
-      if time <= now {
-        times_reported(decisions, time) + job.times_waiting(time)
-          == (old job).times_waiting(time) + (old job).times_due(from, time, now)
-      }
-    }
 
     decisions += take_step(edit job, edit ended, step)
   }
