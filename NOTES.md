@@ -20,7 +20,8 @@
    the job, or beside more attempts than I allowed. A new run also needs a place that no run is
    keeping for its retry.
 4. Nothing is skipped or merged unless my policy says so for what really held it up. If the job is
-   free and not paused, and I tick when I'm told to, the occurrence that I waited for gets a run.
+   free and not paused, and I tick when I'm told to, the occurrence that I waited for gets a run,
+   unless I've changed the schedule before it was due.
 5. Saving and restoring changes nothing, and never moves a run to another time.
 6. However long I was away, each call does a bounded amount of work, and catching up takes time in
    proportion to what I missed.

@@ -50,7 +50,8 @@ fn main() {
 ```
 
 demo/backup is a nightly backup agent on a cron schedule, which tries each night up to three times.
-demo/farm is a game that keeps its controller inside its own saved state.
+demo/farm is a game that keeps its controller inside its own saved state, and lets the player speed up
+the field.
 
 ## Calls
 
@@ -63,6 +64,7 @@ demo/farm is a game that keeps its controller inside its own saved state.
 | `abandon(scheduled, attempt)` | Reports that an attempt was lost, so occurrences that no tick has read yet don't count as overlapping it. It returns `:retry(:next_tick)` or `:given_up`. |
 | `pause(now)`, `resume(now)` | No run or retry starts in between. |
 | `set_policy(policy, now)` | Changes the policy for occurrences that no tick has read yet, and for later attempts and failures. |
+| `change_schedule(now, from)` | Ends the old schedule, `from`, so that the next one counts from `now`. It returns any merges and skips of what the old one had due. |
 | `save()`, `Controller.restore(saved)` | Write and read JSON. A controller can also be a field of your own `Json` type. |
 | `waiting()`, `running()`, `retrying()`, `is_paused()`, `accounted_until()`, `jitter(scheduled)` | Read the state. |
 
@@ -81,8 +83,8 @@ first, by their scheduled times.
 
 It also returns `wake`. That's `:now` if there's more to do, or else `:at(time)` for the earliest of the
 next occurrence, a deadline and a retry that could start, or `:idle` if there's none of those. Only a
-tick starts runs and retries, so **tick again after any report, `resume` or `set_policy`.** Extra ticks
-do no harm.
+tick starts runs and retries, so **tick again after any report, `resume`, `set_policy` or
+`change_schedule`.** Extra ticks do no harm.
 
 ## Policy
 
@@ -121,6 +123,46 @@ The first tick at or after a deadline reports the time-out, even during a pause.
 report is accepted. A time-out forgives overlap as `abandon` does. The controller stops no work itself,
 so stop a timed-out attempt before you start its retry.
 
+## Changing the schedule
+
+Call `change_schedule` with the time and the **old** schedule. Then save, and tick with the new one.
+
+```stet
+import local/recurring { Controller, Decision, NotCaughtUp }
+
+fn daily(after: Moment) -> Moment? { after.round_down(24h) + 24h }
+
+// Save before you act on these decisions, as you would for a tick's.
+fn stop_being_daily(edit job: Controller, now: Moment) -> List<Decision> {
+  var decisions = List<Decision>()
+  loop {
+    settled = job.change_schedule(now, from: daily) catch NotCaughtUp(_) {
+      decisions += job.tick(now, daily).decisions
+      continue
+    }
+
+    return decisions + settled
+  }
+}
+```
+
+The next occurrence is the new schedule's first that's strictly after `now`, so "an hour after the time
+given" counts from the change. The policy, any pause, the waiting and unfinished runs, and their
+deadlines and retries all stay. The controller doesn't store schedules, so save your choice of schedule
+in the same write as the controller, as demo/farm does.
+
+- What the old schedule **had due** still counts. The call queues, merges or skips it as a tick would,
+  and returns the merges and skips. It starts nothing.
+- What **wasn't due yet**, even if only because of its jitter, never happens and isn't reported.
+- The call fails with `NotCaughtUp`, and changes nothing, if more than `batch_size` occurrences are due,
+  or if any is due while an attempt is past its deadline. Tick with the old schedule and try again, as
+  above. For a huge backlog, save and act on each tick, instead of collecting their decisions.
+- `accounted_until()` moves up to `now`. If the clock has been set back to before it, it stays where it
+  is, and the new schedule counts from there.
+
+If you just pass a different schedule to `tick`, it's followed from `accounted_until()`. So a daily job
+that's made hourly in that way finds up to 23 occurrences that it "missed".
+
 ## Crashes
 
 Save after each tick, **before** you act on its decisions, and let only one process use a saved
@@ -134,34 +176,33 @@ now, so the downtime would get the rule for an overlap. Save after a report, `pa
 A save from before retries still opens. Its unfinished runs are first attempts with no time limit, and
 its policy allows one attempt until you set another. Those earlier releases can't read today's saves.
 
-## A wrong clock, or a new schedule
+## A wrong clock
 
 The controller believes every `now` that it's given.
 
 - **Ahead.** A tick deals with all that's due by then, and none of it runs again once the clock is put
   right. After catching up to a clock that's a year ahead, nothing new runs for a year, unless you make
-  a new controller. Every attempt whose deadline seems to have passed times out, and a deadline or a
-  retry that's set by the wrong clock stays that far ahead, holding its run's place.
+  a new controller. The same goes for changing the schedule by that clock. Every attempt whose deadline
+  seems to have passed times out, and a deadline or a retry that's set by the wrong clock stays that far
+  ahead, holding its run's place.
 - **Behind.** Nothing is reopened, but the job's present state replaces the record of all later times.
   So after one call that's far behind, occurrences that no tick had read can run though they fell in a
   pause, or be skipped for a pause that began after them. Deadlines and retries keep their times, so
   they wait for the clock. One that's set by the wrong clock comes early once it's put right.
-- **A new schedule** is followed from the last occurrence that was read, and not from the time of the
-  change. A daily job that's changed to hourly finds up to 23 occurrences that it "missed", and a game
-  would pay for them. To avoid that, have the schedule return nothing before the time of the change.
 
 ## What's proved
 
 These hold for any schedule function that has no side effects, and for any times, forward or backward.
-A tick *reads* an occurrence when it queues, merges or skips it.
+A tick or a change of schedule *reads* an occurrence when it queues, merges or skips it.
 
 After any sequence of calls:
 
-- Each occurrence up to `accounted_until()` is either waiting or was started, merged or skipped exactly
-  once, and no other time was. If the schedule changes between calls, still no time is reported twice.
-- Nothing has been read unless some tick's `now` had reached its jittered time. That's for a fixed
-  `max_jitter`. If it changes, each tick keeps to the one in force. A run that's already waiting may
-  start at any `now`.
+- With one schedule, each occurrence up to `accounted_until()` is either waiting or was started, merged
+  or skipped exactly once, and no other time was. If the schedule changes, with or without
+  `change_schedule`, still no time is reported twice.
+- Nothing has been read unless some tick's or change's `now` had reached its jittered time. That's for
+  a fixed `max_jitter`. If it changes, each call keeps to the one in force. A run that's already
+  waiting may start at any `now`.
 - A run's `count` is one more than the occurrences that were reported as merged into it. Each `into`
   names an earlier run, which is waiting or starts in the tick that reports the merge.
 - Runs have started in the order that they were scheduled, and ahead of all that are still waiting.
@@ -195,6 +236,21 @@ In each tick:
   the earliest of the next occurrence, the deadlines and the retries that could start. `:idle` means
   that there's none. Only jitter puts off an occurrence's due time.
 
+Of `change_schedule`:
+
+- The new schedule gives no run, merge or skip for a time at or before the change. Whatever calls
+  follow, the only such times that are reported or waiting are those that were waiting already or that
+  the old schedule had due, and each of them exactly once.
+- The new schedule counts from the change, or from `accounted_until()` if that was later. While you keep
+  to it, each of its occurrences that has been read is waiting or was reported exactly once.
+- The call takes no run from the queue, and changes no unfinished run, deadline or retry, nor the policy
+  or whether the job is paused.
+- What it reads gets the true cause and the policy's outcome, as in a tick. It ends if the schedule's
+  calls do, and returns at most `batch_size` decisions.
+- If it fails, it changes nothing. It only fails with `NotCaughtUp` if the old schedule has something
+  due. On a schedule that moves forward, it succeeds straight after a tick at the same time whose `wake`
+  isn't `:now`.
+
 Of the other calls:
 
 - A report ends just the attempt that's named. It fails exactly when that isn't running, and then
@@ -217,18 +273,20 @@ words.
   the decisions. These, and all that a tick or a report returns, are compared with a slow model. Its
   histories have clock steps, restores, pauses, completions, failures, time-outs, refused reports and
   new policies, jitter and schedules, also between the batches of one backlog, and schedules that end.
+- Just when `change_schedule` fails with `NotCaughtUp`. That and all that it returns are compared with
+  the same model.
 - That a save from before retries opens.
 - That the order of your reports after a crash doesn't matter, with one attempt for each run, unless
   you lower `max_running` below the number of unfinished runs.
 - That changing `max_jitter` causes no downtime for a caller who ticks on time.
-- That a tick calls the schedule at most `batch_size + 1` times, and that catch-up takes linear time.
-  A year of missed seconds, 31 million, takes about a second. That leaves out your saves, each of
-  which holds the whole queue. A tick doesn't search the unfinished runs: 200,000 of them start, time
-  out and are retried one at a time in about three seconds.
+- That a tick or a change calls the schedule at most `batch_size + 1` times, and that catch-up takes
+  linear time. A year of missed seconds, 31 million, takes about a second. That leaves out your saves,
+  each of which holds the whole queue. A tick doesn't search the unfinished runs: 200,000 of them start,
+  time out and are retried one at a time in about three seconds.
 - That jitter is evenly spread, and that its formula doesn't change.
 - That the backup demo tries a failing night three times, and reports no night or attempt twice
   through crashes and disk faults, and that the farm pays for each harvest once, in any order of
-  visits.
+  visits, and for none that didn't grow when the field is sped up.
 
 ## What's checked at run time
 
