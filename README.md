@@ -193,16 +193,19 @@ The controller believes every `now` that it's given.
 ## What's proved
 
 These hold for any schedule function that has no side effects, and for any times, forward or backward.
-A tick or a change of schedule *reads* an occurrence when it queues, merges or skips it.
+They're about calls that return: that no call panics is only tested.
+
+A tick or a change of schedule *reads* an occurrence when it queues, merges or skips it. The *backlog*
+is what's due and hasn't been read. A job has `max_running` *places*, and each run that's running or
+waiting for a retry takes one.
 
 After any sequence of calls:
 
 - With one schedule, each occurrence up to `accounted_until()` is either waiting or was started, merged
   or skipped exactly once, and no other time was. If the schedule changes, with or without
   `change_schedule`, still no time is reported twice.
-- Nothing has been read unless some tick's or change's `now` had reached its jittered time. That's for
-  a fixed `max_jitter`. If it changes, each call keeps to the one in force. A run that's already
-  waiting may start at any `now`.
+- No occurrence is read until `now` has reached its jittered time, by the `max_jitter` then in force.
+  Once it's waiting, it may start even if the clock is set back.
 - A run's `count` is one more than the occurrences that were reported as merged into it. Each `into`
   names an earlier run, which is waiting or starts in the tick that reports the merge.
 - Runs have started in the order that they were scheduled, and ahead of all that are still waiting.
@@ -213,14 +216,14 @@ After any sequence of calls:
 
 In each tick:
 
-- The cause that's given for a merge or a skip is the true one, and the policy asks for that outcome.
-  An occurrence only gets a run of its own if the policy doesn't say to skip it, or to merge it into a
-  run that's waiting. Causes are judged by the controller's record of pauses and runs, and what each
-  call does to that is proved too. NOTES.md says where the record can differ from what happened.
-- If a job is free and not paused, and your next call is a tick at the time that you were told or up
-  to `grace` later, the next occurrence gets a run if it's due by then. It starts in that tick, or
-  else it's waiting and `wake` is `:now`. The exception is a batch that's filled by time-outs, which
-  leaves it unread and says `:now`.
+- Each occurrence that's read is queued, merged or skipped as the policy says for what held it up, and
+  a merge or a skip gives that cause. This goes by the controller's record of pauses and runs, which a
+  wrong clock, `abandon` or a time-out can rewrite, as described above. An occurrence that's on time
+  also counts as an overlap if the runs waiting ahead of it would take every free place, so that can
+  happen with nothing running.
+- Say that a tick leaves the job with a free place and not paused, and your next call is a tick at its
+  `wake` time or up to `grace` later. Then the next occurrence, if it's due, is neither merged nor
+  skipped. It starts in that tick, or else `wake` is `:now` and it's still to start.
 - The queue only grows past `max_waiting` by runs that each have a free place.
 - No run or retry starts while the job is paused or has a backlog, or beyond `max_running` attempts. A
   new run also needs a place that isn't kept for a retry.
@@ -229,24 +232,27 @@ In each tick:
   that no decision names stays as it was.
 - Each attempt whose deadline has come times out, unless time-outs fill the batch.
 - `accounted_until()` never moves back, or forward past `now`.
-- The tick ends if the schedule's calls do, and returns at most `batch_size` decisions. It succeeds on
-  any schedule that moves forward, and if it fails, it changes nothing.
+- The tick ends if the schedule's calls do, and returns at most `batch_size` decisions. It only fails
+  if the schedule fails or doesn't move forward, and then it changes nothing.
 - If `wake` is `:now`, the tick made a decision or read an occurrence.
 - Unless `wake` is `:now`, no waiting run could start. The time given is in the future, and is exactly
   the earliest of the next occurrence, the deadlines and the retries that could start. `:idle` means
-  that there's none. Only jitter puts off an occurrence's due time.
+  that there's none.
+- A tick only puts off an occurrence's due time by jitter, its own or an earlier occurrence's.
 
 Of `change_schedule`:
 
-- The new schedule gives no run, merge or skip for a time at or before the change. Whatever calls
-  follow, the only such times that are reported or waiting are those that were waiting already or that
-  the old schedule had due, and each of them exactly once.
+- The new schedule gives no run, merge or skip for a time at or before the `now` of the change.
+- What was waiting already, and what the old schedule had due, isn't lost. Whatever calls follow, each
+  of those is still waiting, or was started, merged or skipped exactly once. This leaves out an
+  occurrence that was still waiting out its jitter, which is dropped.
 - The new schedule counts from the change, or from `accounted_until()` if that was later. While you keep
-  to it, each of its occurrences that has been read is waiting or was reported exactly once.
+  to it, each of its occurrences up to `accounted_until()` is waiting or was reported exactly once. That
+  the change doesn't delay them is only tested.
 - The call takes no run from the queue, and changes no unfinished run, deadline or retry, nor the policy
   or whether the job is paused.
-- What it reads gets the true cause and the policy's outcome, as in a tick. It ends if the schedule's
-  calls do, and returns at most `batch_size` decisions.
+- What the call reads is queued, merged or skipped as in a tick. It ends if the schedule's calls do, and
+  returns at most `batch_size` decisions.
 - If it fails, it changes nothing. It only fails with `NotCaughtUp` if the old schedule has something
   due. On a schedule that moves forward, it succeeds straight after a tick at the same time whose `wake`
   isn't `:now`.
@@ -258,8 +264,9 @@ Of the other calls:
   answer, by the policy's attempts and waits.
 - Reports leave the queue and the other runs alone. `pause`, `resume` and `set_policy` change no run,
   deadline or retry.
-- Restoring a save gives an equal controller. The delay is within `max_jitter`, and given that, it
-  depends only on the seed, the job's name and the scheduled time.
+- Restoring a save gives an equal controller.
+- `jitter(scheduled)` is within `max_jitter`. It depends only on that limit, the seed, the job's name
+  and the scheduled time.
 
 The proofs stop at the controller. They don't cover your saving before you act, a return to an older
 save, or the demos. The claims are in recurring.stet and proved.stet, and terms.stet defines their
@@ -286,7 +293,7 @@ words.
 - That jitter is evenly spread, and that its formula doesn't change.
 - That the backup demo tries a failing night three times, and reports no night or attempt twice
   through crashes and disk faults, and that the farm pays for each harvest once, in any order of
-  visits, and for none that didn't grow when the field is sped up.
+  visits, and for none that didn't grow when the field is sped up, unless the clock is set back then.
 
 ## What's checked at run time
 
