@@ -60,3 +60,57 @@ Each of these was seen, and may be deliberate.
    but start as one run, with three merged for `overlap`.
 9. **A caller that ignores `:now` may never get a run.** A ten-minute job with `batch_size: 1`, ticked
    every 20 minutes, started nothing in 100 ticks.
+
+## 2027-01-06, at 0c28e5c
+
+A second look, where the review above didn't. One bug, in the backup demo, and none new in the package.
+The code hasn't changed, so the bug above is still open. Schedules and the controller are as above.
+
+### What was tried
+- Real saves from three earlier versions (d60b696, e2b18e1 and ab80529), 5000 from each, played on for
+  30 steps by the old code and by today's. All opened. The answers were the same, also when the schedule
+  changed without `change_schedule`, but for the deliberate fix in b1a6239. The first version's replays
+  left out `abandon` and `set_policy`, which have been mended since.
+- Six cron schedules in three zones with daylight saving, over 800 days, with jitter, failures,
+  time-outs, downtime, clock steps and restores. Each of 1.4 million occurrences was counted just once.
+- Every change or deletion of one byte in a save with a queue, a pause, a deadline and retries. 3766 of
+  362,627 opened, and none of those panicked in later calls.
+- The README's first program, in a new project with `stet add`. It builds, releases and runs.
+- The built backup demo, with a notes.txt that was private, missing, binary, a link, a folder, a pipe or
+  600 MB. It was also stopped during a copy and between retries, and caught up from 1970.
+- The gaps in README.md and NOTES.md that the list above leaves out.
+
+### Bug
+**The backup demo makes private notes readable by every user of the machine.**
+- Input: notes.txt has mode 600, the umask is the usual 022, and the folder is one that others may
+  enter. Run the demo until it takes a snapshot.
+- The right answer: a snapshot that only the notes' owner can read, as `cp` would make. A backup
+  shouldn't show the notes to people who couldn't read them, and nothing warns that this one does.
+- What it did: it made snapshots/ with mode 755, and the full copy in it with mode 644.
+
+### For the owner to decide
+Each of these was seen, and may be deliberate. The numbers carry on from the list above.
+
+10. **A retry that's waiting turns all downtime into overlap.** Daily with `on_overlap: :skip` and two
+    attempts: 1:00 fails at 1:05, and the program is down until 9:00 on January 4. Three nights are
+    skipped, though nothing ran, and there's no attempt to `abandon`. The backup demo has this rule. Stopped
+    before its third attempt, and started three days later with notes.txt still missing, it skipped three
+    nights and gave up after that one try. With notes.txt back, it took no snapshot for those nights.
+11. **The README's first program drops an interrupted run without a word.** It saves a run of count 72
+    after three days away, and is killed before it does the work. At the next start, `abandon` gives the
+    run up, since the default is one attempt. The program ignores that answer, so 72 hours are never
+    reported on. It's described as making up "for any downtime", and users will copy it.
+12. **Cutting `max_jitter` can skip a run for a pause that's over.** Daily with `on_pause: :skip` and 6h
+    of jitter, 1:00 is due at 3:38. Pause from 0:40 to 1:10, and set the jitter to 0 at 1:11. The next
+    tick skips 1:00 for the pause. Without the cut, it runs.
+13. **A time-out that a late tick finds runs what `on_overlap: :skip` would have dropped.** Hourly with that
+    rule, `on_downtime: :wait` and `time_limit: 5h`: 1:00 hangs, and the next tick is at 6:10. Then 2:00 to
+    6:00 each get a run. With a tick at 5:59 too, only 6:00 does.
+14. **`max_waiting` can skip occurrences that have free places.** Hourly with `on_downtime: :wait`,
+    `max_running: 10`, `max_waiting: 1` and `on_full_queue: :skip`: a first tick at 5:30 starts 1:00, and
+    skips 2:00 to 5:00 for `full_queue`, with nine places free.
+15. **One `resume` ends two pauses.** If an operator and a script each pause the job, whichever resumes
+    first lets runs start.
+16. **Saves can be large.** Working off a year of hourly runs with `:wait` and `max_waiting: 8760`, saving
+    after each tick as the README says, produces 5.4 GB of saves. A job whose schedule has ended keeps
+    every pause, which is 5.4 MB after 100,000 of them.
