@@ -5,9 +5,11 @@ import ./helpers { minute }
 
 pub fn at(hours: Int, minutes: Int) -> Moment { minute(60 * hours + minutes) }
 
+// This leaves out any fraction of a second, and the seconds if they're 0.
 pub fn clock_time(time: Moment) -> Text {
-  minutes = (time - minute(0)) / 1m
-  "{minutes / 60}:{(minutes % 60).zero_pad(2)}"
+  seconds = (time - minute(0)) / 1s
+  text = "{seconds / 3600}:{(seconds / 60 % 60).zero_pad(2)}"
+  if seconds % 60 == 0 { text } else { "{text}:{(seconds % 60).zero_pad(2)}" }
 }
 
 // Describes the decisions, and then when to wake.

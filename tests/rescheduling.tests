@@ -2,16 +2,26 @@
 // calls.
 
 import recurring { BadSchedule, Controller, NotCaughtUp, Policy }
-import ./hours { at, describe, describe_tick }
+import ./hours { at, clock_time, describe, describe_tick }
 
-type Schedule = hourly | daily(time_of_day: Duration) | interval(Duration) | once
+type Schedule =
+  | every_ten
+  | hourly
+  | twice_daily  // At 1:00 and 13:00.
+  | daily(time_of_day: Duration)
+  | interval(Duration)
+  | once
+  | empty
 
 fn Schedule.next(self, after: Moment) -> Moment? {
   match self {
+    :every_ten => after.round_down(10m) + 10m
     :hourly => after.round_down(1h) + 1h
+    :twice_daily => (after - 1h).round_down(12h) + 13h
     :daily(time_of_day) => (after - time_of_day).round_down(24h) + 24h + time_of_day
     :interval(length) => after + length
     :once => if after < at(1, 0) { at(1, 0) } else { none }
+    :empty => none
   }
 }
 
@@ -48,6 +58,27 @@ fn Job.tick(edit self, now: Moment) -> Text {
   tick = @controller.tick(now, after => schedule.next(after))
   @restart()
   describe_tick(tick)
+}
+
+// Ticks at `from` and then whenever it's told to, and finishes each run at once. It describes the
+// runs, and the first wake time that's after `until`.
+fn Job.follow(edit self, from: Moment, until: Moment) -> List<Text> {
+  var now = from, story = List<Text>()
+  schedule = @schedule
+  loop {
+    @restart()
+    tick = @controller.tick(now, after => schedule.next(after))
+    @restart()
+    for run in @controller.running() {
+      story.push("{clock_time(run.scheduled)} x{run.count} at {clock_time(now)}")
+      @controller.finish(run.scheduled, now)
+    }
+
+    if tick.decisions.size > 0 or tick.wake is :now { continue }
+    :at(time) = tick.wake else return story + ["idle"]
+    if time > until { return story + ["wake {clock_time(time)}"] }
+    now = time
+  }
 }
 
 fn Job.change(edit self, now: Moment, to: Schedule) -> Text {
@@ -182,4 +213,33 @@ test "an old schedule that doesn't move forward fails the change, which does not
   before = copy job
   expect job.change_schedule(at(5, 0), from: _ => at(2, 0)) fails BadSchedule { .. }
   expect job == before
+}
+
+test "a night that's waiting out its jitter still starts, at the same time" {
+  var job = Job.new(:daily(1h), Policy { max_jitter: 30m })
+  expect job.tick(at(1, 0)) == "wake 1:08:01"
+  (changes, wake): (List<Schedule>, Str) = each(
+    ([Schedule.twice_daily], "wake 13:26:44"),
+    ([Schedule.empty], "idle"),
+    ([Schedule.twice_daily, :empty], "idle"),
+  )
+
+  for i, schedule in changes {
+    _ = job.change(at(1, 1 + i), to: schedule)
+    expect job.tick(at(1, 1 + i)) == "wake 1:08:01"
+  }
+
+  expect job.tick(at(1, 0) + job.controller.jitter(at(1, 0))) == "start 1:00 x1; {wake}"
+}
+
+test "occurrences that wait for an earlier one's jitter still happen, and later ones don't" {
+  var job = Job.new(:every_ten, Policy { max_jitter: 1h }, after: at(0, 0))
+  _ = job.change(at(1, 20), to: :daily(9h))
+  expect job.follow(at(1, 20), until: at(9, 0)) == [
+    "0:10 x3 at 1:20",
+    "0:40 x2 at 1:20:52",
+    "1:00 x2 at 1:38:01",
+    "1:20 x1 at 1:55:28",
+    "wake 9:52:12",
+  ]
 }
