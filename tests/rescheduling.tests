@@ -243,3 +243,31 @@ test "occurrences that wait for an earlier one's jitter still happen, and later 
     "wake 9:52:12",
   ]
 }
+
+// 9:00 on January 4. The three nights before it are 25:00, 49:00 and 73:00.
+const after_crash = at(81, 0)
+
+const makes_up_three_nights =
+  "merge 49:00 into 25:00 (downtime); merge 73:00 into 25:00 (downtime); start 25:00 x3"
+
+test "after a crash, the missed nights get a run, whether the change or `abandon` comes first" {
+  var job = started(:daily(1h), Policy { on_overlap: :skip })
+  abandons_first = each(false, true)
+  if abandons_first { job.controller.abandon(at(1, 0)) }
+  _ = job.change(after_crash, to: :twice_daily)
+  if not abandons_first { job.controller.abandon(at(1, 0)) }
+  expect job.tick(after_crash) == "{makes_up_three_nights}; wake 85:00"
+}
+
+test "if the run is never abandoned, it's the tick that skips them" {
+  var job = started(:daily(1h), Policy { on_overlap: :skip })
+  _ = job.change(after_crash, to: :twice_daily)
+  expect job.tick(after_crash)
+    == "skip 25:00 (overlap); skip 49:00 (overlap); skip 73:00 (overlap); wake 85:00"
+}
+
+test "a time-out after the change forgives them too" {
+  var job = started(:daily(1h), Policy { on_overlap: :skip, time_limit: 1h })
+  _ = job.change(after_crash, to: :twice_daily)
+  expect job.tick(after_crash) == "time out 1:00 #1, given up; {makes_up_three_nights}; wake 82:00"
+}
