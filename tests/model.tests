@@ -13,7 +13,7 @@ type Minutes = Int where 0 <= it <= 40
 type Limit = Int where 1 <= it <= 40
 
 // Rules are drawn from small ranges, so that a short test reaches each limit.
-data Rules {
+pub data Rules {
   on_pause: Rule,
   on_overlap: Rule,
   on_downtime: Rule,
@@ -29,7 +29,7 @@ data Rules {
   time_limit: Limit?,
 }
 
-fn Rules.policy(self) -> Policy {
+pub fn Rules.policy(self) -> Policy {
   Policy {
     on_pause: @on_pause,
     on_overlap: @on_overlap,
@@ -50,16 +50,16 @@ fn Rules.policy(self) -> Policy {
 type Period = Int where 3 <= it <= 30
 
 // Each multiple of `period` minutes, up to the minute `end` if there is one.
-data Schedule { period: Period, end: u16? }
+pub data Schedule { period: Period, end: u16? }
 
-const every_ten = Schedule { period: 10, end: none }
+pub const every_ten = Schedule { period: 10, end: none }
 
-fn Schedule.next(self, after: Moment) -> Moment? {
+pub fn Schedule.next(self, after: Moment) -> Moment? {
   scheduled = after.round_down(@period * 1m) + @period * 1m
   if @end is some(end) and scheduled > minute(end) { none } else { scheduled }
 }
 
-type Call =
+pub type Call =
   | nothing
   | restart
   | finish(Few)
@@ -73,12 +73,12 @@ type Call =
   | change_schedule(Schedule)
 
 // What follows a call. A single tick may leave a backlog half read for the next call to meet.
-type Ticks = no_tick | one_tick | catch_up
+pub type Ticks = no_tick | one_tick | catch_up
 
 // How far the clock moves before a call. It mostly goes forward.
 type Shift = Int where -15 <= it <= 45
 
-data Step { shift: Shift, call: Call, ticks: Ticks }
+pub data Step { shift: Shift, call: Call, ticks: Ticks }
 
 data State { since: Moment, is_paused: Bool, is_busy: Bool }
 
@@ -471,7 +471,7 @@ fn pick<T: Copy + Owned>(edit rng: random.Rng, choices: [T]) -> T {
   choices[rng.below(choices.size)]
 }
 
-fn any_rules(edit rng: random.Rng) -> Rules {
+pub fn any_rules(edit rng: random.Rng) -> Rules {
   Rules {
     on_pause: pick(edit rng, Rule.all),
     on_overlap: pick(edit rng, Rule.all),
@@ -496,7 +496,7 @@ fn any_schedule(edit rng: random.Rng) -> Schedule {
   }
 }
 
-fn any_step(edit rng: random.Rng) -> Step {
+pub fn any_step(edit rng: random.Rng) -> Step {
   call: Call = match rng.below(18) {
     0 => :restart
     1..=3 => :finish(1 + rng.below(2))
