@@ -1,27 +1,19 @@
 # Notes
 
 ## Open questions
-- **May a change of schedule ask for a tick first?** What the old schedule had due can't be lost
-  (rule 1), so the change reads it. Here it's refused, until you've ticked with the old schedule, if
-  that's more than a batch (rule 6), or if anything is due while an attempt is past its deadline, since
-  the time-out decides what held it up (rule 4). The alternative is to drop that backlog unreported.
-- **Where does a new schedule count from, if the clock has been set back?** Here it's from
-  `accounted_until()`, the last occurrence that was read or an earlier change, if that's later than
-  the change (rules 2, 9 and 13). So once 4:00 has run, a change at 3:50 to "an hour after the time
-  given" gives 5:00. The alternative is 4:50, which would pay for ten minutes twice.
+None.
 
 ## Rules that must always hold
 1. No occurrence is lost or reported twice: each one that's due is still waiting, or has been
    reported once as started, merged or skipped.
 2. Setting the clock back never brings an occurrence back.
-3. No occurrence is started, queued, merged or skipped until the `now` of a tick, or of a change of
-   schedule, has reached its jittered time. Once it's queued it has come due for good, so it may start
-   after the clock has been set back to before that time. No run or retry starts while I've paused
-   the job, or beside more attempts than I allowed. A new run also needs a place that no run is
-   keeping for its retry.
+3. No occurrence is started, queued, merged or skipped until the `now` of a tick has reached its
+   jittered time. Once it's queued it has come due for good, so it may start after the clock has been
+   set back to before that time. No run or retry starts while I've paused the job, or beside more
+   attempts than I allowed. A new run also needs a place that no run is keeping for its retry.
 4. Nothing is skipped or merged unless my policy says so for what really held it up. If the job is
    free and not paused, and I tick when I'm told to, the occurrence that I waited for gets a run,
-   unless I've changed the schedule before it was due.
+   unless I've changed the schedule before its scheduled time.
 5. Saving and restoring changes nothing, and never moves a run to another time.
 6. However long I was away, each call does a bounded amount of work, and catching up takes time in
    proportion to what I missed.
@@ -40,6 +32,10 @@
 13. Once I've called `change_schedule`, the new schedule never gives me a run, a merge or a skip for a
     time at or before the change, even after saving and restoring.
 14. Changing the schedule cancels no run that's waiting or unfinished, and moves no deadline or retry.
+15. Changing the schedule loses no occurrence that was scheduled at or before the change, and never
+    moves the time at which one is due.
+16. A new schedule never counts from before an occurrence that has been dealt with, an earlier change,
+    or the controller's own start, even if that start is in the future.
 
 ## Other rules
 - Jitter never reorders occurrences: one that would overtake comes due with the one before it, and
@@ -60,7 +56,7 @@
 - Every `now` is taken as the current time. If it's earlier than the last, the job's present state
   counts from then on, in place of the pauses and runs that were recorded for later times. So
   after one call with the clock far behind, unread occurrences can run though they fell in a pause,
-  or be skipped for a pause that began after them.
+  or be skipped for a pause that began after them. Only `change_schedule` leaves that record alone.
 - Each batch of a backlog is judged by its own tick's `now` and policy.
 - An attempt that's abandoned or times out is *lost*. That forgives the overlap for all that's still
   unread, even if the run will be retried, a tick saw it unfinished at a later time, or a new schedule
@@ -73,11 +69,15 @@
 - The schedule is always asked for what follows the last occurrence that was read, or the last
   `change_schedule` if that's later. So if a different one is passed without that call, its occurrences
   since then count as missed, or get the rule for the pause or the run that they fell in.
-- At a change of schedule, an old occurrence that's due at that very moment still counts. One that's
-  still waiting out its jitter isn't due yet, so it never happens, and isn't reported.
+- What one change of schedule has carried over still happens, even if the clock is then set back for
+  another change, to before those occurrences.
+- A new schedule's occurrence is never due before one that's carried over, whatever its own jitter.
+- If `batch_size` is lowered below the number that are carried over, they all still happen, but the
+  next change is refused until ticks have read enough of them.
 - A new schedule's occurrence can overlap a run of the old one, or merge into one that's waiting.
 - A tighter policy keeps the runs that are waiting or unfinished. A new `max_jitter`, longer or shorter,
-  moves the occurrences that haven't been read, and can move one into a past pause or run.
+  moves the occurrences that haven't been read, including those that a change of schedule carried
+  over, and can move one into a past pause or run.
 - A failed, abandoned or timed-out attempt is retried if the policy in force then allows another. A
   later policy doesn't move or cancel that retry, or move the deadline of an attempt that has started.
 - A retry is due after the first wait, doubled for each earlier attempt and capped at the longest

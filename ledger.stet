@@ -82,9 +82,6 @@ pub fn Ledger.skip(edit self, scheduled: Moment) {
   @read_until = scheduled
 }
 
-// Moves on to `time` without entering anything, unless the ledger is past it already.
-pub fn Ledger.advance_to(edit self, time: Moment) { @read_until = max(@read_until, time) }
-
 // Starts the run that has waited longest.
 pub fn Ledger.start(edit self, deadline: Moment?) -> Run {
   require not @waiting.is_empty()

@@ -4,9 +4,9 @@ part proofs/lemmas, proofs/attempts
 
 import ./jitter
 import ./recurring {
-  Cause, Controller, Decision, Policy, Run, Stage, after_decision, after_decisions, extras,
-  extras_started, merges_into, starts, starts_in_order, is_about_occurrence, losses, times_ahead,
-  times_reported, times_started,
+  Cause, Controller, Decision, Policy, Run, Stage, WaitingOutJitter, after_decision,
+  after_decisions, extras, extras_started, merges_into, starts, starts_in_order,
+  is_about_occurrence, losses, times_ahead, times_reported, times_started,
 }
 
 // Everything that a user can do. Each call has its own time, so the clock may move in any way.
@@ -50,7 +50,7 @@ fn make_call<E>(
     :pause(now) => job.pause(now)
     :resume(now) => job.resume(now)
     :set_policy(changed, now) => job.set_policy(changed, now)
-    :change_schedule(now) => return job.change_schedule(now, from: next) catch _ { [] }
+    :change_schedule(now) => job.change_schedule(now, from: next) catch _ {}
   }
 
   []
@@ -144,7 +144,7 @@ pub fn replay_changing_schedule(
     times_reported(result.decisions, time) + result.job.times_waiting(time) <= 1
   }
 
-  // Nothing is waiting or reported until some tick or change of schedule has been given its
+  // Nothing is waiting or reported until some tick has been given its
   // jittered time, or a later one.
   claim if keeps_jitter(policy, steps) {
     every time: Moment {
@@ -225,9 +225,7 @@ spec fn keeps_jitter(first: Policy, steps: [Step]) -> Bool {
 }
 
 spec fn has_reached(steps: [Step], time: Moment) -> Bool {
-  any step in steps {
-    step.call is :tick(now) | :change_schedule(now) and now >= time
-  }
+  any step in steps { step.call is :tick(now) and now >= time }
 }
 
 spec fn is_limited_to(limit: Int, policy: Policy) -> Bool {
@@ -248,17 +246,18 @@ fn replay_after_change<E>(
   from: fn(Moment) -> Moment? fails E,
   steps: [Step],
 ) -> List<Decision> {
-  // Up to the time of the change, there's exactly what was waiting or the old schedule had due.
+  // Up to the time of the change, there's exactly what was waiting or unread before it.
   claim if succeeds {
     every time: Moment {
       if time <= now {
-        times_reported(result, time) + job.times_waiting(time)
-          == (old job).times_waiting(time) + (old job).times_due(from, time, now)
+        times_reported(result, time) + job.times_waiting(time) + job.times_carried(time)
+          == (old job).times_pending(from, time)
       }
     }
   }
 
-  var decisions = job.change_schedule(now, from), ended = List<Moment>()
+  job.change_schedule(now, from)
+  var decisions = List<Decision>(), ended = List<Moment>()
   for step in steps {
     invariant job.accounted_until() >= now
 
@@ -290,7 +289,7 @@ fn follow_new_schedule<E>(
     }
   }
 
-  _ = job.change_schedule(now, after => look_up(from, after))
+  job.change_schedule(now, after => look_up(from, after))
   var decisions = List<Decision>(), ended = List<Moment>()
   for call in calls {
     invariant every time: Moment {
@@ -456,10 +455,13 @@ fn look_up_later(answers: Map<Moment, Moment>, after: Moment) -> Moment? {
 }
 
 fn change_after_tick(edit job: Controller, now: Moment, next: fn(Moment) -> Moment?) {
-  if job.tick(now, next).wake is not :now { _ = job.change_schedule(now, from: next) }
+  if job.tick(now, next).wake is not :now {
+    job.change_schedule(now, from: next) catch WaitingOutJitter(_) {}
+  }
 }
 
-// Once a tick has caught up on such a schedule, a change at the same time never fails either.
+// Once a tick has caught up on such a schedule, a change at the same time never asks for another,
+// so ticking until it stops asking comes to an end.
 pub fn change_on_sound_schedule(edit job: Controller, now: Moment, answers: Map<Moment, Moment>) {
   claim succeeds
 

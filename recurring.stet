@@ -12,6 +12,7 @@ must only panic explicitly
 
 import json { Json }
 import ./alarms { Alarm, is_ascending, sooner, start_of_time }
+import ./handover { Handover }
 import ./jitter
 import ./ledger { Ledger }
 import ./policy as policies
@@ -87,12 +88,22 @@ NotRunning is Shown {
   }
 }
 
-// The schedule can't change until ticks with the old one have caught up.
+// The schedule can't change, since more than a batch of old occurrences are outstanding. Some are
+// due, so a tick with the old schedule will help.
 pub data NotCaughtUp {}
 
 NotCaughtUp is Shown {
   fn text(self) -> Text {
     "tick with the old schedule until it has caught up, and then change it"
+  }
+}
+
+// The same, but none of them is due before `until`, so a tick won't help yet.
+pub data WaitingOutJitter { until: Moment }
+
+WaitingOutJitter is Shown {
+  fn text(self) -> Text {
+    "more than `batch_size` occurrences are waiting out their jitter, and none is due until {@until}"
   }
 }
 
@@ -115,7 +126,14 @@ pub type Controller {
 
   // How many of the runs that are waiting for a retry have been lost since a tick last caught up.
   lost_runs: Size = 0,
+
+  // It's none until the schedule is changed.
+  handover: Handover? = none,
 }
+  // A carried occurrence hasn't been read.
+  claim if @handover is some(handover) {
+    every scheduled in handover.carried { scheduled > @ledger.read_until }
+  }
 
 // A controller can be a field of the user's own saved state, so that both are saved in one write.
 pub Controller is Json {
@@ -140,6 +158,7 @@ pub fn Controller.new(
 ) -> Controller {
   claim result.job == job and result.seed == seed and result.policy == policy
   claim result.accounted_until() == after and result.earliest_due() == after
+  claim result.last_read() == after and result.carried_times().size == 0
   claim result.replaced_jitter() == 0s
   claim result.waiting_count() == 0 and result.places_taken() == 0 and not result.is_paused()
   claim result.lost_count() == 0 and every id: Moment { result.stage(id) is :absent }
@@ -190,21 +209,21 @@ pub fn Controller.tick<E>(edit self, now: Moment, next: fn(Moment) -> Moment? fa
 
   // Nothing is reopened, and nothing is read before it's scheduled.
   claim if succeeds {
-    every decision in result.decisions { decision.scheduled() <= @accounted_until() }
+    every decision in result.decisions { decision.scheduled() <= @last_read() }
   }
 
-  claim old @accounted_until() <= @accounted_until() <= max(now, old @accounted_until())
-  claim if succeeds and @accounted_until() > old @accounted_until() {
-    times_reported(result.decisions, @accounted_until()) + @times_waiting(@accounted_until()) >= 1
+  claim old @last_read() <= @last_read() <= max(now, old @last_read())
+  claim @accounted_until() == max(@last_read(), old @accounted_until())
+  claim every time: Moment { @times_carried(time) <= (old self).times_carried(time) }
+  claim if succeeds and @last_read() > old @last_read() {
+    times_reported(result.decisions, @last_read()) + @times_waiting(@last_read()) >= 1
   }
 
   // Nothing is read before its jittered time. A run that was read earlier may start at any `now`.
   claim if succeeds { @reads_nothing_early(result.decisions, old self, now) }
 
   // Only jitter, its own or an earlier occurrence's, ever puts off the time when one is due.
-  claim if succeeds {
-    @earliest_due() == (old self).due_time(next, @accounted_until())
-  }
+  claim if succeeds { @earliest_due() == (old self).due_time(next, @last_read()) }
 
   // A `max_jitter` that was replaced counts until all that's due has been read, and no longer.
   claim if succeeds {
@@ -262,25 +281,23 @@ pub fn Controller.tick<E>(edit self, now: Moment, next: fn(Moment) -> Moment? fa
 
   claim if succeeds and result.wake is not :now { @sleeps_until(result.wake, @next_due(next), now) }
 
-  claim if succeeds and next(@accounted_until()) is some(scheduled) {
-    scheduled > @accounted_until()
-  }
+  claim if succeeds and @next_unread(next) is some(scheduled) { scheduled > @last_read() }
 
   // Only time-outs come before an occurrence that's due.
   claim if succeeds and (old self).has_backlog(now, next) {
-    @accounted_until() > old @accounted_until()
-      or losses(result.decisions).timed_out == @policy.batch_size
+    @last_read() > old @last_read() or losses(result.decisions).timed_out == @policy.batch_size
   }
 
   // A caller who's told to call again at once isn't left spinning.
   claim if succeeds and result.wake is :now {
-    result.decisions.size > 0 or @accounted_until() > old @accounted_until()
+    result.decisions.size > 0 or @last_read() > old @last_read()
   }
 
   // The whole batch is read first, since a failure after a change would lose its decisions.
   overdue = @ledger.deadlines.due(now, @policy.batch_size)
   batch = @read_batch(now, @policy.batch_size - overdue.size, next)
   timed_out = @time_out(overdue, now)
+  if edit @handover is some(handover) { handover.release(batch.occurrences.size) }
   spec relieved = self
   @record(now)
   fates = @enter_all(batch.occurrences, now)
@@ -292,9 +309,7 @@ pub fn Controller.tick<E>(edit self, now: Moment, next: fn(Moment) -> Moment? fa
   var decisions = timed_out + fates
   prove losses(decisions).timed_out == overdue.size
   prove @has_recorded(now, old self, overdue.size)
-  prove if @accounted_until() > old @accounted_until() {
-    times_read(batch.occurrences, @accounted_until()) >= 1
-  }
+  prove if @last_read() > old @last_read() { times_read(batch.occurrences, @last_read()) >= 1 }
 
   // Nothing starts until the backlog is read, or each batch would be merged into a run of its own.
   if batch.next_due is some(due) and due <= now { return Tick { decisions, wake: :now } }
@@ -325,7 +340,7 @@ pub fn Controller.tick<E>(edit self, now: Moment, next: fn(Moment) -> Moment? fa
   }
 
   prove decisions.size > 0
-    or @accounted_until() > old @accounted_until()
+    or @last_read() > old @last_read()
     or (not @can_start() and every time: Moment {
       if @has_alarm_at(time) { time > now }
     })
@@ -447,73 +462,55 @@ pub fn Controller.set_policy(edit self, policy: Policy, now: Moment) {
 // which begins with its first occurrence strictly after `now`, or after `accounted_until` if that's
 // later.
 //
-// What the old schedule had due is queued, merged or skipped as in a tick, and the merges and skips
-// are returned. The rest of it never happens. Nothing starts or times out.
+// The old schedule's occurrences up to `now` are carried over, and ticks deal with them as if there
+// had been no change. The rest of it never happens. This call decides nothing.
 //
-// It fails with NotCaughtUp if more than a batch is due, or if anything is due while an attempt is
-// waiting to be timed out. Then tick with the old schedule, and try again. A failure changes
-// nothing.
-pub fn Controller.change_schedule<E>(
-  edit self,
-  now: Moment,
-  from: fn(Moment) -> Moment? fails E,
-) -> List<Decision> fails NotCaughtUp | BadSchedule | E {
+// At most a batch can be carried, counting those from earlier changes. If there are more, it fails
+// with NotCaughtUp if any is due, or else with WaitingOutJitter. A failure changes nothing.
+pub fn Controller.change_schedule<E>(edit self, now: Moment, from: fn(Moment) -> Moment? fails E)
+    fails NotCaughtUp | WaitingOutJitter | BadSchedule | E {
+  spec outstanding =
+    (old self).carried_times().size + count_ahead(from, old @accounted_until(), now)
+
   claim terminates
   claim if fails { identical(self, old self) }
-  claim if fails NotCaughtUp { (old self).has_backlog(now, from) }
   claim if succeeds { @accounted_until() == max(now, old @accounted_until()) }
 
-  // The policy, any pause, the unfinished runs and their deadlines and retries are as they were.
-  claim identical(self, Controller {
-    ..old self,
-    ledger: @ledger,
-    last_due: @last_due,
-    paused: @paused,
-    busy: @busy,
-  })
+  // Nothing is queued, merged or skipped, and nothing changes that a tick would judge by.
+  claim identical(self, Controller { ..old self, handover: @handover })
 
-  claim @is_paused() == (old self).is_paused()
-  claim if succeeds { @has_recorded(now, old self, lost: 0) }
-  claim @running_count() == old @running_count() and @places_taken() == old @places_taken()
-  claim every id: Moment { @stage(id) == (old self).stage(id) }
-
-  // No run leaves the queue, and a run's count only changes by the merges that are reported.
-  claim every time: Moment { @times_waiting(time) >= (old self).times_waiting(time) }
-  claim if succeeds { @accounts_for_merges(result, old self) }
-  claim @keeps_queue_limit(old self) and old @queue_front() <= @queue_front()
-
-  // Each old occurrence that was due is queued or reported once, and nothing else is.
+  // Each old occurrence up to `now` is kept, and no later one. Each is due when it would have been.
   claim if succeeds {
     every time: Moment {
-      times_reported(result, time) + @times_waiting(time)
-        == (old self).times_waiting(time) + (old self).times_due(from, time, now)
+      @times_carried(time) == (old self).times_outstanding(from, time, now)
     }
   }
 
-  // Those are judged as they would be by a tick.
-  claim if succeeds { result.size <= @policy.batch_size }
   claim if succeeds {
-    every decision in result {
-      decision is :merged(_, _, _) | :skipped(_, _)
-        and is_allowed(decision, @policy)
-        and decision.scheduled() <= @accounted_until()
+    every time: Moment {
+      if @times_carried(time) > 0 { @carried_due(time) == (old self).due_time(from, time) }
     }
   }
 
-  claim if succeeds { @reads_nothing_early(result, old self, now) }
-  claim if succeeds { @gives_true_causes(result, old self, now, from) }
-  claim if succeeds { @queues_only_owed_runs(result, old self, now, from) }
+  // It's only refused for more than a batch, and then says truly whether a tick would help.
+  claim if succeeds { outstanding <= @policy.batch_size }
+  claim if fails NotCaughtUp(_) { outstanding > @policy.batch_size and @has_backlog(now, from) }
+  claim if fails WaitingOutJitter(refusal) {
+    outstanding > @policy.batch_size and @next_due(from) == refusal.until and refusal.until > now
+  }
 
-  // A time-out may forgive an overlap, so no occurrence can be judged ahead of it.
-  batch = @read_batch(now, if @has_overdue_attempt(now) { 0 } else { @policy.batch_size }, from)
-  if batch.next_due is some(due) and due <= now { fail NotCaughtUp {} }
+  start = @accounted_until()
+  room = @policy.batch_size - (@handover?.carried.size else 0)
+  found = look_ahead(from, start, now, room)
+  if found.size > room {
+    due = @due(@carried_at(0) else found[0], @last_due)
+    if due <= now { fail NotCaughtUp {} }
+    fail WaitingOutJitter { until: due }
+  }
 
-  @record(now)
-  decisions = @enter_all(batch.occurrences, now)
-  @ledger.advance_to(now)
-  proof entering_is_not_early(old self, self, batch.occurrences, [], decisions, now)
-  proof entering_is_fair(old self, self, batch.occurrences, [], decisions, now, from)
-  decisions
+  var handover = @handover.take() else Handover.new(start)
+  handover.extend(found, until: max(now, start))
+  @handover = handover
 }
 
 // The delay that's added to an occurrence that's scheduled for this time.
@@ -555,7 +552,38 @@ pub fn Controller.retrying(self) -> List<Retry> {
 
 // The time of the latest occurrence that has been dealt with, or of the latest change of schedule
 // if that's later. At first it's the `after` of `new`.
-pub fn Controller.accounted_until(self) -> Moment { @ledger.read_until }
+pub fn Controller.accounted_until(self) -> Moment {
+  max(@ledger.read_until, @handover?.time else start_of_time)
+}
+
+fn Controller.carried_at(self, index: Int) -> Moment? { (try @handover).carried.get(index) }
+
+// The occurrences after `start` and up to `until`. It stops once it has more than `limit`.
+fn look_ahead<E>(
+  next: fn(Moment) -> Moment? fails E,
+  start: Moment,
+  until: Moment,
+  limit: Int,
+) -> List<Moment> fails BadSchedule | E {
+  var found = List<Moment>(), after = start
+  while found.size <= limit {
+    decreases limit - found.size + 1
+
+    scheduled = next(after) else break
+    if scheduled <= after { fail BadSchedule { after, answer: scheduled } }
+    if scheduled > until { break }
+    found.push(scheduled)
+    after = scheduled
+  }
+
+  found
+}
+
+// When an occurrence is due, if the one before it is due at `last_due`. Jitter may be longer than
+// the gap between occurrences, but never puts them out of order.
+inline fn Controller.due(self, scheduled: Moment, last_due: Moment) -> Moment {
+  max(scheduled + @jitter(scheduled), last_due)
+}
 
 fn Controller.read_batch<E>(
   self,
@@ -568,30 +596,30 @@ fn Controller.read_batch<E>(
     result.occurrences.size >= at_most
   }
 
-  claim if succeeds { are_in_order(result.occurrences, @accounted_until()) }
+  claim if succeeds { are_in_order(result.occurrences, @last_read()) }
   claim if succeeds and result.occurrences.size > 0 {
-    end_of(result.occurrences, @accounted_until()) > @accounted_until()
+    end_of(result.occurrences, @last_read()) > @last_read()
   }
 
   claim if succeeds {
-    end_of(result.occurrences, @accounted_until()) <= max(now, @accounted_until())
+    end_of(result.occurrences, @last_read()) <= max(now, @last_read())
   }
 
   claim if succeeds {
     every time: Moment {
       times_read(result.occurrences, time)
-          + times_ahead(next, end_of(result.occurrences, @accounted_until()), time)
-        == times_ahead(next, @accounted_until(), time)
+          + times_ahead(next, end_of(result.occurrences, @last_read()), time)
+        == times_ahead(next, @last_read(), time)
     }
   }
 
   claim if succeeds {
-    end = end_of(result.occurrences, @accounted_until())
+    end = end_of(result.occurrences, @last_read())
     if next(end) is some(scheduled) { scheduled > end }
   }
 
   claim if succeeds {
-    result.next_due == next(end_of(result.occurrences, @accounted_until())).map(scheduled => {
+    result.next_due == next(end_of(result.occurrences, @last_read())).map(scheduled => {
       max(scheduled + @jitter(scheduled), result.occurrences.last()?.due else @last_due)
     })
   }
@@ -612,21 +640,32 @@ fn Controller.read_batch<E>(
   // None of the occurrences that are left is due before the first of them.
   claim if succeeds {
     every time: Moment {
-      if times_ahead(next, end_of(result.occurrences, @accounted_until()), time) > 0 {
+      if times_ahead(next, end_of(result.occurrences, @last_read()), time) > 0 {
         result.next_due is some(due) and due <= @due_time(next, time)
       }
     }
   }
 
-  var occurrences = List<Occurrence>(), after = @ledger.read_until, last_due = @last_due
+  var occurrences = List<Occurrence>(), last_due = @last_due
+  while @carried_at(occurrences.size) is some(scheduled) {
+    decreases at_most - occurrences.size
+
+    due = @due(scheduled, last_due)
+    if due > now or occurrences.size >= at_most { return Batch { occurrences, next_due: due } }
+
+    occurrences.push(Occurrence { scheduled, due })
+    last_due = due
+  }
+
+  var after = @accounted_until()
   loop {
     decreases at_most - occurrences.size
-    invariant after == end_of(occurrences, @accounted_until())
+    invariant after == end_of(occurrences, @last_read())
 
     // The occurrences that have been read, and those still ahead, make up the whole schedule.
     invariant every time: Moment {
       times_read(occurrences, time) + times_ahead(next, after, time)
-        == times_ahead(next, @accounted_until(), time)
+        == times_ahead(next, @last_read(), time)
     }
 
     invariant every time: Moment {
@@ -638,8 +677,7 @@ fn Controller.read_batch<E>(
     scheduled = next(after) else return Batch { occurrences, next_due: none }
     if scheduled <= after { fail BadSchedule { after, answer: scheduled } }
 
-    // Jitter may be longer than the gap between occurrences, but never puts them out of order.
-    due = max(scheduled + @jitter(scheduled), last_due)
+    due = @due(scheduled, last_due)
     if due > now or occurrences.size >= at_most { return Batch { occurrences, next_due: due } }
 
     occurrences.push(Occurrence { scheduled, due })
@@ -661,11 +699,10 @@ fn Controller.time_out(edit self, overdue: [Alarm], now: Moment) -> List<Decisio
     lost_runs: @lost_runs,
   })
 
-  claim @accounted_until() == old @accounted_until()
-    and identical(@ledger.waiting, old @ledger.waiting)
+  claim @last_read() == old @last_read() and identical(@ledger.waiting, old @ledger.waiting)
   claim result.size == overdue.size and losses(result).timed_out == result.size
   claim every decision in result {
-    decision is :timed_out(_, _, _) and decision.scheduled() <= @accounted_until()
+    decision is :timed_out(_, _, _) and decision.scheduled() <= @last_read()
   }
 
   claim every alarm in overdue { time_outs_of(result, alarm.id) > 0 }
@@ -716,13 +753,13 @@ fn Controller.time_out(edit self, overdue: [Alarm], now: Moment) -> List<Decisio
 }
 
 fn Controller.enter_all(edit self, occurrences: [Occurrence], now: Moment) -> List<Decision> {
-  proved require are_in_order(occurrences, @accounted_until())
+  proved require are_in_order(occurrences, @last_read())
   proved require @is_up_to_date(now) and every occurrence in occurrences { occurrence.due <= now }
   claim identical(self, Controller { ..old self, ledger: @ledger, last_due: @last_due })
   claim @has_same_attempts(old self)
-  claim @accounted_until() == end_of(occurrences, old @accounted_until())
+  claim @last_read() == end_of(occurrences, old @last_read())
   claim @last_due == (occurrences.last()?.due else old @last_due)
-  claim every decision in result { decision.scheduled() <= @accounted_until() }
+  claim every decision in result { decision.scheduled() <= @last_read() }
   claim result.size <= occurrences.size and starts(result) == 0
   claim every decision in result {
     decision is :merged(_, _, _) | :skipped(_, _) and is_allowed(decision, @policy)
@@ -763,7 +800,7 @@ fn Controller.enter_all(edit self, occurrences: [Occurrence], now: Moment) -> Li
     }
 
     invariant every earlier in occurrences[..done] {
-      earlier.scheduled <= @accounted_until() and @is_rightly_queued(earlier, now)
+      earlier.scheduled <= @last_read() and @is_rightly_queued(earlier, now)
     }
 
     if @enter(occurrence, now) is some(decision) { decisions.push(decision) }
@@ -774,11 +811,11 @@ fn Controller.enter_all(edit self, occurrences: [Occurrence], now: Moment) -> Li
 
 // Accounts for the next occurrence. If it's left waiting, there's no decision yet.
 fn Controller.enter(edit self, occurrence: Occurrence, now: Moment) -> Decision? {
-  require occurrence.scheduled > @accounted_until()
+  require occurrence.scheduled > @ledger.read_until
   proved require @is_up_to_date(now) and occurrence.due <= now
   claim identical(self, Controller { ..old self, ledger: @ledger, last_due: occurrence.due })
   claim @has_same_attempts(old self)
-  claim @accounted_until() == occurrence.scheduled
+  claim @last_read() == occurrence.scheduled
   claim @keeps_queue_limit(old self) and old @queue_front() <= @queue_front()
   claim if result is some(decision) {
     decision is :merged(_, _, _) | :skipped(_, _)
@@ -838,9 +875,9 @@ fn Controller.hindrance(self, scheduled: Moment, due: Moment, now: Moment) -> Ca
 fn Controller.start_all(edit self, now: Moment, at_most: Int) -> List<Decision> {
   proved require at_most >= 0
   claim identical(self, Controller { ..old self, ledger: @ledger })
-  claim @accounted_until() == old @accounted_until()
+  claim @last_read() == old @last_read()
   claim every decision in result {
-    decision is :started(_) | :retried(_) and decision.scheduled() <= @accounted_until()
+    decision is :started(_) | :retried(_) and decision.scheduled() <= @last_read()
   }
 
   claim result.size <= at_most and starts(result) + retries(result) == result.size
@@ -866,12 +903,9 @@ fn Controller.start_all(edit self, now: Moment, at_most: Int) -> List<Decision> 
 
 fn Controller.start_retries(edit self, now: Moment, at_most: Int) -> List<Decision> {
   claim identical(self, Controller { ..old self, ledger: @ledger })
-  claim @accounted_until() == old @accounted_until()
-    and identical(@ledger.waiting, old @ledger.waiting)
+  claim @last_read() == old @last_read() and identical(@ledger.waiting, old @ledger.waiting)
   claim result.size <= max(at_most, 0)
-  claim every decision in result {
-    decision is :retried(run) and run.scheduled <= @accounted_until()
-  }
+  claim every decision in result { decision is :retried(run) and run.scheduled <= @last_read() }
 
   claim @running_count() == old @running_count() + result.size
     and @places_taken() == old @places_taken()
@@ -899,8 +933,8 @@ fn Controller.start_retries(edit self, now: Moment, at_most: Int) -> List<Decisi
 
 fn Controller.start_runs(edit self, now: Moment, at_most: Int) -> List<Decision> {
   claim identical(self, Controller { ..old self, ledger: @ledger })
-  claim @accounted_until() == old @accounted_until()
-  claim every decision in result { decision.scheduled() <= @accounted_until() }
+  claim @last_read() == old @last_read()
+  claim every decision in result { decision.scheduled() <= @last_read() }
   claim result.size <= max(at_most, 0) and every decision in result { decision is :started(_) }
   claim @running_count() == old @running_count() + result.size
   claim @places_taken() == old @places_taken() + result.size

@@ -18,6 +18,54 @@ pub spec fn times_ahead<E>(
   if first == time { 1 } else { times_ahead(next, first, time) }
 }
 
+// How many occurrences the schedule has after `after`, up to `until`.
+pub spec fn count_ahead<E>(
+  next: fn(Moment) -> Moment? fails E,
+  after: Moment,
+  until: Moment,
+) -> Int {
+  decreases max((until - after).micros(), 0)
+  claim result >= 0
+
+  answer = next(after) catch _ { none }
+  first = answer else return 0
+  if first <= after or first > until { 0 } else { 1 + count_ahead(next, first, until) }
+}
+
+// The latest occurrence that a tick has read. After a change, `accounted_until` may be later.
+pub spec fn Controller.last_read(self) -> Moment { @ledger.read_until }
+
+// The unread occurrences of schedules that have been replaced.
+pub spec fn Controller.carried_times(self) -> [Moment] {
+  if @handover is some(handover) { handover.carried.items() } else { [] }
+}
+
+pub spec fn Controller.times_carried(self, time: Moment) -> Int { @carried_times().count_of(time) }
+
+// 1 if `time` is an occurrence that no tick has read, and otherwise 0.
+pub spec fn Controller.times_unread<E>(
+  self,
+  next: fn(Moment) -> Moment? fails E,
+  time: Moment,
+) -> Int {
+  @times_carried(time) + times_ahead(next, @accounted_until(), time)
+}
+
+// The same, but of the present schedule it only counts the occurrences up to `now`.
+pub spec fn Controller.times_outstanding<E>(
+  self,
+  next: fn(Moment) -> Moment? fails E,
+  time: Moment,
+  now: Moment,
+) -> Int {
+  if time <= now { @times_unread(next, time) } else { @times_carried(time) }
+}
+
+pub spec fn Controller.next_unread<E>(self, next: fn(Moment) -> Moment? fails E) -> Moment? {
+  answer = next(@accounted_until()) catch _ { none }
+  @carried_times().first() else answer
+}
+
 // No unread occurrence is due before this, whatever the schedule or the jitter becomes.
 pub spec fn Controller.earliest_due(self) -> Moment { @last_due }
 
@@ -35,8 +83,7 @@ pub spec fn Controller.has_backlog<E>(
 
 // When the first unread occurrence is due.
 pub spec fn Controller.next_due<E>(self, next: fn(Moment) -> Moment? fails E) -> Moment? {
-  answer = next(@accounted_until()) catch _ { none }
-  scheduled = try answer
+  scheduled = try @next_unread(next)
   max(scheduled + @jitter(scheduled), @earliest_due())
 }
 
@@ -47,17 +94,21 @@ pub spec fn Controller.due_time<E>(
   next: fn(Moment) -> Moment? fails E,
   time: Moment,
 ) -> Moment {
-  @latest_due(next, @accounted_until(), @earliest_due(), time)
+  @latest_due(next, @accounted_until(), @carried_due(time), time)
 }
 
-// 1 if `time` is an unread occurrence that's due by `now`, and otherwise 0.
-pub spec fn Controller.times_due<E>(
-  self,
-  next: fn(Moment) -> Moment? fails E,
-  time: Moment,
-  now: Moment,
-) -> Int {
-  if @due_time(next, time) <= now { times_ahead(next, @accounted_until(), time) } else { 0 }
+// When the carried occurrences up to `time` have all waited out their jitter.
+pub spec fn Controller.carried_due(self, time: Moment) -> Moment {
+  @latest_among(@carried_times(), time)
+}
+
+// The latest of `earliest_due` and the jittered times of those of `times` that are up to `time`.
+pub spec fn Controller.latest_among(self, times: [Moment], time: Moment) -> Moment {
+  claim result >= @earliest_due()
+
+  last = times.last() else return @earliest_due()
+  before = @latest_among(times[..times.size - 1], time)
+  if last <= time { max(last + @jitter(last), before) } else { before }
 }
 
 // The latest of `floor` and the jittered times of the occurrences from `after` up to `time`.
@@ -90,7 +141,7 @@ pub spec fn Controller.times_pending<E>(
   next: fn(Moment) -> Moment? fails E,
   time: Moment,
 ) -> Int {
-  @times_waiting(time) + times_ahead(next, @accounted_until(), time)
+  @times_waiting(time) + @times_unread(next, time)
 }
 
 pub spec fn Controller.waiting_count(self) -> Int { @ledger.waiting.size }
@@ -224,7 +275,7 @@ pub spec fn Controller.has_ended_only(self, scheduled: Moment, before: Controlle
     busy: @busy,
     lost_runs: @lost_runs,
   })
-    and @accounted_until() == before.accounted_until()
+    and @last_read() == before.last_read()
     and @queue() == before.queue()
     and @is_paused() == before.is_paused()
     and @stage(scheduled) is not :impossible
@@ -356,8 +407,7 @@ pub spec fn Controller.reads_nothing_early(
 ) -> Bool {
   opaque
   every time: Moment {
-    if time > before.accounted_until()
-        and times_reported(decisions, time) + @times_waiting(time) > 0 {
+    if time > before.last_read() and times_reported(decisions, time) + @times_waiting(time) > 0 {
       time + before.jitter(time) <= now
     }
   }
@@ -371,7 +421,7 @@ pub spec fn Controller.keeps_queue_limit(self, before: Controller) -> Bool {
 
 // The earliest time that a run which hasn't started can be scheduled for, in microseconds.
 pub spec fn Controller.queue_front(self) -> Int {
-  if @ledger.waiting.is_empty() { return @accounted_until().micros() + 1 }
+  if @ledger.waiting.is_empty() { return @last_read().micros() + 1 }
   @ledger.waiting[0].scheduled.micros()
 }
 
@@ -498,8 +548,7 @@ pub spec fn Controller.queues_only_owed_runs<E>(
 ) -> Bool {
   opaque
   every time: Moment {
-    if time > before.accounted_until()
-        and times_started(decisions, time) + @times_waiting(time) > 0 {
+    if time > before.last_read() and times_started(decisions, time) + @times_waiting(time) > 0 {
       before.is_owed_run(
         time,
         before.due_time(next, time),

@@ -37,7 +37,6 @@ spec fn is_step(
 ) -> Bool {
   from = before.stage(id)
   to = after.stage(id)
-  if call is :change_schedule(_) { return ends == 0 and to == from and are_fates(made) }
   if made.size > 0 {
     return ends == 0
       and call is :tick(now)
@@ -53,22 +52,6 @@ spec fn is_step(
       and next == Run { ..run, attempt: run.attempt + 1 }
     else => false
   }
-}
-
-spec fn are_fates(decisions: [Decision]) -> Bool {
-  every decision in decisions { decision is :merged(_, _, _) | :skipped(_, _) }
-}
-
-proof fn fates_fit(
-  stage: Stage,
-  id: Moment,
-  history: [Decision],
-  fates: [Decision],
-  ends: Int,
-  limit: Int,
-) {
-  require fits(stage, id, history, ends, limit), are_fates(fates)
-  claim fits(stage, id, history + fates, ends, limit)
 }
 
 proof fn decision_fits(
@@ -145,7 +128,6 @@ proof fn step_fits(
   require times_reported(history + made, id) <= 1
   claim fits(after.stage(id), id, history + made, ends, limit)
 
-  if call is :change_schedule(_) { fates_fit(before.stage(id), id, history, made, ends, limit) }
   if made.size > 0 and call is :tick(now) {
     extras_of_started(history + made, id)
     tick_fits(before.stage(id), id, history, made, ends, limit, before.policy, now)

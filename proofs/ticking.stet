@@ -142,9 +142,7 @@ proof fn entering_is_fair<E>(
   }
 
   require every time: Moment {
-    if time > before.accounted_until() {
-      after.times_waiting(time) <= times_read(occurrences, time)
-    }
+    if time > before.last_read() { after.times_waiting(time) <= times_read(occurrences, time) }
   }
 
   claim after.gives_true_causes(all, before, now, next)

@@ -117,20 +117,30 @@ fn main() {
     Totals { runs: 1, covered: million, merged: million - 1 },
     () => {
       var job = Controller.new("job", after: second(0), policy: Policy { batch_size: million })
-      merged = job.change_schedule(second(million), from: after => after + 1s).size
-      Totals { ..catch_up(edit job, second(million)), merged }
+      job.change_schedule(second(million), from: after => after + 1s)
+      job = Controller.restore(job.save())
+
+      // Small batches show that a tick doesn't go through all that's carried.
+      job.set_policy(Policy { batch_size: 1 }, second(million))
+      catch_up(edit job, second(million))
     },
   )
 
-  // Each change queues one occurrence, behind all of those before it.
+  // Each change carries one occurrence, behind all of those before it.
   check(
     "a million changes of schedule with no tick",
     Totals { runs: million, covered: million },
     () => {
-      policy = Policy { on_overlap: :wait, max_waiting: million }
+      policy = Policy {
+        on_downtime: :wait,
+        on_overlap: :wait,
+        max_waiting: million,
+        batch_size: million,
+      }
+
       var job = Controller.new("job", after: second(0), policy: policy)
       for n in 1..=million {
-        _ = job.change_schedule(second(3 * n), from: after => after + 2s)
+        job.change_schedule(second(3 * n), from: after => after + 2s)
       }
 
       catch_up(edit job, second(3 * million))

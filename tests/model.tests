@@ -3,7 +3,7 @@
 import random
 import recurring {
   AfterFailure, Cause, Controller, Decision, Due, NotCaughtUp, NotRunning, Overflow, Policy, Retry,
-  Rule, Run, Tick,
+  Rule, Run, Tick, WaitingOutJitter,
 }
 import ./helpers { minute }
 
@@ -107,9 +107,12 @@ type Model {
   policy: Policy,
   schedule: Schedule,
 
-  // The last occurrence that was read or a later change of schedule, and when that occurrence was
-  // due.
+  // The last occurrence that was read, and when it was due.
   last: (Moment, Moment) = (minute(0), minute(0)),
+
+  // The time of each change of schedule, and each occurrence that was unread at one.
+  changes: List<Moment> = [],
+  kept: List<Moment> = [],
 
   // A run is the list of its occurrences.
   waiting: List<List<Moment>> = [],
@@ -121,10 +124,15 @@ type Model {
   old_windows: List<Duration> = [],
 }
 
+// The schedule never counts from before the start, an occurrence that was read, or a change.
+fn Model.counts_from(self) -> Moment { max(@last.0, @changes.max() else minute(0)) }
+
+fn Model.outstanding(self) -> List<Moment> { @kept.filter(scheduled => scheduled > @last.0) }
+
 // The first occurrence that's yet to be read, and when it's due. Its jitter is taken from a
 // controller that has done nothing, since jitter.tests checks the formula.
 fn Model.unread(self) -> (Moment, Moment)? {
-  scheduled = try @schedule.next(@last.0)
+  scheduled = try (@outstanding().min() else @schedule.next(@counts_from()))
   fresh = Controller.new("backup", after: minute(0), policy: @policy, seed: @seed)
   (scheduled, max(scheduled + fresh.jitter(scheduled), @last.1))
 }
@@ -247,20 +255,25 @@ fn Model.enter(
   }
 }
 
-// Deals with all that the old schedule has due. It returns none if that needs a tick.
-fn Model.change_schedule(edit self, now: Moment, schedule: Schedule) -> List<Decision>? {
-  var changed = copy self, decisions = List<Decision>(), entered = 0
-  changed.remember(now)
-  while changed.unread() is some((scheduled, due)) and due <= now {
-    entered += 1
-    changed.enter(scheduled, due, now, edit decisions)
+type Change = accepted | needs_tick | waits_until(Moment)
+
+// Keeps all that the old schedule has up to `now`, unless that leaves more than a batch
+// outstanding.
+fn Model.change_schedule(edit self, now: Moment, schedule: Schedule) -> Change {
+  var changed = Model { ..self, schedule }, after = @counts_from()
+  while @schedule.next(after) is some(scheduled) and scheduled <= now {
+    changed.kept.push(scheduled)
+    after = scheduled
   }
 
-  if entered > @policy.batch_size { return none }
-  if entered > 0 and @unfinished.any(entry => entry.is_overdue(now)) { return none }
-  if now > changed.last.0 { changed.last.0 = now }
-  self = Model { ..changed, schedule }
-  decisions
+  if changed.outstanding().size > @policy.batch_size {
+    (_, due) = @unread() else panic("some are outstanding")
+    return if due <= now { :needs_tick } else { :waits_until(due) }
+  }
+
+  changed.changes.push(now)
+  self = changed
+  :accepted
 }
 
 fn Model.rule_at(self, scheduled: Moment, due: Moment, now: Moment) -> (Cause, Rule)? {
@@ -316,20 +329,23 @@ fn catch_up(edit job: Controller, now: Moment, schedule: Schedule) -> Tick {
   }
 }
 
-// Returns none if the change is refused.
-fn try_change(edit job: Controller, now: Moment, from: Schedule) -> List<Decision>? {
+fn try_change(edit job: Controller, now: Moment, from: Schedule) -> Change {
   before = copy job
-  var lookups = 0
-  decisions: List<Decision>? = job.change_schedule(now, after => {
+  var lookups = 0, change = Change.accepted
+  job.change_schedule(now, after => {
     lookups += 1
     from.next(after)
-  }) catch NotCaughtUp(_) {
-    none
+  }) catch e {
+    change = match e {
+      NotCaughtUp(_) => :needs_tick
+      WaitingOutJitter(refusal) => :waits_until(refusal.until)
+      else => panic("the schedule is sound")
+    }
   }
 
   expect lookups <= job.policy.batch_size + 1
-  if decisions is none { expect job == before }
-  decisions
+  if change is not :accepted { expect job == before }
+  change
 }
 
 fn expect_refusal(edit job: Controller, scheduled: Moment, attempt: Int, now: Moment) {
@@ -380,8 +396,8 @@ fn compare(rules: Rules, schedule: Schedule, seed: u64, steps: [Step]) {
       }
       :set_schedule(changed) => model.schedule = changed
       :change_schedule(changed) => {
-        decisions = try_change(edit job, now, model.schedule)
-        expect decisions == model.change_schedule(now, changed)
+        change = try_change(edit job, now, model.schedule)
+        expect change == model.change_schedule(now, changed)
       }
     }
 
@@ -401,7 +417,7 @@ fn compare(rules: Rules, schedule: Schedule, seed: u64, steps: [Step]) {
     expect job.running() == model.running()
     expect job.retrying() == model.retrying()
     expect job.is_paused() == model.is_paused
-    expect job.accounted_until() == model.last.0
+    expect job.accounted_until() == model.counts_from()
   }
 }
 

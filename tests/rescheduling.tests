@@ -1,8 +1,8 @@
 // Changing the schedule from now on. Each case runs with and without a save and a restore between
 // calls.
 
-import recurring { BadSchedule, Controller, NotCaughtUp, Policy }
-import ./hours { at, clock_time, describe, describe_tick }
+import recurring { BadSchedule, Controller, NotCaughtUp, Policy, WaitingOutJitter }
+import ./hours { at, clock_time, describe_tick }
 
 type Schedule =
   | every_ten
@@ -81,18 +81,17 @@ fn Job.follow(edit self, from: Moment, until: Moment) -> List<Text> {
   }
 }
 
-fn Job.change(edit self, now: Moment, to: Schedule) -> Text {
+fn Job.change(edit self, now: Moment, to: Schedule) {
   @restart()
   schedule = @schedule
-  decisions = @controller.change_schedule(now, from: after => schedule.next(after))
+  @controller.change_schedule(now, from: after => schedule.next(after))
   @schedule = to
   @restart()
-  decisions.map(describe).join("; ")
 }
 
 test "a daily job that's made hourly late in the evening has missed nothing" {
   var job = finished()
-  expect job.change(at(23, 30), to: :hourly) == ""
+  job.change(at(23, 30), to: :hourly)
   expect job.tick(at(23, 30)) == "wake 24:00"
   expect job.tick(at(24, 0)) == "start 24:00 x1; wake 25:00"
 }
@@ -106,7 +105,7 @@ test "without the call, it has missed every hour since its last run" {
 
 test "the new schedule begins strictly after the change, and can be missed from then on" {
   var job = finished()
-  expect job.change(at(5, 0), to: :hourly) == ""
+  job.change(at(5, 0), to: :hourly)
   expect job.tick(at(5, 0)) == "wake 6:00"
   expect job.tick(at(8, 30))
     == "merge 7:00 into 6:00 (downtime); merge 8:00 into 6:00 (downtime); start 6:00 x3; wake 9:00"
@@ -116,16 +115,16 @@ test "an interval counts from the latest change" {
   var job = Job.new(:interval(4h), after: at(0, 0))
   expect job.tick(at(4, 0)) == "start 4:00 x1; wake 8:00"
   job.controller.finish(at(4, 0), at(4, 0))
-  expect job.change(at(7, 10), to: :interval(1h)) == ""
+  job.change(at(7, 10), to: :interval(1h))
   expect job.tick(at(7, 10)) == "wake 8:10"
-  expect job.change(at(7, 40), to: :interval(2h)) == ""
+  job.change(at(7, 40), to: :interval(2h))
   expect job.tick(at(7, 40)) == "wake 9:40"
 }
 
 test "a pause lasts through a change" {
   var job = finished(policy: Policy { on_pause: :skip })
   job.controller.pause(at(2, 30))
-  expect job.change(at(5, 30), to: :hourly) == ""
+  job.change(at(5, 30), to: :hourly)
   expect job.controller.is_paused()
   job.controller.resume(at(6, 30))
   expect job.tick(at(6, 30)) == "skip 6:00 (pause); wake 7:00"
@@ -135,7 +134,7 @@ test "a change keeps a retry, and the run that's waiting behind it" {
   var job = started(:hourly, Policy { max_attempts: 2, first_wait: 1h })
   job.controller.report_failure(at(1, 0), at(1, 30))
   expect job.tick(at(2, 0)) == "wake 2:30"
-  expect job.change(at(2, 10), to: :daily(9h)) == ""
+  job.change(at(2, 10), to: :daily(9h))
   expect job.tick(at(2, 10)) == "wake 2:30"
   expect job.tick(at(2, 30)) == "retry 1:00 x1 #2; wake 9:00"
   job.controller.finish(at(1, 0), at(2, 35), 2)
@@ -145,33 +144,31 @@ test "a change keeps a retry, and the run that's waiting behind it" {
 test "a schedule that has ended can be changed" {
   var job = finished(:once)
   expect job.tick(at(1, 5)) == "idle"
-  expect job.change(at(10, 15), to: :hourly) == ""
+  job.change(at(10, 15), to: :hourly)
   expect job.tick(at(10, 15)) == "wake 11:00"
 }
 
 test "what the old schedule had due still counts, up to the moment of the change" {
   var job = finished(:hourly, Policy { batch_size: 3 })
-  expect job.change(at(4, 0), to: :daily(9h))
-    == "merge 3:00 into 2:00 (downtime); merge 4:00 into 2:00 (overlap)"
-  expect job.tick(at(4, 0)) == "start 2:00 x3; wake 9:00"
+  job.change(at(4, 0), to: :daily(9h))
+  expect job.tick(at(4, 0))
+    == "merge 3:00 into 2:00 (downtime); merge 4:00 into 2:00 (overlap); start 2:00 x3; wake 9:00"
 }
 
 test "so does what a schedule had due if no tick ever saw it" {
   var job = finished()
-  expect job.change(at(5, 30), to: :hourly) == ""
-  expect job.change(at(7, 30), to: :daily(9h)) == "merge 7:00 into 6:00 (downtime)"
-  expect job.tick(at(7, 30)) == "start 6:00 x2; wake 9:00"
+  job.change(at(5, 30), to: :hourly)
+  job.change(at(7, 30), to: :daily(9h))
+  expect job.tick(at(7, 30)) == "merge 7:00 into 6:00 (downtime); start 6:00 x2; wake 9:00"
 }
 
-test "an old occurrence that's still waiting out its jitter never happens" {
+test "an old occurrence counts if it's scheduled by the change, whenever it's due" {
   var job = Job.new(:daily(1h), Policy { max_jitter: 30m })
   due = at(1, 0) + job.controller.jitter(at(1, 0))
-  expect due > at(1, 0)
-  is_due = each(false, true)
-  expect job.change(if is_due { due } else { due - 1us }, to: :hourly) == ""
-  tick = job.controller.tick(due, after => Schedule.hourly.next(after))
-  expect tick.decisions.map(describe).join("; ") == if is_due { "start 1:00 x1" } else { "" }
-  expect tick.wake == :at(at(2, 0) + job.controller.jitter(at(2, 0)))
+  now = each(at(1, 0) - 1us, at(1, 0), due - 1us, due)
+  job.change(now, to: :daily(9h))
+  expect job.tick(due)
+    .starts_with(if now < at(1, 0) { "wake 9:" } else { "start 1:00 x1; wake 9:" })
 }
 
 test "a backlog of more than a batch needs a tick first" {
@@ -180,32 +177,71 @@ test "a backlog of more than a batch needs a tick first" {
   expect job.change(at(4, 30), to: :daily(9h)) fails NotCaughtUp {}
   expect job.controller == before
   expect job.tick(at(4, 30)) == "merge 3:00 into 2:00 (downtime); now"
-  expect job.change(at(4, 30), to: :daily(9h)) == "merge 4:00 into 2:00 (downtime)"
-  expect job.tick(at(4, 30)) == "start 2:00 x3; wake 9:00"
+  job.change(at(4, 30), to: :daily(9h))
+  expect job.tick(at(4, 30)) == "merge 4:00 into 2:00 (downtime); start 2:00 x3; wake 9:00"
 }
 
-test "an occurrence behind a hung attempt needs a tick first, so it isn't skipped as an overlap" {
+test "a refusal says whether a tick would help" {
+  policy = Policy { max_jitter: 1h, batch_size: 2 }
+  var job = Job.new(:every_ten, policy, after: at(0, 0))
+  expect job.change(at(1, 20), to: :daily(9h)) fails NotCaughtUp {}
+  expect job.tick(at(1, 20)) == "merge 0:20 into 0:10 (downtime); now"
+  expect job.tick(at(1, 20)) == "merge 0:30 into 0:10 (downtime); start 0:10 x3; wake 1:20:52"
+
+  // That leaves five, from 0:40 to 1:20.
+  until = at(0, 40) + job.controller.jitter(at(0, 40))
+  for batch_size in [2, 4] {
+    job.controller.set_policy(Policy { ..policy, batch_size }, at(1, 20))
+    before = copy job.controller
+    expect job.change(at(1, 20), to: :daily(9h)) fails WaitingOutJitter { until }
+    expect job.controller == before
+  }
+
+  job.controller.set_policy(Policy { ..policy, batch_size: 5 }, at(1, 20))
+  job.change(at(1, 20), to: :daily(9h))
+}
+
+test "what earlier changes left outstanding counts towards the batch" {
+  var job = finished(:hourly, Policy { batch_size: 2 })
+  job.change(at(3, 0), to: :every_ten)
+  job.change(at(3, 9), to: :every_ten)
+  expect job.change(at(3, 10), to: :daily(9h)) fails NotCaughtUp {}
+}
+
+test "an occurrence behind a hung attempt isn't skipped as an overlap" {
   var job = started(:hourly, Policy { time_limit: 10m, on_overlap: :skip })
-  expect job.change(at(2, 30), to: :daily(9h)) fails NotCaughtUp {}
+  job.change(at(2, 30), to: :daily(9h))
   expect job.tick(at(2, 30)) == "time out 1:00 #1, given up; start 2:00 x1; wake 2:40"
-  expect job.change(at(2, 30), to: :daily(9h)) == ""
 }
 
 test "a deadline stays where it was, even if it has passed" {
   var job = started(:daily(1h), Policy { time_limit: 10m })
-  expect job.change(at(1, 5), to: :hourly) == ""
+  job.change(at(1, 5), to: :hourly)
   expect job.tick(at(1, 5)) == "wake 1:10"
-  expect job.change(at(1, 30), to: :daily(9h)) == ""
+  job.change(at(1, 30), to: :daily(9h))
   expect job.tick(at(1, 30)) == "time out 1:00 #1, given up; wake 9:00"
 }
 
 test "a change with the clock set back reopens nothing" {
   var job = finished()
-  expect job.change(at(0, 40), to: :hourly) == ""
+  job.change(at(0, 40), to: :hourly)
   expect job.tick(at(1, 0)) == "wake 2:00"
-  expect job.change(at(1, 50), to: :daily(9h)) == ""
-  expect job.change(at(1, 20), to: :interval(10m)) == ""
+  job.change(at(1, 50), to: :daily(9h))
+  job.change(at(1, 20), to: :interval(10m))
   expect job.tick(at(1, 50)) == "wake 2:00"
+}
+
+test "a second change with the clock set back keeps what the first one carried over" {
+  var job = finished(:hourly)
+  job.change(at(3, 30), to: :every_ten)
+  job.change(at(2, 30), to: :interval(1h))
+  expect job.tick(at(3, 30)) == "merge 3:00 into 2:00 (downtime); start 2:00 x2; wake 4:30"
+}
+
+test "a change doesn't bring a future start forward" {
+  var job = Job.new(:daily(1h), after: at(240, 0))
+  job.change(at(0, 30), to: :hourly)
+  expect job.tick(at(0, 30)) == "wake 241:00"
 }
 
 test "an old schedule that doesn't move forward fails the change, which does nothing" {
@@ -225,7 +261,7 @@ test "a night that's waiting out its jitter still starts, at the same time" {
   )
 
   for i, schedule in changes {
-    _ = job.change(at(1, 1 + i), to: schedule)
+    job.change(at(1, 1 + i), to: schedule)
     expect job.tick(at(1, 1 + i)) == "wake 1:08:01"
   }
 
@@ -234,7 +270,7 @@ test "a night that's waiting out its jitter still starts, at the same time" {
 
 test "occurrences that wait for an earlier one's jitter still happen, and later ones don't" {
   var job = Job.new(:every_ten, Policy { max_jitter: 1h }, after: at(0, 0))
-  _ = job.change(at(1, 20), to: :daily(9h))
+  job.change(at(1, 20), to: :daily(9h))
   expect job.follow(at(1, 20), until: at(9, 0)) == [
     "0:10 x3 at 1:20",
     "0:40 x2 at 1:20:52",
@@ -254,20 +290,20 @@ test "after a crash, the missed nights get a run, whether the change or `abandon
   var job = started(:daily(1h), Policy { on_overlap: :skip })
   abandons_first = each(false, true)
   if abandons_first { job.controller.abandon(at(1, 0)) }
-  _ = job.change(after_crash, to: :twice_daily)
+  job.change(after_crash, to: :twice_daily)
   if not abandons_first { job.controller.abandon(at(1, 0)) }
   expect job.tick(after_crash) == "{makes_up_three_nights}; wake 85:00"
 }
 
 test "if the run is never abandoned, it's the tick that skips them" {
   var job = started(:daily(1h), Policy { on_overlap: :skip })
-  _ = job.change(after_crash, to: :twice_daily)
+  job.change(after_crash, to: :twice_daily)
   expect job.tick(after_crash)
     == "skip 25:00 (overlap); skip 49:00 (overlap); skip 73:00 (overlap); wake 85:00"
 }
 
 test "a time-out after the change forgives them too" {
   var job = started(:daily(1h), Policy { on_overlap: :skip, time_limit: 1h })
-  _ = job.change(after_crash, to: :twice_daily)
+  job.change(after_crash, to: :twice_daily)
   expect job.tick(after_crash) == "time out 1:00 #1, given up; {makes_up_three_nights}; wake 82:00"
 }

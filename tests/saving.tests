@@ -1,6 +1,6 @@
 import json { Json }
 import recurring { Controller, Policy }
-import ./helpers { controller, minute, tick_at }
+import ./helpers { controller, every_ten, minute, tick_at }
 
 // A controller with something in every part of its state.
 fn eventful() -> Controller {
@@ -106,6 +106,47 @@ test "saved retries and deadlines that contradict the runs are refused" {
   )
 
   expect Controller.restore(retrying_format.replace(right, wrong)) fails json.Error { .. }
+}
+
+// What the first release with `change_schedule` wrote, after a change at minute 25.
+const changed_format = concat([
+  `{"job":"backup","seed":0,"policy":{"on_pause":"merge","on_overlap":"merge",`,
+  `"on_downtime":"merge","grace":60,"max_jitter":0,"max_running":1,"max_waiting":1000,`,
+  `"on_full_queue":"merge","batch_size":1000,"max_attempts":1,"first_wait":60,`,
+  `"longest_wait":3600},"ledger":{"read_until":"1970-01-01T00:25:00.000Z",`,
+  `"waiting":[{"scheduled":"1970-01-01T00:10:00.000Z","latest":"1970-01-01T00:20:00.000Z",`,
+  `"count":2}],"running":[],"deadlines":[],"retry_times":[]},`,
+  `"last_due":"1970-01-01T00:20:00.000Z","paused":{"flips":[]},"busy":{"flips":[]}}`,
+])
+
+test "a save from after an earlier release's change of schedule carries on from that change" {
+  var job = Controller.restore(changed_format)
+  expect job.accounted_until() == minute(25)
+  expect tick_at(edit job, 25) == "start 10..20 x2"
+}
+
+// A change at minute 25 has carried 10 and 20 over.
+const carrying_format = concat([
+  `{"job":"backup","seed":0,"policy":{},"ledger":{"read_until":"1970-01-01T00:00:00.000Z",`,
+  `"waiting":[],"running":[]},"last_due":"1970-01-01T00:00:00.000Z","paused":{"flips":[]},`,
+  `"busy":{"flips":[]},"handover":{"time":"1970-01-01T00:25:00.000Z",`,
+  `"carried":["1970-01-01T00:10:00.000Z","1970-01-01T00:20:00.000Z"]}}`,
+])
+
+test "the occurrences that a change carried over read back" {
+  var job = controller()
+  job.change_schedule(minute(25), from: every_ten)
+  expect Controller.restore(carrying_format) == job
+}
+
+test "carried occurrences that are out of order, read already or after the change are refused" {
+  (right, wrong) = each(
+    (`T00:20`, `T00:10`),
+    (`"read_until":"1970-01-01T00:00`, `"read_until":"1970-01-01T00:10`),
+    (`T00:25`, `T00:19`),
+  )
+
+  expect Controller.restore(carrying_format.replace(right, wrong)) fails json.Error { .. }
 }
 
 test "a save that was cut short is refused" {

@@ -51,7 +51,7 @@ fn compare(rules: Rules, schedule: Schedule, seed: u64, steps: [Step]) {
     if step.call is :change_schedule(changed) | :set_schedule(changed) {
       // The model says when a change may be refused.
       {
-        _ = job.change_schedule(now, from: after => splice.schedule.next(after))
+        job.change_schedule(now, from: after => splice.schedule.next(after))
         splice.past.push(Era { schedule: splice.schedule, from: splice.from, until: now })
         splice.schedule = changed
         splice.from = max(now, max(splice.from, twin.accounted_until()))

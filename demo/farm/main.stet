@@ -36,9 +36,9 @@ fn speed_up(edit farm: Farm, now: Moment) {
   collect_harvests(edit farm, now)
   if farm.is_sped_up { return }
 
-  // Once all that's ripe has been collected, the change has nothing to decide and isn't refused.
+  // Once all that's ripe has been collected, nothing is outstanding, so the change isn't refused.
   growing_time = farm.growing_time()
-  _ = farm.harvests.change_schedule(now, from: after => after + growing_time)
+  farm.harvests.change_schedule(now, from: after => after + growing_time)
   farm.is_sped_up = true
   Console.print("The field now ripens every hour")
 }
