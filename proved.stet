@@ -5,8 +5,8 @@ part proofs/lemmas, proofs/attempts
 import ./jitter
 import ./recurring {
   Cause, Controller, Decision, Policy, Run, Stage, WaitingOutJitter, after_decision,
-  after_decisions, extras, extras_started, merges_into, starts, starts_in_order,
-  is_about_occurrence, losses, times_ahead, times_reported, times_started,
+  after_decisions, extras, extras_started, merges_into, nothing_is_carried_before, starts,
+  starts_in_order, is_about_occurrence, losses, times_ahead, times_reported, times_started,
 }
 
 // Everything that a user can do. Each call has its own time, so the clock may move in any way.
@@ -89,6 +89,8 @@ fn replay<E>(
       if time > job.accounted_until() { times_reported(decisions, time) == 0 }
     }
 
+    invariant every time: Moment { job.times_carried(time) == 0 }
+
     decisions += make_call(edit job, edit ended, call, next)
   }
 
@@ -144,8 +146,8 @@ pub fn replay_changing_schedule(
     times_reported(result.decisions, time) + result.job.times_waiting(time) <= 1
   }
 
-  // Nothing is waiting or reported until some tick has been given its
-  // jittered time, or a later one.
+  // Nothing is waiting or reported until some tick has been given its jittered time, or a later
+  // one.
   claim if keeps_jitter(policy, steps) {
     every time: Moment {
       if times_reported(result.decisions, time) + result.job.times_waiting(time) > 0 {
@@ -184,7 +186,7 @@ pub fn replay_changing_schedule(
   var decisions = List<Decision>(), ended = List<Moment>()
   for step in steps {
     invariant every time: Moment {
-      times_reported(decisions, time) + job.times_waiting(time)
+      times_reported(decisions, time) + job.times_waiting(time) + job.times_carried(time)
         <= Int(time <= job.accounted_until())
     }
 
@@ -303,6 +305,10 @@ fn follow_new_schedule<E>(
       if time > job.accounted_until() { times_reported(decisions, time) == 0 }
     }
 
+    invariant every time: Moment {
+      if time > start { job.times_carried(time) == 0 }
+    }
+
     decisions += make_call(edit job, edit ended, call, next)
   }
 
@@ -371,7 +377,7 @@ pub fn replay_attempts(
   for step in steps {
     invariant job.policy.max_attempts <= limit
     invariant every time: Moment {
-      times_reported(decisions, time) + job.times_waiting(time)
+      times_reported(decisions, time) + job.times_waiting(time) + job.times_carried(time)
         <= Int(time <= job.accounted_until())
     }
 
@@ -487,12 +493,17 @@ fn wake_on_time<E>(
   if not is_free or not is_on_time { return proof_only(true) }
 
   // If no occurrence is due, it was woken for a deadline or a retry.
-  scheduled = next(job.accounted_until()) else return proof_only(job.has_alarm_at(told))
+  first = job.carried_at(0) else next(job.accounted_until())
+  scheduled = first else return proof_only(job.has_alarm_at(told))
   spec asleep = job
+  if job.carried_at(0) is not none {
+    proof nothing_is_carried_before(asleep, scheduled)
+  }
+
   spec due = max(scheduled + asleep.jitter(scheduled), asleep.earliest_due())
   prove asleep.next_due(next) == due and told <= due
   prove due <= woken or asleep.has_alarm_at(told)
-  prove asleep.waiting_count() == 0 and scheduled > asleep.accounted_until()
+  prove asleep.waiting_count() == 0 and scheduled > asleep.last_read()
   prove asleep.due_time(next, scheduled) == due
   prove asleep.times_pending(next, scheduled) == 1
 
@@ -506,9 +517,9 @@ fn wake_on_time<E>(
   }
 
   proof first_gets_run(asleep, job, tick.decisions, scheduled, woken, next)
-  spec is_read = job.accounted_until() > asleep.accounted_until()
-  prove if is_read { job.accounted_until() >= scheduled }
-  prove if is_read { times_ahead(next, job.accounted_until(), scheduled) == 0 }
+  spec is_read = job.last_read() > asleep.last_read()
+  prove if is_read { job.last_read() >= scheduled }
+  prove if is_read { job.times_unread(next, scheduled) == 0 }
 
   // If it has been read, the lemma leaves it no fate but a run.
   prove if is_read {

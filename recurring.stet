@@ -6,7 +6,7 @@
 
 pub module
 
-part terms, proofs/ticking, proofs/stages
+part terms, proofs/carrying, proofs/ticking, proofs/stages
 
 must only panic explicitly
 
@@ -193,6 +193,7 @@ pub fn Controller.tick<E>(edit self, now: Moment, next: fn(Moment) -> Moment? fa
     fails BadSchedule | E {
   claim terminates
   claim if fails { identical(self, old self) }
+  claim if fails BadSchedule(bad) { next(bad.after) == bad.answer and bad.answer <= bad.after }
   claim @job == old @job and @seed == old @seed
   claim identical(@policy, old @policy) and @is_paused() == (old self).is_paused()
   claim if succeeds {
@@ -215,6 +216,7 @@ pub fn Controller.tick<E>(edit self, now: Moment, next: fn(Moment) -> Moment? fa
   claim old @last_read() <= @last_read() <= max(now, old @last_read())
   claim @accounted_until() == max(@last_read(), old @accounted_until())
   claim every time: Moment { @times_carried(time) <= (old self).times_carried(time) }
+  claim if @last_read() == old @last_read() { @carried_times() == old @carried_times() }
   claim if succeeds and @last_read() > old @last_read() {
     times_reported(result.decisions, @last_read()) + @times_waiting(@last_read()) >= 1
   }
@@ -281,7 +283,9 @@ pub fn Controller.tick<E>(edit self, now: Moment, next: fn(Moment) -> Moment? fa
 
   claim if succeeds and result.wake is not :now { @sleeps_until(result.wake, @next_due(next), now) }
 
-  claim if succeeds and @next_unread(next) is some(scheduled) { scheduled > @last_read() }
+  claim if succeeds and @carried_times().size == 0 and @next_unread(next) is some(scheduled) {
+    scheduled > @accounted_until()
+  }
 
   // Only time-outs come before an occurrence that's due.
   claim if succeeds and (old self).has_backlog(now, next) {
@@ -494,6 +498,7 @@ pub fn Controller.change_schedule<E>(edit self, now: Moment, from: fn(Moment) ->
 
   // It's only refused for more than a batch, and then says truly whether a tick would help.
   claim if succeeds { outstanding <= @policy.batch_size }
+  claim if fails BadSchedule(bad) { from(bad.after) == bad.answer and bad.answer <= bad.after }
   claim if fails NotCaughtUp(_) { outstanding > @policy.batch_size and @has_backlog(now, from) }
   claim if fails WaitingOutJitter(refusal) {
     outstanding > @policy.batch_size and @next_due(from) == refusal.until and refusal.until > now
@@ -501,9 +506,10 @@ pub fn Controller.change_schedule<E>(edit self, now: Moment, from: fn(Moment) ->
 
   start = @accounted_until()
   room = @policy.batch_size - (@handover?.carried.size else 0)
-  found = look_ahead(from, start, now, room)
+  found = @look_ahead(now, room, from)
   if found.size > room {
-    due = @due(@carried_at(0) else found[0], @last_due)
+    first = @carried_at(0) else found.first() else panic("more than a batch are outstanding")
+    due = @due(first, @last_due)
     if due <= now { fail NotCaughtUp {} }
     fail WaitingOutJitter { until: due }
   }
@@ -511,6 +517,7 @@ pub fn Controller.change_schedule<E>(edit self, now: Moment, from: fn(Moment) ->
   var handover = @handover.take() else Handover.new(start)
   handover.extend(found, until: max(now, start))
   @handover = handover
+  proof handover_delays_nothing(old self, self, @carried_times())
 }
 
 // The delay that's added to an occurrence that's scheduled for this time.
@@ -556,22 +563,68 @@ pub fn Controller.accounted_until(self) -> Moment {
   max(@ledger.read_until, @handover?.time else start_of_time)
 }
 
-fn Controller.carried_at(self, index: Int) -> Moment? { (try @handover).carried.get(index) }
+internal fn Controller.carried_at(self, index: Int) -> Moment? {
+  claim result == @carried_times().get(index)
 
-// The occurrences after `start` and up to `until`. It stops once it has more than `limit`.
-fn look_ahead<E>(
-  next: fn(Moment) -> Moment? fails E,
-  start: Moment,
-  until: Moment,
+  (try @handover).carried.get(index)
+}
+
+// The schedule's unread occurrences up to `now`. It stops once it has more than `limit`.
+fn Controller.look_ahead<E>(
+  self,
+  now: Moment,
   limit: Int,
+  next: fn(Moment) -> Moment? fails E,
 ) -> List<Moment> fails BadSchedule | E {
-  var found = List<Moment>(), after = start
+  claim if fails BadSchedule(bad) { next(bad.after) == bad.answer and bad.answer <= bad.after }
+  claim if succeeds {
+    every i in 1..result.size { result[i - 1] < result[i] }
+  }
+
+  claim if succeeds {
+    every scheduled in result { @accounted_until() < scheduled <= now }
+  }
+
+  claim if succeeds and result.size > 0 { next(@accounted_until()) == result[0] }
+  claim if succeeds {
+    (result.size > limit) == (count_ahead(next, @accounted_until(), now) > limit)
+  }
+
+  claim if succeeds and result.size <= limit {
+    every time: Moment {
+      result.count_of(time)
+        == if time <= now { times_ahead(next, @accounted_until(), time) } else { 0 }
+    }
+  }
+
+  claim if succeeds {
+    every time: Moment {
+      if time <= @accounted_until() or result.has(time) {
+        @latest_among(@carried_times() + result, time) == @due_time(next, time)
+      }
+    }
+  }
+
+  var found = List<Moment>(), after = @accounted_until()
   while found.size <= limit {
     decreases limit - found.size + 1
+    invariant after == (found.last() else @accounted_until()) and after >= @accounted_until()
+    invariant every earlier in found { @accounted_until() < earlier <= min(after, now) }
+    invariant found.size + count_ahead(next, after, now)
+      == count_ahead(next, @accounted_until(), now)
+    invariant every time: Moment {
+      found.count_of(time) + times_ahead(next, after, time)
+        == times_ahead(next, @accounted_until(), time)
+    }
+
+    invariant every time: Moment {
+      @latest_due(next, after, @latest_among(@carried_times() + found, time), time)
+        == @due_time(next, time)
+    }
 
     scheduled = next(after) else break
     if scheduled <= after { fail BadSchedule { after, answer: scheduled } }
-    if scheduled > until { break }
+    if scheduled > now { break }
     found.push(scheduled)
     after = scheduled
   }
@@ -591,6 +644,7 @@ fn Controller.read_batch<E>(
   at_most: Int,
   next: fn(Moment) -> Moment? fails E,
 ) -> Batch fails BadSchedule | E {
+  claim if fails BadSchedule(bad) { next(bad.after) == bad.answer and bad.answer <= bad.after }
   claim if succeeds { result.occurrences.size <= max(at_most, 0) }
   claim if succeeds and result.next_due is some(due) and due <= now {
     result.occurrences.size >= at_most
@@ -606,20 +660,28 @@ fn Controller.read_batch<E>(
   }
 
   claim if succeeds {
-    every time: Moment {
-      times_read(result.occurrences, time)
-          + times_ahead(next, end_of(result.occurrences, @last_read()), time)
-        == times_ahead(next, @last_read(), time)
+    every scheduled in @carried_after(result.occurrences.size) {
+      scheduled > end_of(result.occurrences, @last_read())
     }
   }
 
   claim if succeeds {
-    end = end_of(result.occurrences, @last_read())
-    if next(end) is some(scheduled) { scheduled > end }
+    every time: Moment {
+      times_read(result.occurrences, time)
+          + @carried_after(result.occurrences.size).count_of(time)
+          + times_ahead(next, @accounted_after(result.occurrences), time)
+        == @times_unread(next, time)
+    }
+  }
+
+  claim if succeeds and result.occurrences.size >= @carried_times().size {
+    if @next_after(result.occurrences, next) is some(scheduled) {
+      scheduled > @accounted_after(result.occurrences)
+    }
   }
 
   claim if succeeds {
-    result.next_due == next(end_of(result.occurrences, @last_read())).map(scheduled => {
+    result.next_due == @next_after(result.occurrences, next).map(scheduled => {
       max(scheduled + @jitter(scheduled), result.occurrences.last()?.due else @last_due)
     })
   }
@@ -637,19 +699,27 @@ fn Controller.read_batch<E>(
     }
   }
 
-  // None of the occurrences that are left is due before the first of them.
-  claim if succeeds {
-    every time: Moment {
-      if times_ahead(next, end_of(result.occurrences, @last_read()), time) > 0 {
-        result.next_due is some(due) and due <= @due_time(next, time)
-      }
-    }
-  }
-
   var occurrences = List<Occurrence>(), last_due = @last_due
   while @carried_at(occurrences.size) is some(scheduled) {
     decreases at_most - occurrences.size
+    invariant occurrences.size <= @carried_times().size
+    invariant last_due == (occurrences.last()?.due else @last_due)
+    invariant every i, occurrence in occurrences { occurrence.scheduled == @carried_times()[i] }
+    invariant every later in @carried_after(occurrences.size) {
+      later > end_of(occurrences, @last_read())
+    }
 
+    invariant every time: Moment {
+      times_read(occurrences, time) == @carried_times()[..occurrences.size].count_of(time)
+    }
+
+    invariant every time: Moment {
+      if time >= end_of(occurrences, @last_read()) {
+        @latest_among(@carried_times()[..occurrences.size], time) == last_due
+      }
+    }
+
+    proof later_times_delay_nothing(self, @carried_times(), occurrences.size + 1, scheduled)
     due = @due(scheduled, last_due)
     if due > now or occurrences.size >= at_most { return Batch { occurrences, next_due: due } }
 
@@ -660,12 +730,12 @@ fn Controller.read_batch<E>(
   var after = @accounted_until()
   loop {
     decreases at_most - occurrences.size
-    invariant after == end_of(occurrences, @last_read())
+    invariant last_due == (occurrences.last()?.due else @last_due)
+    invariant after == @accounted_after(occurrences) and occurrences.size >= @carried_times().size
 
     // The occurrences that have been read, and those still ahead, make up the whole schedule.
     invariant every time: Moment {
-      times_read(occurrences, time) + times_ahead(next, after, time)
-        == times_ahead(next, @last_read(), time)
+      times_read(occurrences, time) + times_ahead(next, after, time) == @times_unread(next, time)
     }
 
     invariant every time: Moment {
@@ -754,6 +824,10 @@ fn Controller.time_out(edit self, overdue: [Alarm], now: Moment) -> List<Decisio
 
 fn Controller.enter_all(edit self, occurrences: [Occurrence], now: Moment) -> List<Decision> {
   proved require are_in_order(occurrences, @last_read())
+  proved require every scheduled in @carried_times() {
+    scheduled > end_of(occurrences, @last_read())
+  }
+
   proved require @is_up_to_date(now) and every occurrence in occurrences { occurrence.due <= now }
   claim identical(self, Controller { ..old self, ledger: @ledger, last_due: @last_due })
   claim @has_same_attempts(old self)
@@ -812,6 +886,7 @@ fn Controller.enter_all(edit self, occurrences: [Occurrence], now: Moment) -> Li
 // Accounts for the next occurrence. If it's left waiting, there's no decision yet.
 fn Controller.enter(edit self, occurrence: Occurrence, now: Moment) -> Decision? {
   require occurrence.scheduled > @ledger.read_until
+  proved require every scheduled in @carried_times() { scheduled > occurrence.scheduled }
   proved require @is_up_to_date(now) and occurrence.due <= now
   claim identical(self, Controller { ..old self, ledger: @ledger, last_due: occurrence.due })
   claim @has_same_attempts(old self)

@@ -40,7 +40,12 @@ pub spec fn Controller.carried_times(self) -> [Moment] {
   if @handover is some(handover) { handover.carried.items() } else { [] }
 }
 
-pub spec fn Controller.times_carried(self, time: Moment) -> Int { @carried_times().count_of(time) }
+pub spec fn Controller.times_carried(self, time: Moment) -> Int {
+  claim result >= 0
+  claim if time <= @last_read() or time > @accounted_until() { result == 0 }
+
+  @carried_times().count_of(time)
+}
 
 // 1 if `time` is an occurrence that no tick has read, and otherwise 0.
 pub spec fn Controller.times_unread<E>(
@@ -105,6 +110,7 @@ pub spec fn Controller.carried_due(self, time: Moment) -> Moment {
 // The latest of `earliest_due` and the jittered times of those of `times` that are up to `time`.
 pub spec fn Controller.latest_among(self, times: [Moment], time: Moment) -> Moment {
   claim result >= @earliest_due()
+  claim if times.all(scheduled => scheduled > time) { result == @earliest_due() }
 
   last = times.last() else return @earliest_due()
   before = @latest_among(times[..times.size - 1], time)
@@ -632,6 +638,25 @@ spec fn Controller.is_rightly_queued(self, occurrence: Occurrence, now: Moment) 
     )
 }
 
+// The carried occurrences that are left once the first `count` unread ones have been read.
+spec fn Controller.carried_after(self, count: Int) -> [Moment] {
+  @carried_times()[min(max(count, 0), @carried_times().size)..]
+}
+
+// Where the present schedule is followed from, once these have been read.
+spec fn Controller.accounted_after(self, occurrences: [Occurrence]) -> Moment {
+  max(@accounted_until(), end_of(occurrences, @last_read()))
+}
+
+spec fn Controller.next_after<E>(
+  self,
+  occurrences: [Occurrence],
+  next: fn(Moment) -> Moment? fails E,
+) -> Moment? {
+  answer = next(@accounted_after(occurrences)) catch _ { none }
+  @carried_after(occurrences.size).first() else answer
+}
+
 spec fn times_read(occurrences: [Occurrence], time: Moment) -> Int {
   occurrences.count(occurrence => occurrence.scheduled == time)
 }
@@ -642,6 +667,6 @@ spec fn end_of(occurrences: [Occurrence], after: Moment) -> Moment {
 
 spec fn are_in_order(occurrences: [Occurrence], after: Moment) -> Bool {
   end_of(occurrences, after) >= after and every i, occurrence in occurrences {
-    end_of(occurrences[..i], after) < occurrence.scheduled
+    end_of(occurrences[..i], after) < occurrence.scheduled <= end_of(occurrences, after)
   }
 }
