@@ -64,7 +64,7 @@ the field.
 | `abandon(scheduled, attempt)` | Reports that an attempt was lost, so occurrences that no tick has read yet don't count as overlapping it. It returns `:retry(:next_tick)` or `:given_up`. |
 | `pause(now)`, `resume(now)` | No run or retry starts in between. |
 | `set_policy(policy, now)` | Changes the policy for occurrences that no tick has read yet, and for later attempts and failures. |
-| `change_schedule(now, from)` | Ends the old schedule, `from`, so that the next one counts from `now`. It returns any merges and skips of what the old one had due. |
+| `change_schedule(now, from)` | Ends the old schedule, `from`, so that the next one counts from `now`. The old one's occurrences up to `now` still happen. |
 | `save()`, `Controller.restore(saved)` | Write and read JSON. A controller can also be a field of your own `Json` type. |
 | `waiting()`, `running()`, `retrying()`, `is_paused()`, `accounted_until()`, `jitter(scheduled)` | Read the state. |
 
@@ -101,7 +101,7 @@ there's none) or `:skip`. If several rules fit an occurrence, the first in this 
 | `max_running` | 1 | How many runs may be unfinished at once, counting those that wait for a retry |
 | `max_waiting` | 1000 | How many runs `:wait` may queue |
 | `on_full_queue` | `:merge` | Whether an occurrence that can't be queued merges or is skipped |
-| `batch_size` | 1000 | The most occurrences that a tick reads, and the most decisions that it returns |
+| `batch_size` | 1000 | The most occurrences that a tick reads or a change of schedule leaves outstanding, and the most decisions that a tick returns |
 | `max_attempts` | 1 | How many times a run may be tried |
 | `first_wait` | `1m` | How long after the first failure a retry is due. It doubles with each failure, and has no jitter |
 | `longest_wait` | `1h` | The most that any such wait can be |
@@ -132,33 +132,38 @@ import local/recurring { Controller, Decision, NotCaughtUp }
 
 fn daily(after: Moment) -> Moment? { after.round_down(24h) + 24h }
 
-// Save before you act on these decisions, as you would for a tick's.
-fn stop_being_daily(edit job: Controller, now: Moment) -> List<Decision> {
-  var decisions = List<Decision>()
+// This fails with WaitingOutJitter if no tick can help. Even then, save and act on `decisions`.
+fn stop_being_daily(edit job: Controller, now: Moment, edit decisions: List<Decision>) {
   loop {
-    settled = job.change_schedule(now, from: daily) catch NotCaughtUp(_) {
+    job.change_schedule(now, from: daily) catch NotCaughtUp(_) {
       decisions += job.tick(now, daily).decisions
       continue
     }
 
-    return decisions + settled
+    return
   }
 }
 ```
 
-The next occurrence is the new schedule's first that's strictly after `now`, so "an hour after the time
-given" counts from the change. The policy, any pause, the waiting and unfinished runs, and their
+The new schedule begins with its first occurrence that's strictly after `now`, so "an hour after the
+time given" counts from the change. The policy, any pause, the waiting and unfinished runs, and their
 deadlines and retries all stay. The controller doesn't store schedules, so save your choice of schedule
 in the same write as the controller, as demo/farm does.
 
-- What the old schedule **had due** still counts. The call queues, merges or skips it as a tick would,
-  and returns the merges and skips. It starts nothing.
-- What **wasn't due yet**, even if only because of its jitter, never happens and isn't reported.
-- The call fails with `NotCaughtUp`, and changes nothing, if more than `batch_size` occurrences are due,
-  or if any is due while an attempt is past its deadline. Tick with the old schedule and try again, as
-  above. For a huge backlog, save and act on each tick, instead of collecting their decisions.
-- `accounted_until()` moves up to `now`. If the clock has been set back to before it, it stays where it
-  is, and the new schedule counts from there.
+- **Every old occurrence that's scheduled at or before `now` still happens,** and no later one does.
+  The call queues, merges and skips nothing. It carries those occurrences over, and ticks deal with them
+  ahead of the new schedule's, at the same jittered times and by the same rules as without the change.
+- **At most `batch_size` of them can be outstanding,** which means that no tick has read them. That
+  counts those from earlier changes. If there are more, the call fails and changes nothing:
+  - `NotCaughtUp` says that some are due. Tick with the old schedule and try again, as above. For a huge
+    backlog, save and act on each tick, instead of collecting their decisions.
+  - `WaitingOutJitter` says that none is due before its `until`, so a tick won't help yet. Raise
+    `batch_size`, or carry on with the old schedule and try later. Waiting may never be enough if
+    `max_jitter` spans more than a batch of occurrences.
+- **The new schedule never counts from before** an occurrence that has been dealt with, an earlier
+  change, or the controller's own start, even if that start is in the future. `accounted_until()` is the
+  latest of those, and the change moves it up to `now`. So once 4:00 has run, a change with the clock
+  set back to 3:50 counts from 4:00.
 
 If you just pass a different schedule to `tick`, it's followed from `accounted_until()`. So a daily job
 that's made hourly in that way finds up to 23 occurrences that it "missed".
@@ -170,11 +175,12 @@ controller. Then no decision is made twice. A crash just after the save can lose
 before you've acted on them, but its attempts are still in `running()`. They hold their places until
 you report them or they time out, so `abandon` them before you tick or lower `max_running`. Do that
 even if you then repeat their work: `finish` and `report_failure` say that an attempt lasted until
-now, so the downtime would get the rule for an overlap. Save after a report, `pause`, `resume` and
-`set_policy` too.
+now, so the downtime would get the rule for an overlap. Save after a report, `pause`, `resume`,
+`set_policy` and `change_schedule` too.
 
 A save from before retries still opens. Its unfinished runs are first attempts with no time limit, and
 its policy allows one attempt until you set another. Those earlier releases can't read today's saves.
+No earlier release can read a save from after today's `change_schedule`.
 
 ## A wrong clock
 
@@ -195,9 +201,9 @@ The controller believes every `now` that it's given.
 These hold for any schedule function that has no side effects, and for any times, forward or backward.
 They're about calls that return: that no call panics is only tested.
 
-A tick or a change of schedule *reads* an occurrence when it queues, merges or skips it. The *backlog*
-is what's due and hasn't been read. A job has `max_running` *places*, and each run that's running or
-waiting for a retry takes one.
+A tick *reads* an occurrence when it queues, merges or skips it. The *backlog* is what's due and hasn't
+been read, including what a change of schedule has carried over. A job has `max_running` *places*, and
+each run that's running or waiting for a retry takes one.
 
 After any sequence of calls:
 
@@ -243,19 +249,21 @@ In each tick:
 Of `change_schedule`:
 
 - The new schedule gives no run, merge or skip for a time at or before the `now` of the change.
-- What was waiting already, and what the old schedule had due, isn't lost. Whatever calls follow, each
-  of those is still waiting, or was started, merged or skipped exactly once. This leaves out an
-  occurrence that was still waiting out its jitter, which is dropped.
+- No run that was waiting, and no unread occurrence that was scheduled at or before the change, is lost.
+  Whatever calls follow, each is still carried over, is waiting, or was started, merged or skipped
+  exactly once. No later occurrence of the old schedule is carried over.
+- Straight after the change, each one that's carried over is due just when it would have been. What's
+  proved of each tick holds for them too.
 - The new schedule counts from the change, or from `accounted_until()` if that was later. While you keep
   to it, each of its occurrences up to `accounted_until()` is waiting or was reported exactly once. That
   the change doesn't delay them is only tested.
-- The call takes no run from the queue, and changes no unfinished run, deadline or retry, nor the policy
-  or whether the job is paused.
-- What the call reads is queued, merged or skipped as in a tick. It ends if the schedule's calls do, and
-  returns at most `batch_size` decisions.
-- If it fails, it changes nothing. It only fails with `NotCaughtUp` if the old schedule has something
-  due. On a schedule that moves forward, it succeeds straight after a tick at the same time whose `wake`
-  isn't `:now`.
+- The call changes nothing else: no run, deadline or retry, nor the policy or the record of pauses and
+  runs. It ends if the schedule's calls do.
+- If it fails, it changes nothing. Unless the schedule fails or doesn't move forward, it fails exactly
+  when more than `batch_size` occurrences are outstanding. That's with `NotCaughtUp` if the first is due,
+  and otherwise with `WaitingOutJitter` and the time when it will be.
+- On a schedule that moves forward, it never fails with `NotCaughtUp` straight after a tick at the same
+  time whose `wake` isn't `:now`.
 
 Of the other calls:
 
@@ -280,9 +288,9 @@ words.
   the decisions. These, and all that a tick or a report returns, are compared with a slow model. Its
   histories have clock steps, restores, pauses, completions, failures, time-outs, refused reports and
   new policies, jitter and schedules, also between the batches of one backlog, and schedules that end.
-- Just when `change_schedule` fails with `NotCaughtUp`. That and all that it returns are compared with
-  the same model.
-- That a save from before retries opens.
+- That after any changes of schedule, ticks decide just what they would have if the schedules had been
+  spliced together from the start, and that the example of a change always ends.
+- That saves from earlier releases open.
 - That the order of your reports after a crash doesn't matter, with one attempt for each run, unless
   you lower `max_running` below the number of unfinished runs.
 - That changing `max_jitter` causes no downtime for a caller who ticks on time.
@@ -298,7 +306,8 @@ words.
 ## What's checked at run time
 
 - That the schedule moves forward. If it doesn't, the tick fails with `BadSchedule`.
-- That the JSON given to `restore` isn't cut short, that its queue and pauses are in order, that no
-  run is later than `accounted_until()`, and that deadlines and retries belong to the right runs.
+- That the JSON given to `restore` isn't cut short, that its queue, pauses and carried
+  occurrences are in order, that no run is later than the last occurrence that was read, that each
+  carried one is between that and the change, and that deadlines and retries belong to the right runs.
   Refusing such damage is tested. There's no checksum, so other edits may be accepted, and a policy
   field that's missing gets its default.

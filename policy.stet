@@ -42,7 +42,8 @@ pub data Policy {
   max_waiting: Positive = 1000,
   on_full_queue: Overflow = :merge,
 
-  // The most occurrences that one tick reads, and the most decisions that it returns.
+  // The most occurrences that one tick reads, and the most decisions that it returns. It's also
+  // the most that a change of schedule may leave outstanding.
   batch_size: Positive = 1000,
 
   // How many times a run may be tried. A retry is due `first_wait` after the failure, doubled for
