@@ -1,3 +1,4 @@
+import file_details
 import sim
 import system { FakeDisk, FakeLog }
 import tasks
@@ -92,4 +93,22 @@ test "a save from before retries gets them, even for the night that was interrup
   run_for(1m)
   expect attempts(Log.lines).size == 1 and Log.lines.any(line => line.ends_with("as attempt 2"))
   expect io.read("snapshots/notes-{night.seconds()}.txt") == "milk".bytes
+}
+
+fn snapshots() -> List<Path> {
+  io.list_names("snapshots").filter_map(name => {
+    path: Path = "snapshots/{name}"
+    if name.starts_with("notes-") { path } else { none }
+  })
+}
+
+test "only its owner can read a snapshot, whatever the notes' mode"
+    with Log = FakeLog.new(), Fs, Disk, FileInfo, FileControl = disk_with_notes() {
+  expect Fs.default_umask == 0o022
+  file_details.chmod("notes.txt", each(0o600, 0o644))
+  _ = clock.sleep_until(Clock.now().round_up(24h))
+  run_for(24h)
+  paths = snapshots()
+  expect paths.size == 1 and io.read_text(paths[0]) == "milk"
+  expect file_details.metadata(paths[0], follow: false)?.mode == 0o600
 }
