@@ -36,6 +36,7 @@ None.
     moves the time at which one is due.
 16. A new schedule never counts from before an occurrence that has been dealt with, an earlier change,
     or the controller's own start, even if that start is in the future.
+17. The backup demo never lets another user read a new snapshot.
 
 ## Other rules
 - Jitter never reorders occurrences: one that would overtake comes due with the one before it, and

@@ -26,7 +26,7 @@ fn take_snapshot(edit job: Controller, run: Run) {
     Log.line("retrying the snapshot for {run.scheduled} as attempt {run.attempt}")
   }
 
-  io.save("snapshots/notes-{run.scheduled.seconds()}.txt", io.read("notes.txt")) catch e {
+  io.save_private("snapshots/notes-{run.scheduled.seconds()}.txt", io.read("notes.txt")) catch e {
     Log.line("the snapshot failed: {e}")
     return log_outcome(run, job.report_failure(run.scheduled, Clock.now(), run.attempt))
   }
