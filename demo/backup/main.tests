@@ -112,3 +112,46 @@ test "only its owner can read a snapshot, whatever the notes' mode"
   expect paths.size == 1 and io.read_text(paths[0]) == "milk"
   expect file_details.metadata(paths[0], follow: false)?.mode == 0o600
 }
+
+type Attempt = Int where 1 <= it <= 3
+
+// Leaves what a kill would, just after this attempt had written tonight's snapshot.
+fn interrupt_after_snapshot(attempt: Attempt) -> Path {
+  night = Clock.now().round_up(24h) + 2h
+  _ = clock.sleep_until(night)
+  policy = Policy { on_overlap: :skip, max_attempts: 3 }
+  var job = Controller.new("nightly snapshot", after: night - 1s, policy: policy)
+  for tried in 0..attempt {
+    if tried > 0 { job.abandon(night, tried) }
+    _ = job.tick(night, after => (after - 2h).round_down(24h) + 26h)
+  }
+
+  io.make_folders("snapshots")
+  io.save(state_file, job.save())
+  path: Path = "snapshots/notes-{night.seconds()}.txt"
+  io.save(path, "milk")
+  path
+}
+
+test "a snapshot that was finished before a crash is kept, and its night is done"
+    with Log = FakeLog.new(), Fs, Disk, FileInfo, FileControl = FakeDisk.new() {
+  path = interrupt_after_snapshot(each(1, 2, 3))
+  if each(true, false) { io.save("notes.txt", "") }
+  run_for(12h)
+  expect io.read_text(path) == "milk"
+  expect Log.lines.size == 1 and Log.lines[0].contains("kept the finished snapshot")
+
+  io.save("notes.txt", "eggs")
+  run_for(24h)
+  expect snapshots().map(snapshot => io.read_text(snapshot)) == ["milk", "eggs"]
+}
+
+test "the nights after a kept snapshot don't overlap it, however long the agent was down"
+    with Log = FakeLog.new(), Fs, Disk, FileInfo, FileControl = FakeDisk.new() {
+  _ = interrupt_after_snapshot(1)
+  io.save("notes.txt", "eggs")
+  _ = clock.sleep_until(Clock.now() + each(24h, 30h, 80h))
+  run_for(1h)
+  expect snapshots().map(snapshot => io.read_text(snapshot)) == ["milk", "eggs"]
+  expect not Log.lines.any(line => line.contains("skipped"))
+}
