@@ -9,6 +9,11 @@ import zone { Zone }
 
 const state_file: Path = "snapshots/controller.json"
 
+// Only the saved state is ever replaced. Any other file is written under a name that's free, and is
+// private from the start.
+claim before io.save(path) { path == state_file }
+claim never uses files except [files.read, io.make_folders, io.lock, io.save, io.save_new_private]
+
 fn load_or_create() -> Controller {
   saved = io.read(state_file) catch io.Error { reason: :missing, .. } {
     policy = Policy { max_jitter: 30m, on_overlap: :skip }
