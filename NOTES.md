@@ -36,7 +36,7 @@ None.
     moves the time at which one is due.
 16. A new schedule never counts from before an occurrence that has been dealt with, an earlier change,
     or the controller's own start, even if that start is in the future.
-17. The backup demo never lets another user read a new snapshot.
+17. The backup demo never replaces a finished snapshot, or lets another user read a new one.
 
 ## Other rules
 - Jitter never reorders occurrences: one that would overtake comes due with the one before it, and
@@ -93,6 +93,8 @@ None.
   time, and not by which deadline or retry came first.
 - A deadline or a retry that would fall after the last time that a Moment can hold falls at that time.
 - The backup demo tries each night up to three times, also if its save is from before retries.
+- The backup demo counts a night as done if a file has its snapshot's name, even after a third attempt.
+  It leaves that file's mode alone. The nights that it missed since are downtime, and get one snapshot.
 - A pause, or a time with no free place, is remembered until a tick has caught up and read an
   occurrence that was due after it. So the state grows with the pauses and runs since the last
   occurrence, even once the schedule has ended.

@@ -1,6 +1,6 @@
 // A backup agent. Each night, within half an hour of 02:00 UTC, it copies notes.txt into
 // snapshots/, and tries up to three times. It runs until it's stopped, and takes one snapshot for
-// any nights that it missed.
+// any nights that it missed. Only its owner can read a snapshot, and none is ever replaced.
 
 import clock
 import io
@@ -24,6 +24,20 @@ fn load_or_create() -> Controller {
   Controller.restore(saved)
 }
 
+fn snapshot_path(run: Run) -> Path { "snapshots/notes-{run.scheduled.seconds()}.txt" }
+
+// Says so and returns true if the night has its snapshot already. One only appears once it's whole.
+fn keep_finished_snapshot(run: Run) -> Bool {
+  if io.stat(snapshot_path(run))?.kind != :file { return false }
+  Log.line("kept the finished snapshot for {run.scheduled}")
+  true
+}
+
+fn write_snapshot(run: Run) {
+  if keep_finished_snapshot(run) { return }
+  io.save_new_private(snapshot_path(run), io.read("notes.txt"))
+}
+
 fn take_snapshot(edit job: Controller, run: Run) {
   if run.attempt == 1 {
     Log.line("taking the snapshot for {run.scheduled}")
@@ -31,12 +45,23 @@ fn take_snapshot(edit job: Controller, run: Run) {
     Log.line("retrying the snapshot for {run.scheduled} as attempt {run.attempt}")
   }
 
-  io.save_private("snapshots/notes-{run.scheduled.seconds()}.txt", io.read("notes.txt")) catch e {
+  write_snapshot(run) catch e {
     Log.line("the snapshot failed: {e}")
     return log_outcome(run, job.report_failure(run.scheduled, Clock.now(), run.attempt))
   }
 
   job.finish(run.scheduled, Clock.now(), run.attempt)
+}
+
+// Ends an attempt that was running when the agent last stopped.
+fn recover(edit job: Controller, run: Run) {
+  if keep_finished_snapshot(run) {
+    // It ended that night. If it were said to end now, the nights since would count as overlaps.
+    job.finish(run.scheduled, run.latest, run.attempt)
+  } else {
+    Log.line("the snapshot for {run.scheduled} may have been interrupted")
+    log_outcome(run, job.abandon(run.scheduled, run.attempt))
+  }
 }
 
 fn log_outcome(run: Run, outcome: AfterFailure) {
@@ -50,10 +75,7 @@ fn keep_backups() {
 
   // A save from before there were retries allows one attempt, and `abandon` would go by that.
   job.set_policy(Policy { ..job.policy, max_attempts: 3 }, Clock.now())
-  for run in job.running() {
-    Log.line("the snapshot for {run.scheduled} may have been interrupted")
-    log_outcome(run, job.abandon(run.scheduled, run.attempt))
-  }
+  for run in job.running() { recover(edit job, run) }
 
   loop {
     tick = job.tick(Clock.now(), after => nightly.next(utc, after))

@@ -155,3 +155,25 @@ test "the nights after a kept snapshot don't overlap it, however long the agent 
   expect snapshots().map(snapshot => io.read_text(snapshot)) == ["milk", "eggs"]
   expect not Log.lines.any(line => line.contains("skipped"))
 }
+
+test "a retry keeps the snapshot of an attempt that was thought to have failed"
+    with Log = FakeLog.new(), Fs, Disk, FileInfo, FileControl = FakeDisk.new() {
+  path = interrupt_after_snapshot(1)
+  var job = load_or_create()
+  for run in job.running() { job.report_failure(run.scheduled, Clock.now()) }
+  io.save(state_file, job.save())
+  if each(true, false) { io.save("notes.txt", "") }
+
+  run_for(12h)
+  expect io.read_text(path) == "milk"
+  expect Log.lines.size == 2 and Log.lines[1].contains("kept the finished snapshot")
+}
+
+test "a folder that has a snapshot's name doesn't count as one"
+    with Log = FakeLog.new(), Fs, Disk, FileInfo, FileControl = disk_with_notes() {
+  path = interrupt_after_snapshot(1)
+  io.remove(path)
+  io.make_folders(path)
+  run_for(12h)
+  expect Log.lines.count(line => line.contains("gave up")) == 1
+}
