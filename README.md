@@ -26,7 +26,9 @@ fn load() -> Controller {
 
 fn main() {
   var job = load()
-  for run in job.running() { job.abandon(run.scheduled, run.attempt) }  // A crash interrupted these.
+
+  // A crash interrupted these.
+  for run in job.running() { job.abandon(run.scheduled, run.attempt) }
 
   loop {
     tick = job.tick(Clock.now(), after => after.round_down(1h) + 1h)
