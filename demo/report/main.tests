@@ -37,3 +37,13 @@ test "after three attempts it says that it gave up, and carries on" with scenari
     expect run_for(1s).is_empty()
   })
 }
+
+test "whatever crashes or fails, a run that was saved is done or said to be given up"
+    with scenarios {
+  attempts = each(1, 2, 3)
+  scenarios.run(main, autostart: false, () => {
+    interrupt(attempts)
+    lines = simulate(() => run_for(1s)) + run_for(1s)
+    expect lines.has("reporting on 72 hours") or lines.has("gave up on 72 hours")
+  })
+}
