@@ -37,6 +37,7 @@ None.
 16. A new schedule never counts from before an occurrence that has been dealt with, an earlier change,
     or the controller's own start, even if that start is in the future.
 17. The backup demo never replaces a finished snapshot, or lets another user read a new one.
+18. The README's first program never drops a run without saying so.
 
 ## Other rules
 - Jitter never reorders occurrences: one that would overtake comes due with the one before it, and
@@ -92,6 +93,8 @@ None.
 - Among the time-outs or retries whose times have come, "oldest first" goes by the run's scheduled
   time, and not by which deadline or retry came first.
 - A deadline or a retry that would fall after the last time that a Moment can hold falls at that time.
+- The README's first program allows three attempts, also if its save allowed one. If it can't print, it
+  stops, and the run counts as interrupted.
 - The backup demo tries each night up to three times, also if its save is from before retries.
 - The backup demo counts a night as done if a file has its snapshot's name, even after a third attempt.
   It leaves that file's mode alone. The nights that it missed since are downtime, and get one snapshot.

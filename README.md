@@ -8,13 +8,15 @@ A `Controller` is a plain value for one job. It reads no clock and runs nothing.
 and the schedule, and it tells you what to start and when to call again.
 
 Add it to a project with `stet add PATH/TO/THIS/FOLDER local/recurring`. This program does its work
-once an hour, and makes up for any downtime with one run. It needs the line `may edit job.json` under
-its limits in package.stet.
+once an hour, and makes up for any downtime with one run. If a crash interrupts a run, it tries again,
+up to three attempts in all, and prints a line if it gives up. **The work may then be done twice,** since
+the crash may have come after the work and before the next save. The program needs the line
+`may edit job.json` under its limits in package.stet.
 
 ```stet
 import clock
 import io
-import local/recurring { Controller }
+import local/recurring { Controller, Policy }
 
 fn load() -> Controller {
   saved = io.read("job.json") catch io.Error { reason: :missing, .. } {
@@ -26,9 +28,14 @@ fn load() -> Controller {
 
 fn main() {
   var job = load()
+  job.set_policy(Policy { ..job.policy, max_attempts: 3 }, Clock.now())
 
   // A crash interrupted these.
-  for run in job.running() { job.abandon(run.scheduled, run.attempt) }
+  for run in job.running() {
+    if job.abandon(run.scheduled, run.attempt) is :given_up {
+      io.write_stdout("gave up on {run.count} hours, up to {run.latest}\n")
+    }
+  }
 
   loop {
     tick = job.tick(Clock.now(), after => after.round_down(1h) + 1h)
@@ -37,7 +44,7 @@ fn main() {
     var wake = tick.wake
     for decision in tick.decisions {
       :started(run) | :retried(run) = decision else continue
-      Console.print("reporting on {run.count} hours, up to {run.latest}")
+      io.write_stdout("reporting on {run.count} hours, up to {run.latest}\n")
       job.finish(run.scheduled, Clock.now(), run.attempt)
       wake = :now
     }
@@ -51,9 +58,9 @@ fn main() {
 }
 ```
 
-demo/backup is a nightly backup agent on a cron schedule, which tries each night up to three times.
-demo/farm is a game that keeps its controller inside its own saved state, and lets the player speed up
-the field.
+That's demo/report. demo/backup is a nightly backup agent on a cron schedule, which tries each night up
+to three times. Only their owner can read its snapshots, and it never replaces one. demo/farm is a game
+that keeps its controller inside its own saved state, and lets the player speed up the field.
 
 ## Calls
 

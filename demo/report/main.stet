@@ -2,7 +2,7 @@
 
 import clock
 import io
-import recurring { Controller }
+import recurring { Controller, Policy }
 
 fn load() -> Controller {
   saved = io.read("job.json") catch io.Error { reason: :missing, .. } {
@@ -14,9 +14,14 @@ fn load() -> Controller {
 
 fn main() {
   var job = load()
+  job.set_policy(Policy { ..job.policy, max_attempts: 3 }, Clock.now())
 
   // A crash interrupted these.
-  for run in job.running() { job.abandon(run.scheduled, run.attempt) }
+  for run in job.running() {
+    if job.abandon(run.scheduled, run.attempt) is :given_up {
+      io.write_stdout("gave up on {run.count} hours, up to {run.latest}\n")
+    }
+  }
 
   loop {
     tick = job.tick(Clock.now(), after => after.round_down(1h) + 1h)
@@ -25,7 +30,7 @@ fn main() {
     var wake = tick.wake
     for decision in tick.decisions {
       :started(run) | :retried(run) = decision else continue
-      Console.print("reporting on {run.count} hours, up to {run.latest}")
+      io.write_stdout("reporting on {run.count} hours, up to {run.latest}\n")
       job.finish(run.scheduled, Clock.now(), run.attempt)
       wake = :now
     }
