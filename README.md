@@ -285,9 +285,13 @@ Of the other calls:
 - `jitter(scheduled)` is within `max_jitter`. It depends only on that limit, the seed, the job's name
   and the scheduled time.
 
-The proofs stop at the controller. They don't cover your saving before you act, a return to an older
-save, or the demos. The claims are in recurring.stet and proved.stet, and terms.stet defines their
-words.
+Of the backup demo:
+
+- It replaces no file but its saved state, and removes none. It writes any other file by
+  `io.save_new_private`, which is trusted to refuse a name that's taken, and to use mode 600 from the start.
+
+The proofs don't cover your saving before you act, a return to an older save, or the rest of the demos.
+The controller's claims are in recurring.stet and proved.stet, and terms.stet defines their words.
 
 ## What's only tested
 
@@ -308,9 +312,12 @@ words.
   each of which holds the whole queue. A tick doesn't search the unfinished runs: 200,000 of them start,
   time out and are retried one at a time in about three seconds.
 - That jitter is evenly spread, and that its formula doesn't change.
-- That the backup demo tries a failing night three times, and reports no night or attempt twice
-  through crashes and disk faults, and that the farm pays for each harvest once, in any order of
-  visits, and for none that didn't grow when the field is sped up, unless the clock is set back then.
+- That the first program does an interrupted run or says that it gave up, through crashes, disk faults
+  and lost output.
+- That the backup demo tries a failing night three times, reports no night or attempt twice through
+  crashes and disk faults, and counts a night whose snapshot was finished before a crash as done.
+- That the farm pays for each harvest once, in any order of visits, and for none that didn't grow when
+  the field is sped up, unless the clock is set back then.
 
 ## What's checked at run time
 
