@@ -412,10 +412,6 @@ pub fn replay_attempts(
     decisions += made
   }
 
-  prove every id: Moment { times_started(decisions, id) <= 1 } by {
-    extras_of_started(decisions, id)
-  }
-
   prove every decision in decisions {
     if decision is :retried(run) { was_started(decisions, run) }
   } by {

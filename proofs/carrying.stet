@@ -31,13 +31,5 @@ pub proof fn nothing_is_carried_before(job: Controller, first: Moment) {
 
   claim job.carried_due(first) == max(first + job.jitter(first), job.earliest_due())
 
-  first_is_earliest(job.carried_times())
   later_times_delay_nothing(job, job.carried_times(), 1, first)
-}
-
-proof fn first_is_earliest(times: [Moment]) {
-  require every i in 1..times.size { times[i - 1] < times[i] }
-  claim every i in 1..times.size { times[0] < times[i] }
-
-  if times.size > 0 { first_is_earliest(times[..times.size - 1]) }
 }
