@@ -130,6 +130,14 @@ pub fn replay_any_schedule(
 pub data Step { call: Call, answers: Map<Moment, Answer> }
 
 fn take_step(edit job: Controller, edit ended: List<Moment>, step: Step) -> List<Decision> {
+  // A time only comes to be reported, waiting or carried as `accounted_until` passes it.
+  claim every time: Moment {
+    times_reported(result, time) + job.times_waiting(time) + job.times_carried(time)
+      <= (old job).times_waiting(time)
+        + (old job).times_carried(time)
+        + Int((old job).accounted_until() < time <= job.accounted_until())
+  }
+
   make_call(edit job, edit ended, step.call, after => look_up(step.answers, after))
 }
 
