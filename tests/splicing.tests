@@ -1,10 +1,9 @@
 // A change of schedule should do nothing but splice two schedules together. So a controller that's
 // told of changes is compared with a twin that never is, and that follows the spliced schedule.
 
-import random
 import recurring { Controller }
 import ./helpers { minute }
-import ./model { Rules, Schedule, Step, any_rules, any_step, every_ten }
+import ./histories { History, Rules, Schedule, Step, long_history }
 
 // A schedule that has been replaced. Only its occurrences after `from` and up to `until` count.
 data Era { schedule: Schedule, from: Moment, until: Moment }
@@ -41,7 +40,8 @@ fn report(edit job: Controller, step: Step, now: Moment) {
   }
 }
 
-fn compare(rules: Rules, schedule: Schedule, seed: u64, steps: [Step]) {
+fn compare(history: History) {
+  History { rules, schedule, seed, steps } = history
   var job = Controller.new("backup", after: minute(0), policy: rules.policy(), seed: seed)
   var twin = copy job, splice = Splice { schedule, from: minute(0) }, now = minute(0)
   for step in steps {
@@ -75,11 +75,7 @@ test "ticks decide what they would if the schedules had been spliced from the st
   seed: u64,
   steps: List<Step>,
 ) {
-  compare(rules, schedule, seed, steps)
+  compare(History { rules, schedule, seed, steps })
 }
 
-test "so they do over a long history" (seed: u64) {
-  var rng = random.new(seed)
-  rules = any_rules(edit rng)
-  compare(rules, every_ten, seed, List.filled_by(200, _ => any_step(edit rng)))
-}
+test "so they do over a long history" (seed: u64) { compare(long_history(seed)) }
