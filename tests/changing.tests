@@ -1,7 +1,8 @@
 // A new schedule or a new `max_jitter` can make an occurrence due before ticks that have been made.
 
 import recurring { Controller, Policy }
-import ./helpers { controller, every_ten, minute, tick_at }
+import ./helpers { controller, minute, tick_at }
+import ./schedules { every_ten }
 
 test "an occurrence that a new schedule puts in a past pause gets the rule for a pause" {
   var job = controller(Policy { on_pause: :skip })

@@ -1,9 +1,8 @@
 import recurring { Controller, Decision, Policy }
+import ./schedules { every_ten }
 
 // The tests count time in minutes since 1970.
 pub fn minute(n: Int) -> Moment { Moment.epoch() + n * 1m }
-
-pub fn every_ten(after: Moment) -> Moment? { after.round_down(10m) + 10m }
 
 pub fn controller(policy: Policy = Policy {}) -> Controller {
   Controller.new("backup", after: minute(0), policy: policy)

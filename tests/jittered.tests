@@ -1,5 +1,6 @@
 import recurring { Controller, Policy }
-import ./helpers { every_ten, minute }
+import ./helpers { minute }
+import ./schedules { every_ten }
 
 fn jittered(seed: u64, window: Duration) -> Controller {
   policy = Policy { max_jitter: window, grace: 0s, on_downtime: :skip, max_running: 100 }

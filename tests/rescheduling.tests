@@ -1,140 +1,56 @@
-// Changing the schedule from now on. Each case runs with and without a save and a restore between
-// calls.
+// Changing the schedule with `change_schedule`.
 
-import recurring { BadSchedule, Controller, NotCaughtUp, Policy, WaitingOutJitter }
-import ./hours { at, clock_time, describe_tick }
-
-type Schedule =
-  | every_ten
-  | hourly
-  | twice_daily  // At 1:00 and 13:00.
-  | daily(time_of_day: Duration)
-  | interval(Duration)
-  | once
-  | empty
-
-fn Schedule.next(self, after: Moment) -> Moment? {
-  match self {
-    :every_ten => after.round_down(10m) + 10m
-    :hourly => after.round_down(1h) + 1h
-    :twice_daily => (after - 1h).round_down(12h) + 13h
-    :daily(time_of_day) => (after - time_of_day).round_down(24h) + 24h + time_of_day
-    :interval(length) => after + length
-    :once => if after < at(1, 0) { at(1, 0) } else { none }
-    :empty => none
-  }
-}
-
-type Job { controller: Controller, schedule: Schedule, restarts: Bool }
-
-fn Job.new(schedule: Schedule, policy: Policy = Policy {}, after: Moment = at(0, 30)) -> Job {
-  controller = Controller.new("snapshot", after: after, policy: policy)
-  Job { controller, schedule, restarts: each(false, true) }
-}
-
-// A job whose run for 1:00 has just started.
-fn started(schedule: Schedule, policy: Policy) -> Job {
-  var job = Job.new(schedule, policy)
-  expect job.tick(at(1, 0)).starts_with("start 1:00 x1;")
-  job
-}
-
-// A job whose run for 1:00 finished at 1:05.
-fn finished(schedule: Schedule = :daily(1h), policy: Policy = Policy {}) -> Job {
-  var job = started(schedule, policy)
-  job.restart()
-  job.controller.finish(at(1, 0), at(1, 5))
-  job.restart()
-  job
-}
-
-fn Job.restart(edit self) {
-  if @restarts { @controller = Controller.restore(@controller.save()) }
-}
-
-fn Job.tick(edit self, now: Moment) -> Text {
-  @restart()
-  schedule = @schedule
-  tick = @controller.tick(now, after => schedule.next(after))
-  @restart()
-  describe_tick(tick)
-}
-
-// Ticks at `from` and then whenever it's told to, and finishes each run at once. It describes the
-// runs, and the first wake time that's after `until`.
-fn Job.follow(edit self, from: Moment, until: Moment) -> List<Text> {
-  var now = from, story = List<Text>()
-  schedule = @schedule
-  loop {
-    @restart()
-    tick = @controller.tick(now, after => schedule.next(after))
-    @restart()
-    for run in @controller.running() {
-      story.push("{clock_time(run.scheduled)} x{run.count} at {clock_time(now)}")
-      @controller.finish(run.scheduled, now)
-    }
-
-    if tick.decisions.size > 0 or tick.wake is :now { continue }
-    :at(time) = tick.wake else return story + ["idle"]
-    if time > until { return story + ["wake {clock_time(time)}"] }
-    now = time
-  }
-}
-
-fn Job.change(edit self, now: Moment, to: Schedule) {
-  @restart()
-  schedule = @schedule
-  @controller.change_schedule(now, from: after => schedule.next(after))
-  @schedule = to
-  @restart()
-}
+import recurring { BadSchedule, NotCaughtUp, Policy, WaitingOutJitter }
+import ./hours { at }
+import ./jobs { Job, finished, started }
+import ./schedules { daily, empty, every_ten, hourly, interval, once, twice_daily }
 
 test "a daily job that's made hourly late in the evening has missed nothing" {
-  var job = finished()
-  job.change(at(23, 30), to: :hourly)
+  var job = finished(daily(_, 1h))
+  job.change(at(23, 30), to: hourly)
   expect job.tick(at(23, 30)) == "wake 24:00"
   expect job.tick(at(24, 0)) == "start 24:00 x1; wake 25:00"
 }
 
 test "without the call, it has missed every hour since its last run" {
-  var job = finished()
-  job.schedule = :hourly
+  var job = finished(daily(_, 1h))
+  job.schedule = hourly
   merges = List.filled_by(21, i => "merge {3 + i}:00 into 2:00 (downtime)").join("; ")
   expect job.tick(at(23, 30)) == "{merges}; start 2:00 x22; wake 24:00"
 }
 
 test "the new schedule begins strictly after the change, and can be missed from then on" {
-  var job = finished()
-  job.change(at(5, 0), to: :hourly)
+  var job = finished(daily(_, 1h))
+  job.change(at(5, 0), to: hourly)
   expect job.tick(at(5, 0)) == "wake 6:00"
   expect job.tick(at(8, 30))
     == "merge 7:00 into 6:00 (downtime); merge 8:00 into 6:00 (downtime); start 6:00 x3; wake 9:00"
 }
 
 test "an interval counts from the latest change" {
-  var job = Job.new(:interval(4h), after: at(0, 0))
+  var job = Job.new(interval(_, 4h), after: at(0, 0))
   expect job.tick(at(4, 0)) == "start 4:00 x1; wake 8:00"
   job.controller.finish(at(4, 0), at(4, 0))
-  job.change(at(7, 10), to: :interval(1h))
+  job.change(at(7, 10), to: interval(_, 1h))
   expect job.tick(at(7, 10)) == "wake 8:10"
-  job.change(at(7, 40), to: :interval(2h))
+  job.change(at(7, 40), to: interval(_, 2h))
   expect job.tick(at(7, 40)) == "wake 9:40"
 }
 
 test "a pause lasts through a change" {
-  var job = finished(policy: Policy { on_pause: :skip })
-  job.controller.pause(at(2, 30))
-  job.change(at(5, 30), to: :hourly)
+  var job = finished(daily(_, 1h), Policy { on_pause: :skip })
+  job.pause(at(2, 30))
+  job.change(at(5, 30), to: hourly)
   expect job.controller.is_paused()
-  job.controller.resume(at(6, 30))
+  job.resume(at(6, 30))
   expect job.tick(at(6, 30)) == "skip 6:00 (pause); wake 7:00"
 }
 
 test "a change keeps a retry, and the run that's waiting behind it" {
-  var job = started(:hourly, Policy { max_attempts: 2, first_wait: 1h })
+  var job = started(hourly, Policy { max_attempts: 2, first_wait: 1h })
   job.controller.report_failure(at(1, 0), at(1, 30))
   expect job.tick(at(2, 0)) == "wake 2:30"
-  job.change(at(2, 10), to: :daily(9h))
+  job.change(at(2, 10), to: daily(_, 9h))
   expect job.tick(at(2, 10)) == "wake 2:30"
   expect job.tick(at(2, 30)) == "retry 1:00 x1 #2; wake 9:00"
   job.controller.finish(at(1, 0), at(2, 35), 2)
@@ -142,49 +58,49 @@ test "a change keeps a retry, and the run that's waiting behind it" {
 }
 
 test "a schedule that has ended can be changed" {
-  var job = finished(:once)
+  var job = finished(once)
   expect job.tick(at(1, 5)) == "idle"
-  job.change(at(10, 15), to: :hourly)
+  job.change(at(10, 15), to: hourly)
   expect job.tick(at(10, 15)) == "wake 11:00"
 }
 
 test "what the old schedule had due still counts, up to the moment of the change" {
-  var job = finished(:hourly, Policy { batch_size: 3 })
-  job.change(at(4, 0), to: :daily(9h))
+  var job = finished(hourly, Policy { batch_size: 3 })
+  job.change(at(4, 0), to: daily(_, 9h))
   expect job.tick(at(4, 0))
     == "merge 3:00 into 2:00 (downtime); merge 4:00 into 2:00 (overlap); start 2:00 x3; wake 9:00"
 }
 
 test "so does what a schedule had due if no tick ever saw it" {
-  var job = finished()
-  job.change(at(5, 30), to: :hourly)
-  job.change(at(7, 30), to: :daily(9h))
+  var job = finished(daily(_, 1h))
+  job.change(at(5, 30), to: hourly)
+  job.change(at(7, 30), to: daily(_, 9h))
   expect job.tick(at(7, 30)) == "merge 7:00 into 6:00 (downtime); start 6:00 x2; wake 9:00"
 }
 
 test "an old occurrence counts if it's scheduled by the change, whenever it's due" {
-  var job = Job.new(:daily(1h), Policy { max_jitter: 30m })
+  var job = Job.new(daily(_, 1h), Policy { max_jitter: 30m })
   due = at(1, 0) + job.controller.jitter(at(1, 0))
   now = each(at(1, 0) - 1us, at(1, 0), due - 1us, due)
-  job.change(now, to: :daily(9h))
+  job.change(now, to: daily(_, 9h))
   expect job.tick(due)
     .starts_with(if now < at(1, 0) { "wake 9:" } else { "start 1:00 x1; wake 9:" })
 }
 
 test "a backlog of more than a batch needs a tick first" {
-  var job = finished(:hourly, Policy { batch_size: 2 })
+  var job = finished(hourly, Policy { batch_size: 2 })
   before = copy job.controller
-  expect job.change(at(4, 30), to: :daily(9h)) fails NotCaughtUp {}
+  expect job.change(at(4, 30), to: daily(_, 9h)) fails NotCaughtUp {}
   expect job.controller == before
   expect job.tick(at(4, 30)) == "merge 3:00 into 2:00 (downtime); now"
-  job.change(at(4, 30), to: :daily(9h))
+  job.change(at(4, 30), to: daily(_, 9h))
   expect job.tick(at(4, 30)) == "merge 4:00 into 2:00 (downtime); start 2:00 x3; wake 9:00"
 }
 
 test "a refusal says whether a tick would help" {
   policy = Policy { max_jitter: 1h, batch_size: 2 }
-  var job = Job.new(:every_ten, policy, after: at(0, 0))
-  expect job.change(at(1, 20), to: :daily(9h)) fails NotCaughtUp {}
+  var job = Job.new(every_ten, policy, after: at(0, 0))
+  expect job.change(at(1, 20), to: daily(_, 9h)) fails NotCaughtUp {}
   expect job.tick(at(1, 20)) == "merge 0:20 into 0:10 (downtime); now"
   expect job.tick(at(1, 20)) == "merge 0:30 into 0:10 (downtime); start 0:10 x3; wake 1:20:52"
 
@@ -193,72 +109,69 @@ test "a refusal says whether a tick would help" {
   for batch_size in [2, 4] {
     job.controller.set_policy(Policy { ..policy, batch_size }, at(1, 20))
     before = copy job.controller
-    expect job.change(at(1, 20), to: :daily(9h)) fails WaitingOutJitter { until }
+    expect job.change(at(1, 20), to: daily(_, 9h)) fails WaitingOutJitter { until }
     expect job.controller == before
   }
 
   job.controller.set_policy(Policy { ..policy, batch_size: 5 }, at(1, 20))
-  job.change(at(1, 20), to: :daily(9h))
+  job.change(at(1, 20), to: daily(_, 9h))
 }
 
 test "what earlier changes left outstanding counts towards the batch" {
-  var job = finished(:hourly, Policy { batch_size: 2 })
-  job.change(at(3, 0), to: :every_ten)
-  job.change(at(3, 9), to: :every_ten)
-  expect job.change(at(3, 10), to: :daily(9h)) fails NotCaughtUp {}
+  var job = finished(hourly, Policy { batch_size: 2 })
+  job.change(at(3, 0), to: every_ten)
+  job.change(at(3, 9), to: every_ten)
+  expect job.change(at(3, 10), to: daily(_, 9h)) fails NotCaughtUp {}
 }
 
 test "an occurrence behind a hung attempt isn't skipped as an overlap" {
-  var job = started(:hourly, Policy { time_limit: 10m, on_overlap: :skip })
-  job.change(at(2, 30), to: :daily(9h))
+  var job = started(hourly, Policy { time_limit: 10m, on_overlap: :skip })
+  job.change(at(2, 30), to: daily(_, 9h))
   expect job.tick(at(2, 30)) == "time out 1:00 #1, given up; start 2:00 x1; wake 2:40"
 }
 
 test "a deadline stays where it was, even if it has passed" {
-  var job = started(:daily(1h), Policy { time_limit: 10m })
-  job.change(at(1, 5), to: :hourly)
+  var job = started(daily(_, 1h), Policy { time_limit: 10m })
+  job.change(at(1, 5), to: hourly)
   expect job.tick(at(1, 5)) == "wake 1:10"
-  job.change(at(1, 30), to: :daily(9h))
+  job.change(at(1, 30), to: daily(_, 9h))
   expect job.tick(at(1, 30)) == "time out 1:00 #1, given up; wake 9:00"
 }
 
 test "a change with the clock set back reopens nothing" {
-  var job = finished()
-  job.change(at(0, 40), to: :hourly)
+  var job = finished(daily(_, 1h))
+  job.change(at(0, 40), to: hourly)
   expect job.tick(at(1, 0)) == "wake 2:00"
-  job.change(at(1, 50), to: :daily(9h))
-  job.change(at(1, 20), to: :interval(10m))
+  job.change(at(1, 50), to: daily(_, 9h))
+  job.change(at(1, 20), to: interval(_, 10m))
   expect job.tick(at(1, 50)) == "wake 2:00"
 }
 
 test "a second change with the clock set back keeps what the first one carried over" {
-  var job = finished(:hourly)
-  job.change(at(3, 30), to: :every_ten)
-  job.change(at(2, 30), to: :interval(1h))
+  var job = finished(hourly)
+  job.change(at(3, 30), to: every_ten)
+  job.change(at(2, 30), to: interval(_, 1h))
   expect job.tick(at(3, 30)) == "merge 3:00 into 2:00 (downtime); start 2:00 x2; wake 4:30"
 }
 
 test "a change doesn't bring a future start forward" {
-  var job = Job.new(:daily(1h), after: at(240, 0))
-  job.change(at(0, 30), to: :hourly)
+  var job = Job.new(daily(_, 1h), after: at(240, 0))
+  job.change(at(0, 30), to: hourly)
   expect job.tick(at(0, 30)) == "wake 241:00"
 }
 
 test "an old schedule that doesn't move forward fails the change, which does nothing" {
-  var job = finished().controller
+  var job = finished(daily(_, 1h)).controller
   before = copy job
   expect job.change_schedule(at(5, 0), from: _ => at(2, 0)) fails BadSchedule { .. }
   expect job == before
 }
 
 test "a night that's waiting out its jitter still starts, at the same time" {
-  var job = Job.new(:daily(1h), Policy { max_jitter: 30m })
+  var job = Job.new(daily(_, 1h), Policy { max_jitter: 30m })
   expect job.tick(at(1, 0)) == "wake 1:08:01"
-  (changes, wake): (List<Schedule>, Str) = each(
-    ([Schedule.twice_daily], "wake 13:26:44"),
-    ([Schedule.empty], "idle"),
-    ([Schedule.twice_daily, :empty], "idle"),
-  )
+  (changes, wake): (List<fn(Moment) -> Moment?>, Str) =
+    each(([twice_daily], "wake 13:26:44"), ([empty], "idle"), ([twice_daily, empty], "idle"))
 
   for i, schedule in changes {
     job.change(at(1, 1 + i), to: schedule)
@@ -269,8 +182,8 @@ test "a night that's waiting out its jitter still starts, at the same time" {
 }
 
 test "occurrences that wait for an earlier one's jitter still happen, and later ones don't" {
-  var job = Job.new(:every_ten, Policy { max_jitter: 1h }, after: at(0, 0))
-  job.change(at(1, 20), to: :daily(9h))
+  var job = Job.new(every_ten, Policy { max_jitter: 1h }, after: at(0, 0))
+  job.change(at(1, 20), to: daily(_, 9h))
   expect job.follow(at(1, 20), until: at(9, 0)) == [
     "0:10 x3 at 1:20",
     "0:40 x2 at 1:20:52",
@@ -287,23 +200,23 @@ const makes_up_three_nights =
   "merge 49:00 into 25:00 (downtime); merge 73:00 into 25:00 (downtime); start 25:00 x3"
 
 test "after a crash, the missed nights get a run, whether the change or `abandon` comes first" {
-  var job = started(:daily(1h), Policy { on_overlap: :skip })
+  var job = started(daily(_, 1h), Policy { on_overlap: :skip })
   abandons_first = each(false, true)
   if abandons_first { job.controller.abandon(at(1, 0)) }
-  job.change(after_crash, to: :twice_daily)
+  job.change(after_crash, to: twice_daily)
   if not abandons_first { job.controller.abandon(at(1, 0)) }
   expect job.tick(after_crash) == "{makes_up_three_nights}; wake 85:00"
 }
 
 test "if the run is never abandoned, it's the tick that skips them" {
-  var job = started(:daily(1h), Policy { on_overlap: :skip })
-  job.change(after_crash, to: :twice_daily)
+  var job = started(daily(_, 1h), Policy { on_overlap: :skip })
+  job.change(after_crash, to: twice_daily)
   expect job.tick(after_crash)
     == "skip 25:00 (overlap); skip 49:00 (overlap); skip 73:00 (overlap); wake 85:00"
 }
 
 test "a time-out after the change forgives them too" {
-  var job = started(:daily(1h), Policy { on_overlap: :skip, time_limit: 1h })
-  job.change(after_crash, to: :twice_daily)
+  var job = started(daily(_, 1h), Policy { on_overlap: :skip, time_limit: 1h })
+  job.change(after_crash, to: twice_daily)
   expect job.tick(after_crash) == "time out 1:00 #1, given up; {makes_up_three_nights}; wake 82:00"
 }

@@ -1,67 +1,12 @@
-// Retries and time limits, on an hourly job. Each case runs with and without a save and a restore
-// before every call.
+// Retries and time limits.
 
-import recurring { BadSchedule, Controller, Due, NotRunning, Policy, Retry, Run }
-import ./helpers { minute }
-import ./hours { at, clock_time, describe_outcome, describe_tick }
-
-type Schedule = hourly | daily | once
-
-fn Schedule.next(self, after: Moment) -> Moment? {
-  match self {
-    :hourly => after.round_down(1h) + 1h
-    :daily => (after - 1h).round_down(24h) + 25h
-    :once => if after < at(1, 0) { at(1, 0) } else { none }
-  }
-}
-
-type Job { controller: Controller, schedule: Schedule, restarts: Bool }
-
-// A job whose run for 1:00 has just started.
-fn started(policy: Policy, schedule: Schedule = :hourly) -> Job {
-  controller = Controller.new("snapshot", after: at(0, 30), policy: policy)
-  var job = Job { controller, schedule, restarts: each(false, true) }
-  wake = if policy.time_limit is some(limit) { at(1, 0) + limit } else { schedule.next(at(1, 0)) }
-  expect job.tick(at(1, 0))
-    == "start 1:00 x1; {wake.map(time => "wake {clock_time(time)}") else "idle"}"
-  job
-}
-
-fn Job.restart(edit self) {
-  if @restarts { @controller = Controller.restore(@controller.save()) }
-}
-
-fn Job.tick(edit self, now: Moment) -> Text {
-  schedule = @schedule
-  tick = @controller.tick(now, after => schedule.next(after))
-  @restart()
-  describe_tick(tick)
-}
-
-fn Job.fails_at(edit self, now: Moment, attempt: Int = 1, run: Moment = at(1, 0)) -> Text {
-  outcome = @controller.report_failure(run, now, attempt)
-  @restart()
-  describe_outcome(outcome)
-}
-
-fn Job.finish(edit self, now: Moment, attempt: Int = 1, run: Moment = at(1, 0)) {
-  @controller.finish(run, now, attempt)
-  @restart()
-}
-
-fn Job.abandon(edit self, attempt: Int = 1, run: Moment = at(1, 0)) -> Text {
-  outcome = @controller.abandon(run, attempt)
-  @restart()
-  describe_outcome(outcome)
-}
-
-fn Job.set_policy(edit self, policy: Policy, now: Moment) {
-  @controller.set_policy(policy, now)
-  @restart()
-}
+import recurring { BadSchedule, Due, NotRunning, Policy, Retry, Run }
+import ./hours { at, clock_time }
+import ./jobs { Job, started }
+import ./schedules { daily, hourly, once }
 
 test "the wait doubles up to the longest, and the last failure gives the run up" {
-  var job = started(Policy { max_attempts: 4, first_wait: 10m, longest_wait: 30m }, :daily)
+  var job = started(daily(_, 1h), Policy { max_attempts: 4, first_wait: 10m, longest_wait: 30m })
   expect job.fails_at(at(1, 5)) == "due 1:15"
   expect job.tick(at(1, 14)) == "wake 1:15"
   expect job.tick(at(1, 15)) == "retry 1:00 x1 #2; wake 25:00"
@@ -74,7 +19,7 @@ test "the wait doubles up to the longest, and the last failure gives the run up"
 }
 
 test "a run keeps its place while it waits for a retry, and nothing merges into it" {
-  var job = started(Policy { max_attempts: 2, first_wait: 1h })
+  var job = started(hourly, Policy { max_attempts: 2, first_wait: 1h })
   expect job.fails_at(at(1, 30)) == "due 2:30"
   expect job.tick(at(2, 0)) == "wake 2:30"
   expect job.controller.waiting().map(run => run.scheduled) == [at(2, 0)]
@@ -87,25 +32,23 @@ test "a run keeps its place while it waits for a retry, and nothing merges into 
 }
 
 test "an occurrence that falls in that wait is skipped, if overlaps are" {
-  var job = started(Policy { max_attempts: 2, first_wait: 1h, on_overlap: :skip })
+  var job = started(hourly, Policy { max_attempts: 2, first_wait: 1h, on_overlap: :skip })
   expect job.fails_at(at(1, 30)) == "due 2:30"
   expect job.tick(at(2, 0)) == "skip 2:00 (overlap); wake 2:30"
 }
 
 test "a retry waits out a pause, and wakes nobody during it" {
-  var job = started(Policy { max_attempts: 2 })
+  var job = started(hourly, Policy { max_attempts: 2 })
   expect job.fails_at(at(1, 5)) == "due 1:06"
-  job.controller.pause(at(1, 5))
-  job.restart()
+  job.pause(at(1, 5))
   expect job.tick(at(1, 5)) == "wake 2:00"
   expect job.tick(at(1, 10)) == "wake 2:00"
-  job.controller.resume(at(1, 30))
-  job.restart()
+  job.resume(at(1, 30))
   expect job.tick(at(1, 30)) == "retry 1:00 x1 #2; wake 2:00"
 }
 
 test "retries keep to a limit that has been lowered" {
-  var job = started(Policy { max_attempts: 2, max_running: 2 })
+  var job = started(hourly, Policy { max_attempts: 2, max_running: 2 })
   expect job.tick(at(2, 0)) == "start 2:00 x1; wake 3:00"
   for run in [at(1, 0), at(2, 0)] { expect job.fails_at(at(2, 10), run: run) == "due 2:11" }
   job.set_policy(Policy { max_attempts: 2 }, at(2, 10))
@@ -115,7 +58,7 @@ test "retries keep to a limit that has been lowered" {
 }
 
 test "two hundred attempts, after the schedule has ended" {
-  var job = started(Policy { max_attempts: 200 }, :once), now = at(1, 0)
+  var job = started(once, Policy { max_attempts: 200 }), now = at(1, 0)
   for attempt in 1..200 {
     due = now + ([1m, 2m, 4m, 8m, 16m, 32m].get(attempt - 1) else 1h)
     expect job.fails_at(now, attempt) == "due {clock_time(due)}"
@@ -129,7 +72,7 @@ test "two hundred attempts, after the schedule has ended" {
 }
 
 test "the oldest run is retried first, whichever was due first" {
-  var job = started(Policy { max_attempts: 2, max_running: 2 })
+  var job = started(hourly, Policy { max_attempts: 2, max_running: 2 })
   expect job.tick(at(2, 0)) == "start 2:00 x1; wake 3:00"
   expect job.fails_at(at(2, 5), run: at(2, 0)) == "due 2:06"
   expect job.fails_at(at(2, 10)) == "due 2:11"
@@ -137,7 +80,7 @@ test "the oldest run is retried first, whichever was due first" {
 }
 
 test "neither a later policy nor the clock moves or cancels a retry" {
-  var job = started(Policy { max_attempts: 2, first_wait: 10m })
+  var job = started(hourly, Policy { max_attempts: 2, first_wait: 10m })
   expect job.fails_at(at(1, 5)) == "due 1:15"
   job.set_policy(Policy { first_wait: 0s }, at(1, 6))
   expect job.tick(at(0, 0)) == "wake 1:15"
@@ -146,7 +89,7 @@ test "neither a later policy nor the clock moves or cancels a retry" {
 }
 
 test "a report that names no attempt means the first" {
-  var job = started(Policy { max_attempts: 2 })
+  var job = started(hourly, Policy { max_attempts: 2 })
   expect job.controller.finish(at(1, 0), at(1, 5), each(-1, 0, 2)) fails NotRunning { .. }
   job.controller.report_failure(at(1, 0), at(1, 5))
   expect job.tick(at(1, 6)) == "retry 1:00 x1 #2; wake 2:00"
@@ -156,7 +99,7 @@ test "a report that names no attempt means the first" {
 }
 
 test "an abandoned attempt is retried at the next tick, and the time since is downtime" {
-  var job = started(Policy { max_attempts: 2, on_overlap: :skip })
+  var job = started(hourly, Policy { max_attempts: 2, on_overlap: :skip })
   expect job.abandon() == "due at the next tick"
   expect job.controller.retrying().map(retry => retry.due) == [Due.next_tick]
   expect job.tick(at(4, 30))
@@ -166,7 +109,7 @@ test "an abandoned attempt is retried at the next tick, and the time since is do
 }
 
 test "abandoning uses up attempts, even with the clock set back" {
-  var job = started(Policy { max_attempts: 2 })
+  var job = started(hourly, Policy { max_attempts: 2 })
   expect job.abandon() == "due at the next tick"
   expect job.tick(at(0, 0)) == "retry 1:00 x1 #2; wake 2:00"
   expect job.abandon(2) == "given up"
@@ -175,7 +118,7 @@ test "abandoning uses up attempts, even with the clock set back" {
 // Runs for 1:00 and 2:00 are unfinished, and only one is allowed now.
 fn crowded() -> Job {
   policy = Policy { max_attempts: 2, first_wait: 1h, on_overlap: :skip }
-  var job = started(Policy { ..policy, max_running: 2 })
+  var job = started(hourly, Policy { ..policy, max_running: 2 })
   expect job.tick(at(2, 0)) == "start 2:00 x1; wake 3:00"
   job.set_policy(policy, at(2, 10))
   job
@@ -196,7 +139,7 @@ test "losing one run doesn't forgive the place that another kept for its retry" 
 }
 
 test "an attempt times out at its deadline, and a late report on it can't end the next" {
-  var job = started(Policy { max_attempts: 2, time_limit: 20m })
+  var job = started(hourly, Policy { max_attempts: 2, time_limit: 20m })
   expect job.tick(at(1, 20) - 1us) == "wake 1:20"
   expect job.tick(at(1, 20)) == "time out 1:00 #1, due 1:21; wake 1:21"
   expect job.tick(at(1, 21)) == "retry 1:00 x1 #2; wake 1:41"
@@ -207,18 +150,18 @@ test "an attempt times out at its deadline, and a late report on it can't end th
 const one_hour = Policy { time_limit: 1h, on_overlap: :skip }
 
 test "a time-out frees the place for an occurrence in the same tick" {
-  var job = started(one_hour)
+  var job = started(hourly, one_hour)
   expect job.tick(at(2, 0)) == "time out 1:00 #1, given up; start 2:00 x1; wake 3:00"
 }
 
 test "a time-out counts towards the batch" {
-  var job = started(Policy { ..one_hour, batch_size: 1 })
+  var job = started(hourly, Policy { ..one_hour, batch_size: 1 })
   expect job.tick(at(2, 0)) == "time out 1:00 #1, given up; now"
   expect job.tick(at(2, 0)) == "start 2:00 x1; wake 3:00"
 }
 
 test "a report is accepted after the deadline, until a tick has reported the time-out" {
-  var job = started(one_hour)
+  var job = started(hourly, one_hour)
   job.finish(at(2, 10))
   expect job.tick(at(2, 10)) == "skip 2:00 (overlap); wake 3:00"
 }
@@ -230,25 +173,25 @@ test "a time-out that will be retried forgives a missed occurrence, but not one 
     (at(2, 2), "due 2:03; wake 2:03"),
   )
 
-  var job = started(Policy { ..one_hour, max_attempts: 2 })
+  var job = started(hourly, Policy { ..one_hour, max_attempts: 2 })
   expect job.tick(now) == "time out 1:00 #1, {expected}"
 }
 
 test "an attempt times out during a pause, by the limit that it started with" {
-  var job = started(Policy { time_limit: 20m })
+  var job = started(hourly, Policy { time_limit: 20m })
   job.set_policy(Policy { max_attempts: 2, time_limit: each(1m, 1h) }, at(1, 1))
-  job.controller.pause(at(1, 1))
+  job.pause(at(1, 1))
   expect job.tick(at(0, 0)) == "wake 1:20"
   expect job.tick(at(1, 30)) == "time out 1:00 #1, due 1:31; wake 2:00"
 }
 
 test "with no wait, the tick that reports a time-out starts the retry" {
-  var job = started(Policy { max_attempts: 2, first_wait: 0s, time_limit: 20m }, :once)
+  var job = started(once, Policy { max_attempts: 2, first_wait: 0s, time_limit: 20m })
   expect job.tick(at(1, 20)) == "time out 1:00 #1, due 1:20; retry 1:00 x1 #2; wake 1:40"
 }
 
 test "a tick whose schedule fails loses no time-out" {
-  var job = started(Policy { time_limit: 20m })
+  var job = started(hourly, Policy { time_limit: 20m })
   expect job.controller.tick(at(1, 20), after => after) fails BadSchedule { .. }
   expect job.tick(at(1, 20)) == "time out 1:00 #1, given up; wake 2:00"
 }

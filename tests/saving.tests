@@ -1,6 +1,7 @@
 import json { Json }
 import recurring { Controller, Policy }
-import ./helpers { controller, every_ten, minute, tick_at }
+import ./helpers { controller, minute, tick_at }
+import ./schedules { every_ten }
 
 // A controller with something in every part of its state.
 fn eventful() -> Controller {

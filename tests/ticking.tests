@@ -1,5 +1,6 @@
 import recurring { BadSchedule, NotRunning, Policy, Tick }
-import ./helpers { controller, every_ten, minute, tick_at }
+import ./helpers { controller, minute, tick_at }
+import ./schedules { every_ten }
 
 test "an occurrence starts when it's due, and only once" {
   var job = controller()
