@@ -9,15 +9,15 @@ test "an occurrence that a new schedule puts in a past pause gets the rule for a
   job.pause(minute(5))
   job.resume(minute(15))
   expect job.tick(minute(16), after => after + 1h).decisions.is_empty()
-  expect tick_at(edit job, 20) == "skip 10 (pause), start 20"
+  expect tick_at(edit job, 20) == "skip 0:10 (pause); start 0:20 x1"
 }
 
 test "the same goes for a schedule that had ended, and for a past run" {
   var job = controller(Policy { on_overlap: :skip })
-  expect tick_at(edit job, 10) == "start 10"
+  expect tick_at(edit job, 10) == "start 0:10 x1"
   job.finish(minute(10), minute(25))
   expect job.tick(minute(26), _ => none).wake == :idle
-  expect tick_at(edit job, 30) == "skip 20 (overlap), start 30"
+  expect tick_at(edit job, 30) == "skip 0:20 (overlap); start 0:30 x1"
 }
 
 // The occurrence at minute 10 is due after minute 13.
@@ -34,7 +34,7 @@ test "an occurrence that less jitter moves into a past pause gets the rule for a
   job.resume(minute(11))
   if each(true, false) { expect tick_at(edit job, 12) == "" }
   job.set_policy(policy, minute(13))
-  expect tick_at(edit job, 13) == "skip 10 (pause)"
+  expect tick_at(edit job, 13) == "skip 0:10 (pause)"
 }
 
 test "an occurrence that less jitter moves back past the grace period still runs" {
@@ -42,7 +42,7 @@ test "an occurrence that less jitter moves back past the grace period still runs
   var job = delayed(policy)
   expect tick_at(edit job, 13) == ""
   job.set_policy(policy, minute(13))
-  expect tick_at(edit job, 13) == "start 10"
+  expect tick_at(edit job, 13) == "start 0:10 x1"
 }
 
 test "so does one that more jitter moves back" {
@@ -51,14 +51,14 @@ test "so does one that more jitter moves back" {
   expect tick_at(edit job, 14) == ""
   job.set_policy(Policy { ..policy, max_jitter: 9m }, minute(14))
   expect job.jitter(minute(10)) < 1m
-  expect tick_at(edit job, 14) == "start 10"
+  expect tick_at(edit job, 14) == "start 0:10 x1"
 }
 
 test "real downtime still counts after a change, once the old window has passed too" {
   policy = Policy { on_downtime: :skip, on_overlap: :wait }
   var job = controller(Policy { ..policy, max_jitter: 15m })
   job.set_policy(policy, minute(36))
-  expect tick_at(edit job, 36) == "skip 10 (downtime), start 20"
+  expect tick_at(edit job, 36) == "skip 0:10 (downtime); start 0:20 x1"
 }
 
 test "the old window is forgotten once a tick has caught up" {
@@ -67,7 +67,7 @@ test "the old window is forgotten once a tick has caught up" {
   job.set_policy(policy, minute(5))
   expect tick_at(edit job, 5) == ""
   expect job == controller(policy)
-  expect tick_at(edit job, 13) == "skip 10 (downtime)"
+  expect tick_at(edit job, 13) == "skip 0:10 (downtime)"
 }
 
 type Window = Int where 0 <= it <= 60

@@ -2,7 +2,7 @@
 // save and a restore between its calls.
 
 import recurring { Controller, Policy }
-import ./hours { at, clock_time, describe_outcome, describe_tick }
+import ./helpers { at, clock_time, describe_outcome, describe_tick }
 
 pub data Job { controller: Controller, schedule: fn(Moment) -> Moment?, restarts: Bool }
 

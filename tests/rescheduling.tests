@@ -1,7 +1,7 @@
 // Changing the schedule with `change_schedule`.
 
 import recurring { BadSchedule, NotCaughtUp, Policy, WaitingOutJitter }
-import ./hours { at }
+import ./helpers { at }
 import ./jobs { Job, finished, started }
 import ./schedules { daily, empty, every_ten, hourly, interval, once, twice_daily }
 
@@ -16,7 +16,7 @@ test "without the call, it has missed every hour since its last run" {
   var job = finished(daily(_, 1h))
   job.schedule = hourly
   merges = List.filled_by(21, i => "merge {3 + i}:00 into 2:00 (downtime)").join("; ")
-  expect job.tick(at(23, 30)) == "{merges}; start 2:00 x22; wake 24:00"
+  expect job.tick(at(23, 30)) == "{merges}; start 2:00..23:00 x22; wake 24:00"
 }
 
 test "the new schedule begins strictly after the change, and can be missed from then on" {
@@ -24,7 +24,7 @@ test "the new schedule begins strictly after the change, and can be missed from 
   job.change(at(5, 0), to: hourly)
   expect job.tick(at(5, 0)) == "wake 6:00"
   expect job.tick(at(8, 30))
-    == "merge 7:00 into 6:00 (downtime); merge 8:00 into 6:00 (downtime); start 6:00 x3; wake 9:00"
+    == "merge 7:00 into 6:00 (downtime); merge 8:00 into 6:00 (downtime); start 6:00..8:00 x3; wake 9:00"
 }
 
 test "an interval counts from the latest change" {
@@ -68,14 +68,14 @@ test "what the old schedule had due still counts, up to the moment of the change
   var job = finished(hourly, Policy { batch_size: 3 })
   job.change(at(4, 0), to: daily(_, 9h))
   expect job.tick(at(4, 0))
-    == "merge 3:00 into 2:00 (downtime); merge 4:00 into 2:00 (overlap); start 2:00 x3; wake 9:00"
+    == "merge 3:00 into 2:00 (downtime); merge 4:00 into 2:00 (overlap); start 2:00..4:00 x3; wake 9:00"
 }
 
 test "so does what a schedule had due if no tick ever saw it" {
   var job = finished(daily(_, 1h))
   job.change(at(5, 30), to: hourly)
   job.change(at(7, 30), to: daily(_, 9h))
-  expect job.tick(at(7, 30)) == "merge 7:00 into 6:00 (downtime); start 6:00 x2; wake 9:00"
+  expect job.tick(at(7, 30)) == "merge 7:00 into 6:00 (downtime); start 6:00..7:00 x2; wake 9:00"
 }
 
 test "an old occurrence counts if it's scheduled by the change, whenever it's due" {
@@ -94,7 +94,7 @@ test "a backlog of more than a batch needs a tick first" {
   expect job.controller == before
   expect job.tick(at(4, 30)) == "merge 3:00 into 2:00 (downtime); now"
   job.change(at(4, 30), to: daily(_, 9h))
-  expect job.tick(at(4, 30)) == "merge 4:00 into 2:00 (downtime); start 2:00 x3; wake 9:00"
+  expect job.tick(at(4, 30)) == "merge 4:00 into 2:00 (downtime); start 2:00..4:00 x3; wake 9:00"
 }
 
 test "a refusal says whether a tick would help" {
@@ -102,7 +102,7 @@ test "a refusal says whether a tick would help" {
   var job = Job.new(every_ten, policy, after: at(0, 0))
   expect job.change(at(1, 20), to: daily(_, 9h)) fails NotCaughtUp {}
   expect job.tick(at(1, 20)) == "merge 0:20 into 0:10 (downtime); now"
-  expect job.tick(at(1, 20)) == "merge 0:30 into 0:10 (downtime); start 0:10 x3; wake 1:20:52"
+  expect job.tick(at(1, 20)) == "merge 0:30 into 0:10 (downtime); start 0:10..0:30 x3; wake 1:20:52"
 
   // That leaves five, from 0:40 to 1:20.
   until = at(0, 40) + job.controller.jitter(at(0, 40))
@@ -151,7 +151,7 @@ test "a second change with the clock set back keeps what the first one carried o
   var job = finished(hourly)
   job.change(at(3, 30), to: every_ten)
   job.change(at(2, 30), to: interval(_, 1h))
-  expect job.tick(at(3, 30)) == "merge 3:00 into 2:00 (downtime); start 2:00 x2; wake 4:30"
+  expect job.tick(at(3, 30)) == "merge 3:00 into 2:00 (downtime); start 2:00..3:00 x2; wake 4:30"
 }
 
 test "a change doesn't bring a future start forward" {
@@ -197,7 +197,7 @@ test "occurrences that wait for an earlier one's jitter still happen, and later 
 const after_crash = at(81, 0)
 
 const makes_up_three_nights =
-  "merge 49:00 into 25:00 (downtime); merge 73:00 into 25:00 (downtime); start 25:00 x3"
+  "merge 49:00 into 25:00 (downtime); merge 73:00 into 25:00 (downtime); start 25:00..73:00 x3"
 
 test "after a crash, the missed nights get a run, whether the change or `abandon` comes first" {
   var job = started(daily(_, 1h), Policy { on_overlap: :skip })

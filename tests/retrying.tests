@@ -1,7 +1,7 @@
 // Retries and time limits.
 
 import recurring { BadSchedule, Due, NotRunning, Policy, Retry, Run }
-import ./hours { at, clock_time }
+import ./helpers { at, clock_time }
 import ./jobs { Job, started }
 import ./schedules { daily, hourly, once }
 
@@ -105,7 +105,7 @@ test "an abandoned attempt is retried at the next tick, and the time since is do
   expect job.tick(at(4, 30))
     == "merge 3:00 into 2:00 (downtime); merge 4:00 into 2:00 (downtime); retry 1:00 x1 #2; wake 5:00"
   job.finish(at(4, 35), 2)
-  expect job.tick(at(4, 35)) == "start 2:00 x3; wake 5:00"
+  expect job.tick(at(4, 35)) == "start 2:00..4:00 x3; wake 5:00"
 }
 
 test "abandoning uses up attempts, even with the clock set back" {

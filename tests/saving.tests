@@ -34,7 +34,7 @@ test "a saved controller reads back, and carries on where it stopped" {
   var job = Controller.restore(first_format)
   expect job == eventful()
   job.abandon(minute(10))
-  expect tick_at(edit job, 56) == "merge 50 into 30 (pause), start 20"
+  expect tick_at(edit job, 56) == "merge 0:50 into 0:30 (pause); start 0:20 x1"
 }
 
 test "a saved state that contradicts itself is refused" {
@@ -57,7 +57,7 @@ test "a saved state that contradicts itself is refused" {
 test "an old save's unfinished run is a first attempt, with no time limit" {
   var job = Controller.restore(first_format)
   job.set_policy(Policy { ..job.policy, max_attempts: 2, time_limit: 1s }, minute(55))
-  expect tick_at(edit job, 59) == "merge 50 into 30 (pause)"
+  expect tick_at(edit job, 59) == "merge 0:50 into 0:30 (pause)"
   expect job.report_failure(minute(10), minute(59), attempt: 1) == :retry(:at(minute(60)))
 }
 
@@ -123,7 +123,7 @@ const changed_format = concat([
 test "a save from after an earlier release's change of schedule carries on from that change" {
   var job = Controller.restore(changed_format)
   expect job.accounted_until() == minute(25)
-  expect tick_at(edit job, 25) == "start 10..20 x2"
+  expect tick_at(edit job, 25) == "start 0:10..0:20 x2"
 }
 
 // A change at minute 25 has carried 10 and 20 over.

@@ -5,35 +5,35 @@ import ./schedules { every_ten }
 test "an occurrence starts when it's due, and only once" {
   var job = controller()
   expect job.tick(minute(10) - 1us, every_ten) == Tick { decisions: [], wake: :at(minute(10)) }
-  expect tick_at(edit job, 10) == "start 10"
+  expect tick_at(edit job, 10) == "start 0:10 x1"
   job.finish(minute(10), minute(10))
   expect job.tick(minute(10), every_ten) == Tick { decisions: [], wake: :at(minute(20)) }
 }
 
 test "a clock that steps back reopens nothing" {
   var job = controller()
-  expect tick_at(edit job, 10) == "start 10"
+  expect tick_at(edit job, 10) == "start 0:10 x1"
   job.finish(minute(10), minute(10))
   for now in [-500, 9, 10, 19] { expect tick_at(edit job, now) == "" }
-  expect tick_at(edit job, 20) == "start 20"
+  expect tick_at(edit job, 20) == "start 0:20 x1"
 }
 
 test "a run waits for the one before it" {
   var job = controller()
-  expect tick_at(edit job, 10) == "start 10"
+  expect tick_at(edit job, 10) == "start 0:10 x1"
   expect tick_at(edit job, 20) == ""
   expect job.running().map(run => run.scheduled) == [minute(10)]
   expect job.waiting().map(run => run.scheduled) == [minute(20)]
   job.finish(minute(10), minute(21))
-  expect tick_at(edit job, 21) == "start 20"
+  expect tick_at(edit job, 21) == "start 0:20 x1"
 }
 
 test "several runs may be allowed at once, and may end in any order" {
   var job = controller(Policy { max_running: 3 })
-  for now in [10, 20, 30] { expect tick_at(edit job, now) == "start {now}" }
+  for now in [10, 20, 30] { expect tick_at(edit job, now) == "start 0:{now} x1" }
   expect tick_at(edit job, 40) == ""
   job.finish(minute(20), minute(41))
-  expect tick_at(edit job, 41) == "start 40"
+  expect tick_at(edit job, 41) == "start 0:40 x1"
   job.finish(minute(10), minute(42))
   expect job.running().map(run => run.scheduled) == [minute(30), minute(40)]
 }
@@ -63,7 +63,7 @@ test "starts come in batches too" {
   expect tick_at(edit job, 30) == ""
   tick = job.tick(minute(30), every_ten)
   expect tick.decisions.size == 2 and tick.wake == :now
-  expect tick_at(edit job, 30) == "start 30"
+  expect tick_at(edit job, 30) == "start 0:30 x1"
 }
 
 test "a schedule may end" {
@@ -87,7 +87,7 @@ test "a schedule that doesn't move forward is refused, and nothing is lost" {
     stuck
   }) fails BadSchedule { .. }
 
-  expect tick_at(edit job, 10) == "start 10"
+  expect tick_at(edit job, 10) == "start 0:10 x1"
 }
 
 data NoCalendar {}
@@ -99,5 +99,5 @@ test "a schedule's own failure passes through, and nothing is lost" {
     every_ten(after)
   }) fails NoCalendar {}
 
-  expect tick_at(edit job, 10) == "start 10"
+  expect tick_at(edit job, 10) == "start 0:10 x1"
 }
