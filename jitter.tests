@@ -1,5 +1,5 @@
 // These come from a separate implementation of SipHash-2-4. If they change, users' runs will move.
-test "the formula is fixed" {
+test "the formula for jitter is fixed" {
   in_2027 = Moment.from_seconds(1_800_000_000)
   expect delay(0, "backup", Moment.epoch(), 1h) == 212_097_013us
   expect delay(7, "backup", in_2027, 1h) == 105_863_978us

@@ -2,7 +2,7 @@
 
 import io
 
-const copies: List<Path> = ["demo/report/main.stet", "tests/example.tests"]
+const copies: List<Path> = ["demo/report/main.stet", "tests/readme_change_schedule.tests"]
 
 fn main() {
   tested = copies.map(path => io.read_text(path))

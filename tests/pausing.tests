@@ -1,7 +1,7 @@
 import recurring { Policy }
 import ./helpers { controller, minute, tick_at }
 
-test "each rule for a pause, when no tick comes until it's over" {
+test "an occurrence in a pause follows `on_pause`, even if no tick comes until it's over" {
   (policy, afterward) = each(
     (Policy { on_pause: :wait }, "start 0:10 x1"),
     (Policy { on_pause: :merge }, "merge 0:20 into 0:10 (pause); start 0:10..0:20 x2"),

@@ -31,7 +31,7 @@ test "missed occurrences may be skipped, but one within the grace period still r
   expect tick_at(edit job, 36) == "skip 0:30 (downtime)"
 }
 
-test "each rule for overlap" {
+test "an occurrence that's due during a run follows `on_overlap`" {
   (policy, at_20, at_30, afterward) = each(
     (Policy { on_overlap: :wait }, "", "", "start 0:20 x1"),
     (Policy { on_overlap: :merge }, "", "merge 0:30 into 0:20 (overlap)", "start 0:20..0:30 x2"),
@@ -65,7 +65,7 @@ test "a full queue merges further occurrences into its last run" {
   expect job.waiting().map(run => run.count) == [2]
 }
 
-test "a full queue may skip them instead" {
+test "a full queue skips further occurrences, if `on_full_queue` says so" {
   var job = controller(Policy { on_downtime: :wait, max_waiting: 2, on_full_queue: :skip })
   expect tick_at(edit job, 35) == "skip 0:30 (full_queue); start 0:10 x1"
 }

@@ -31,7 +31,7 @@ test "a run keeps its place while it waits for a retry, and nothing merges into 
   expect job.tick(at(2, 35)) == "start 2:00 x1; wake 3:00"
 }
 
-test "an occurrence that falls in that wait is skipped, if overlaps are" {
+test "an occurrence that falls in the wait for a retry is skipped, if overlaps are" {
   var job = started(hourly, Policy { max_attempts: 2, first_wait: 1h, on_overlap: :skip })
   expect job.fails_at(at(1, 30)) == "due 2:30"
   expect job.tick(at(2, 0)) == "skip 2:00 (overlap); wake 2:30"
@@ -57,7 +57,7 @@ test "retries keep to a limit that has been lowered" {
   expect job.tick(at(2, 15)) == "retry 2:00 x1 #2; wake 3:00"
 }
 
-test "two hundred attempts, after the schedule has ended" {
+test "a run gets all of its two hundred attempts, even after the schedule has ended" {
   var job = started(once, Policy { max_attempts: 200 }), now = at(1, 0)
   for attempt in 1..200 {
     due = now + ([1m, 2m, 4m, 8m, 16m, 32m].get(attempt - 1) else 1h)

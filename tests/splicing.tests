@@ -78,4 +78,6 @@ test "ticks decide what they would if the schedules had been spliced from the st
   compare(History { rules, schedule, seed, steps })
 }
 
-test "so they do over a long history" (seed: u64) { compare(long_history(seed)) }
+test "ticks decide what they would on a spliced schedule over a long history" (seed: u64) {
+  compare(long_history(seed))
+}

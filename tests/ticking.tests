@@ -58,7 +58,7 @@ test "a tick reads one batch, and asks to be called again at once" {
   expect tick.wake == :now and calls == 4 and job.accounted_until() == minute(30)
 }
 
-test "starts come in batches too" {
+test "a tick starts at most a batch of runs" {
   var job = controller(Policy { batch_size: 2, max_running: 9, on_downtime: :wait })
   expect tick_at(edit job, 30) == ""
   tick = job.tick(minute(30), every_ten)

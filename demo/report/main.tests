@@ -30,7 +30,7 @@ test "an interrupted run is tried again, even if its save allowed one attempt" w
   })
 }
 
-test "after three attempts it says that it gave up, and carries on" with scenarios {
+test "the report demo says that it gave up after three attempts, and carries on" with scenarios {
   scenarios.run(main, autostart: false, () => {
     interrupt(3)
     expect run_for(90m) == ["gave up on 72 hours", "reporting on 1 hours"]

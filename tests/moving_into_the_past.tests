@@ -1,4 +1,5 @@
-// A new schedule or a new `max_jitter` can make an occurrence due before ticks that have been made.
+// A new `max_jitter`, or a schedule that's swapped without `change_schedule`, can make an
+// occurrence due before ticks that have been made.
 
 import recurring { Controller, Policy }
 import ./helpers { controller, minute, tick_at }
@@ -12,7 +13,7 @@ test "an occurrence that a new schedule puts in a past pause gets the rule for a
   expect tick_at(edit job, 20) == "skip 0:10 (pause); start 0:20 x1"
 }
 
-test "the same goes for a schedule that had ended, and for a past run" {
+test "an occurrence that a new schedule puts in a past run overlaps it, though the old one ended" {
   var job = controller(Policy { on_overlap: :skip })
   expect tick_at(edit job, 10) == "start 0:10 x1"
   job.finish(minute(10), minute(25))
@@ -45,7 +46,7 @@ test "an occurrence that less jitter moves back past the grace period still runs
   expect tick_at(edit job, 13) == "start 0:10 x1"
 }
 
-test "so does one that more jitter moves back" {
+test "an occurrence that more jitter moves back past the grace period still runs" {
   policy = Policy { on_downtime: :skip, max_jitter: 7m }
   var job = Controller.new("backup", after: minute(0), policy: policy, seed: 4)
   expect tick_at(edit job, 14) == ""
@@ -54,14 +55,14 @@ test "so does one that more jitter moves back" {
   expect tick_at(edit job, 14) == "start 0:10 x1"
 }
 
-test "real downtime still counts after a change, once the old window has passed too" {
+test "downtime still counts after a change of jitter, once the old window has passed too" {
   policy = Policy { on_downtime: :skip, on_overlap: :wait }
   var job = controller(Policy { ..policy, max_jitter: 15m })
   job.set_policy(policy, minute(36))
   expect tick_at(edit job, 36) == "skip 0:10 (downtime); start 0:20 x1"
 }
 
-test "the old window is forgotten once a tick has caught up" {
+test "a replaced `max_jitter` is forgotten once a tick has caught up" {
   policy = Policy { on_downtime: :skip }
   var job = delayed(policy)
   job.set_policy(policy, minute(5))

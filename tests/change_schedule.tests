@@ -12,7 +12,7 @@ test "a daily job that's made hourly late in the evening has missed nothing" {
   expect job.tick(at(24, 0)) == "start 24:00 x1; wake 25:00"
 }
 
-test "without the call, it has missed every hour since its last run" {
+test "a daily job that's made hourly without `change_schedule` has missed each hour since its run" {
   var job = finished(daily(_, 1h))
   job.schedule = hourly
   merges = List.filled_by(21, i => "merge {3 + i}:00 into 2:00 (downtime)").join("; ")
@@ -71,7 +71,7 @@ test "what the old schedule had due still counts, up to the moment of the change
     == "merge 3:00 into 2:00 (downtime); merge 4:00 into 2:00 (overlap); start 2:00..4:00 x3; wake 9:00"
 }
 
-test "so does what a schedule had due if no tick ever saw it" {
+test "what a replaced schedule had due still counts, even if no tick ever saw that schedule" {
   var job = finished(daily(_, 1h))
   job.change(at(5, 30), to: hourly)
   job.change(at(7, 30), to: daily(_, 9h))
@@ -87,7 +87,7 @@ test "an old occurrence counts if it's scheduled by the change, whenever it's du
     .starts_with(if now < at(1, 0) { "wake 9:" } else { "start 1:00 x1; wake 9:" })
 }
 
-test "a backlog of more than a batch needs a tick first" {
+test "a change of schedule needs a tick first if the backlog is more than a batch" {
   var job = finished(hourly, Policy { batch_size: 2 })
   before = copy job.controller
   expect job.change(at(4, 30), to: daily(_, 9h)) fails NotCaughtUp {}
@@ -97,7 +97,7 @@ test "a backlog of more than a batch needs a tick first" {
   expect job.tick(at(4, 30)) == "merge 4:00 into 2:00 (downtime); start 2:00..4:00 x3; wake 9:00"
 }
 
-test "a refusal says whether a tick would help" {
+test "a change of schedule that's refused says whether a tick would help" {
   policy = Policy { max_jitter: 1h, batch_size: 2 }
   var job = Job.new(every_ten, policy, after: at(0, 0))
   expect job.change(at(1, 20), to: daily(_, 9h)) fails NotCaughtUp {}
@@ -130,7 +130,7 @@ test "an occurrence behind a hung attempt isn't skipped as an overlap" {
   expect job.tick(at(2, 30)) == "time out 1:00 #1, given up; start 2:00 x1; wake 2:40"
 }
 
-test "a deadline stays where it was, even if it has passed" {
+test "a change of schedule leaves a deadline where it was, even if it has passed" {
   var job = started(daily(_, 1h), Policy { time_limit: 10m })
   job.change(at(1, 5), to: hourly)
   expect job.tick(at(1, 5)) == "wake 1:10"
@@ -167,7 +167,7 @@ test "an old schedule that doesn't move forward fails the change, which does not
   expect job == before
 }
 
-test "a night that's waiting out its jitter still starts, at the same time" {
+test "a night that's waiting out its jitter at a change still starts, at the same time" {
   var job = Job.new(daily(_, 1h), Policy { max_jitter: 30m })
   expect job.tick(at(1, 0)) == "wake 1:08:01"
   (changes, wake): (List<fn(Moment) -> Moment?>, Str) =
@@ -181,7 +181,7 @@ test "a night that's waiting out its jitter still starts, at the same time" {
   expect job.tick(at(1, 0) + job.controller.jitter(at(1, 0))) == "start 1:00 x1; {wake}"
 }
 
-test "occurrences that wait for an earlier one's jitter still happen, and later ones don't" {
+test "a change keeps the occurrences that wait for an earlier one's jitter, and no later ones" {
   var job = Job.new(every_ten, Policy { max_jitter: 1h }, after: at(0, 0))
   job.change(at(1, 20), to: daily(_, 9h))
   expect job.follow(at(1, 20), until: at(9, 0)) == [
@@ -208,14 +208,14 @@ test "after a crash, the missed nights get a run, whether the change or `abandon
   expect job.tick(after_crash) == "{makes_up_three_nights}; wake 85:00"
 }
 
-test "if the run is never abandoned, it's the tick that skips them" {
+test "after a crash and a change, a tick skips the missed nights if the run is never abandoned" {
   var job = started(daily(_, 1h), Policy { on_overlap: :skip })
   job.change(after_crash, to: twice_daily)
   expect job.tick(after_crash)
     == "skip 25:00 (overlap); skip 49:00 (overlap); skip 73:00 (overlap); wake 85:00"
 }
 
-test "a time-out after the change forgives them too" {
+test "after a crash and a change, the missed nights get a run if the lost one times out" {
   var job = started(daily(_, 1h), Policy { on_overlap: :skip, time_limit: 1h })
   job.change(after_crash, to: twice_daily)
   expect job.tick(after_crash) == "time out 1:00 #1, given up; {makes_up_three_nights}; wake 82:00"

@@ -19,7 +19,7 @@ fn stop_being_daily(edit job: Controller, now: Moment, edit decisions: List<Deci
 type Days = Int where 0 <= it <= 20
 type Batch = Int where 1 <= it <= 3
 
-test "the example ends, and loses no day, whatever is due or waiting out its jitter" (
+test "the README's change of schedule ends, and loses no day, whatever the backlog and jitter" (
   seed: u64,
   days: Days,
   jitter: Days,
