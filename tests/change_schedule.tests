@@ -1,7 +1,7 @@
 // Changing the schedule with `change_schedule`.
 
 import recurring { BadSchedule, NotCaughtUp, Policy, WaitingOutJitter }
-import ./helpers { at }
+import ./helpers { at, clock_time }
 import ./jobs { Job, finished, started }
 import ./schedules { daily, empty, every_ten, hourly, interval, once, twice_daily }
 
@@ -219,4 +219,41 @@ test "after a crash and a change, the missed nights get a run if the lost one ti
   var job = started(daily(_, 1h), Policy { on_overlap: :skip, time_limit: 1h })
   job.change(after_crash, to: twice_daily)
   expect job.tick(after_crash) == "time out 1:00 #1, given up; {makes_up_three_nights}; wake 82:00"
+}
+
+test "a carried occurrence that less jitter moves back past the grace period still runs" {
+  policy = Policy { on_downtime: :skip }
+  var job = Job.new(daily(_, 1h), Policy { ..policy, max_jitter: 30m })
+  job.change(at(1, 1), to: twice_daily)
+  job.set_policy(policy, at(1, 5))
+  expect job.tick(at(1, 5)) == "start 1:00 x1; wake 13:00"
+}
+
+test "a carried occurrence that comes due in a later pause gets the rule for a pause" {
+  var job = Job.new(daily(_, 1h), Policy { max_jitter: 30m, on_pause: :skip })
+  job.change(at(1, 1), to: twice_daily)
+  job.pause(at(1, 5))
+  job.resume(at(1, 10))
+  expect job.tick(at(1, 10)) == "skip 1:00 (pause); wake 13:26:44"
+}
+
+test "with more than a batch carried over, a change is refused until ticks have read enough" {
+  var job = Job.new(hourly)
+  now = at(3, 30)
+  job.change(now, to: daily(_, 9h))
+  job.set_policy(Policy { batch_size: 1 }, now)
+  expect job.change(now, to: hourly) fails NotCaughtUp {}
+  expect job.tick(now) == "now"
+  expect job.change(now, to: hourly) fails NotCaughtUp {}
+  expect job.tick(now) == "merge 2:00 into 1:00 (downtime); now"
+  job.change(now, to: hourly)
+}
+
+test "a new schedule's occurrence waits for the jitter of one that was carried over" {
+  var job = Job.new(daily(_, 1h), Policy { max_jitter: 1h })
+  job.change(at(1, 1), to: every_ten)
+  expect clock_time(at(1, 10) + job.controller.jitter(at(1, 10))) == "1:12:01"
+  expect job.tick(at(1, 1)) == "wake 1:38:01"
+  expect job.tick(at(1, 38) + 2s)
+    == "merge 1:10 into 1:00 (overlap); start 1:00..1:10 x2; wake 1:55:28"
 }

@@ -79,6 +79,15 @@ test "the oldest run is retried first, whichever was due first" {
   expect job.tick(at(2, 11)) == "retry 1:00 x1 #2; retry 2:00 x1 #2; wake 3:00"
 }
 
+test "the longest wait caps the first, and a retry that isn't due holds up no newer run's" {
+  policy = Policy { max_running: 2, max_attempts: 2, first_wait: 1h, longest_wait: 10m }
+  var job = started(hourly, policy)
+  expect job.tick(at(2, 0)) == "start 2:00 x1; wake 3:00"
+  expect job.fails_at(at(2, 5), run: at(2, 0)) == "due 2:15"
+  expect job.fails_at(at(2, 10)) == "due 2:20"
+  expect job.tick(at(2, 15)) == "retry 2:00 x1 #2; wake 2:20"
+}
+
 test "neither a later policy nor the clock moves or cancels a retry" {
   var job = started(hourly, Policy { max_attempts: 2, first_wait: 10m })
   expect job.fails_at(at(1, 5)) == "due 1:15"

@@ -136,9 +136,11 @@ fn interrupt_after_snapshot(attempt: Attempt) -> Path {
 test "a snapshot that was finished before a crash is kept, and its night is done"
     with Log = FakeLog.new(), Fs, Disk, FileInfo, FileControl = FakeDisk.new() {
   path = interrupt_after_snapshot(each(1, 2, 3))
+  file_details.chmod(path, 0o644)
   if each(true, false) { io.save("notes.txt", "") }
   run_for(12h)
   expect io.read_text(path) == "milk"
+  expect file_details.metadata(path, follow: false)?.mode == 0o644
   expect Log.lines.size == 1 and Log.lines[0].contains("kept the finished snapshot")
 
   io.save("notes.txt", "eggs")
