@@ -8,6 +8,7 @@ import recurring { AfterFailure, Controller, Policy, Run }
 import zone { Zone }
 
 const state_file: Path = "snapshots/controller.json"
+const policy = Policy { max_jitter: 30m, on_overlap: :skip, max_attempts: 3 }
 
 // Only the saved state is ever replaced. Any other file is written under a name that's free, and is
 // private from the start.
@@ -16,12 +17,14 @@ claim never uses files except [files.read, io.make_folders, io.lock, io.save, io
 
 fn load_or_create() -> Controller {
   saved = io.read(state_file) catch io.Error { reason: :missing, .. } {
-    policy = Policy { max_jitter: 30m, on_overlap: :skip }
     seed = u64(Random.below(1 << 62))
     return Controller.new("nightly snapshot", after: Clock.now(), policy: policy, seed: seed)
   }
 
-  Controller.restore(saved)
+  // A save keeps its own policy, except that one from before there were retries has to get them.
+  var job = Controller.restore(saved)
+  job.set_policy(Policy { ..job.policy, max_attempts: policy.max_attempts }, Clock.now())
+  job
 }
 
 fn snapshot_path(run: Run) -> Path { "snapshots/notes-{run.scheduled.seconds()}.txt" }
@@ -56,7 +59,10 @@ fn take_snapshot(edit job: Controller, run: Run) {
 // Ends an attempt that was running when the agent last stopped.
 fn recover(edit job: Controller, run: Run) {
   if keep_finished_snapshot(run) {
-    // It ended that night. If it were said to end now, the nights since would count as overlaps.
+    // Its real end is unknown, and if it were said to end now, the nights since would be skipped as
+    // overlaps. So it's given the time of the last night that it stands for. The controller takes
+    // that as a clock stepping back, and forgets the pauses and runs since. That's safe here: the
+    // agent never pauses, no other run has started after this one, and no night is ever reopened.
     job.finish(run.scheduled, run.latest, run.attempt)
   } else {
     Log.line("the snapshot for {run.scheduled} may have been interrupted")
@@ -72,9 +78,6 @@ fn keep_backups() {
   nightly = zone.parse_cron("0 2 * * *")
   utc = Zone.new_utc()
   var job = load_or_create()
-
-  // A save from before there were retries allows one attempt, and `abandon` would go by that.
-  job.set_policy(Policy { ..job.policy, max_attempts: 3 }, Clock.now())
   for run in job.running() { recover(edit job, run) }
 
   loop {
