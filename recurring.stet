@@ -3,9 +3,14 @@
 // A Controller is a plain value that reads no clock and runs nothing. Call `tick` with the time and
 // the job's schedule, save the controller, start the runs that it returned, and report the end of
 // each with `finish` or `report_failure`.
+//
+// This file has the Controller and all of its public calls. The other public types are in
+// types.stet, the private steps in steps/, and the words that the claims use in terms.stet.
 
 pub module
 
+part types
+part steps/reading, steps/ending, steps/entering, steps/starting, steps/recording
 part terms, proofs/carrying, proofs/ticking, proofs/stages
 
 must only panic explicitly
@@ -17,95 +22,6 @@ import ./jitter
 import ./ledger { Ledger }
 import ./policy as policies
 import ./timeline { Timeline }
-
-pub type Positive = policies.Positive
-
-pub type Policy = policies.Policy
-pub type Rule = policies.Rule
-pub type Overflow = policies.Overflow
-pub type Leeway = policies.Leeway
-pub type TimeLimit = policies.TimeLimit
-pub type Cause = policies.Cause
-pub type Run = ledger.Run
-
-// When a retry is due. An abandoned attempt ended at an unknown time, so its retry doesn't wait.
-pub type Due = at(Moment) | next_tick
-
-// The first `now` at which a tick finds the retry due.
-fn Due.time(self) -> Moment {
-  match self {
-    :at(time) => time
-    :next_tick => start_of_time
-  }
-}
-
-// What follows an attempt that has failed.
-pub type AfterFailure = retry(Due) | given_up
-
-// A run that's waiting for its next attempt, which is `run.attempt`.
-pub data Retry { run: Run, due: Due }
-
-// What became of one occurrence, or of a run that has started. `started` and `retried` ask the
-// caller to do the work, and `timed_out` to stop it.
-pub type Decision =
-  | started(Run)
-  | merged(scheduled: Moment, cause: Cause, into: Moment)  // `into` is a run that starts later.
-  | skipped(scheduled: Moment, cause: Cause)
-  | retried(Run)
-  | timed_out(scheduled: Moment, attempt: Int, outcome: AfterFailure)
-
-// The occurrence or the run that a decision is about.
-pub fn Decision.scheduled(self) -> Moment {
-  match self {
-    :started(run) | :retried(run) => run.scheduled
-    :merged(scheduled, _, _) | :skipped(scheduled, _) | :timed_out(scheduled, _, _) => scheduled
-  }
-}
-
-// When to call `tick` again. Also call it after anything else that changes the controller.
-pub type Wake =
-  | now         // The batch was full, and there's more to do.
-  | at(Moment)  // An occurrence, a deadline or a retry that could start comes due then.
-  | idle        // There's none of those to wait for.
-
-pub data Tick { decisions: List<Decision>, wake: Wake }
-
-// The schedule was asked for an occurrence after `after`, and gave one that isn't.
-pub data BadSchedule { after: Moment, answer: Moment }
-
-BadSchedule is Shown {
-  fn text(self) -> Text {
-    "the schedule gave {@answer} as the next occurrence after {@after}"
-  }
-}
-
-// The attempt has ended already, or was never started.
-pub data NotRunning { scheduled: Moment, attempt: Int = 1 }
-
-NotRunning is Shown {
-  fn text(self) -> Text {
-    "attempt {@attempt} of the run scheduled for {@scheduled} isn't running"
-  }
-}
-
-// The schedule can't change, since more than a batch of old occurrences are outstanding. Some are
-// due, so a tick with the old schedule will help.
-pub data NotCaughtUp {}
-
-NotCaughtUp is Shown {
-  fn text(self) -> Text {
-    "tick with the old schedule until it has caught up, and then change it"
-  }
-}
-
-// The same, but none of them is due before `until`, so a tick won't help yet.
-pub data WaitingOutJitter { until: Moment }
-
-WaitingOutJitter is Shown {
-  fn text(self) -> Text {
-    "more than `batch_size` occurrences are waiting out their jitter, and none is due until {@until}"
-  }
-}
 
 pub type Controller {
   pub readonly job: Text,
@@ -142,11 +58,6 @@ pub Controller is Json {
 }
 
 pub Controller is Equal
-
-type Occurrence { scheduled: Moment, due: Moment }
-
-// The occurrences that one tick enters, and when the one after them is due.
-type Batch { occurrences: List<Occurrence>, next_due: Moment? }
 
 // Makes a controller for the occurrences of a job that are scheduled strictly after `after`.
 // The job's name and the seed fix its jitter, so give each machine that runs it its own seed.
@@ -561,574 +472,4 @@ pub fn Controller.retrying(self) -> List<Retry> {
 // if that's later. At first it's the `after` of `new`.
 pub fn Controller.accounted_until(self) -> Moment {
   max(@ledger.read_until, @handover?.time else start_of_time)
-}
-
-internal fn Controller.carried_at(self, index: Int) -> Moment? {
-  claim result == @carried_times().get(index)
-
-  (try @handover).carried.get(index)
-}
-
-// The schedule's unread occurrences up to `now`. It stops once it has more than `limit`.
-fn Controller.look_ahead<E>(
-  self,
-  now: Moment,
-  limit: Int,
-  next: fn(Moment) -> Moment? fails E,
-) -> List<Moment> fails BadSchedule | E {
-  claim if fails BadSchedule(bad) { next(bad.after) == bad.answer and bad.answer <= bad.after }
-  claim if succeeds {
-    every i in 1..result.size { result[i - 1] < result[i] }
-  }
-
-  claim if succeeds {
-    every scheduled in result { @accounted_until() < scheduled <= now }
-  }
-
-  claim if succeeds and result.size > 0 { next(@accounted_until()) == result[0] }
-  claim if succeeds {
-    (result.size > limit) == (count_ahead(next, @accounted_until(), now) > limit)
-  }
-
-  claim if succeeds and result.size <= limit {
-    every time: Moment {
-      result.count_of(time)
-        == if time <= now { times_ahead(next, @accounted_until(), time) } else { 0 }
-    }
-  }
-
-  claim if succeeds {
-    every time: Moment {
-      if time <= @accounted_until() or result.has(time) {
-        @latest_among(@carried_times() + result, time) == @due_time(next, time)
-      }
-    }
-  }
-
-  var found = List<Moment>(), after = @accounted_until()
-  while found.size <= limit {
-    decreases limit - found.size + 1
-    invariant after == (found.last() else @accounted_until()) and after >= @accounted_until()
-    invariant every earlier in found { @accounted_until() < earlier <= min(after, now) }
-    invariant found.size + count_ahead(next, after, now)
-      == count_ahead(next, @accounted_until(), now)
-    invariant every time: Moment {
-      found.count_of(time) + times_ahead(next, after, time)
-        == times_ahead(next, @accounted_until(), time)
-    }
-
-    invariant every time: Moment {
-      @latest_due(next, after, @latest_among(@carried_times() + found, time), time)
-        == @due_time(next, time)
-    }
-
-    scheduled = next(after) else break
-    if scheduled <= after { fail BadSchedule { after, answer: scheduled } }
-    if scheduled > now { break }
-    found.push(scheduled)
-    after = scheduled
-  }
-
-  found
-}
-
-// When an occurrence is due, if the one before it is due at `last_due`. Jitter may be longer than
-// the gap between occurrences, but never puts them out of order.
-inline fn Controller.due(self, scheduled: Moment, last_due: Moment) -> Moment {
-  max(scheduled + @jitter(scheduled), last_due)
-}
-
-fn Controller.read_batch<E>(
-  self,
-  now: Moment,
-  at_most: Int,
-  next: fn(Moment) -> Moment? fails E,
-) -> Batch fails BadSchedule | E {
-  claim if fails BadSchedule(bad) { next(bad.after) == bad.answer and bad.answer <= bad.after }
-  claim if succeeds { result.occurrences.size <= max(at_most, 0) }
-  claim if succeeds and result.next_due is some(due) and due <= now {
-    result.occurrences.size >= at_most
-  }
-
-  claim if succeeds { are_in_order(result.occurrences, @last_read()) }
-  claim if succeeds and result.occurrences.size > 0 {
-    end_of(result.occurrences, @last_read()) > @last_read()
-  }
-
-  claim if succeeds {
-    end_of(result.occurrences, @last_read()) <= max(now, @last_read())
-  }
-
-  claim if succeeds {
-    every scheduled in @carried_after(result.occurrences.size) {
-      scheduled > end_of(result.occurrences, @last_read())
-    }
-  }
-
-  claim if succeeds {
-    every time: Moment {
-      times_read(result.occurrences, time)
-          + @carried_after(result.occurrences.size).count_of(time)
-          + times_ahead(next, @accounted_after(result.occurrences), time)
-        == @times_unread(next, time)
-    }
-  }
-
-  claim if succeeds and result.occurrences.size >= @carried_times().size {
-    if @next_after(result.occurrences, next) is some(scheduled) {
-      scheduled > @accounted_after(result.occurrences)
-    }
-  }
-
-  claim if succeeds {
-    result.next_due == @next_after(result.occurrences, next).map(scheduled => {
-      max(scheduled + @jitter(scheduled), result.occurrences.last()?.due else @last_due)
-    })
-  }
-
-  claim if succeeds {
-    every occurrence in result.occurrences {
-      occurrence.scheduled + @jitter(occurrence.scheduled) <= occurrence.due <= now
-    }
-  }
-
-  // This is kept apart, since a claim that calls `next` is of no use if `next` has side effects.
-  claim if succeeds {
-    every occurrence in result.occurrences {
-      occurrence.due == @due_time(next, occurrence.scheduled)
-    }
-  }
-
-  var occurrences = List<Occurrence>(), last_due = @last_due
-  while @carried_at(occurrences.size) is some(scheduled) {
-    decreases at_most - occurrences.size
-    invariant occurrences.size <= @carried_times().size
-    invariant last_due == (occurrences.last()?.due else @last_due)
-    invariant every i, occurrence in occurrences { occurrence.scheduled == @carried_times()[i] }
-    invariant every later in @carried_after(occurrences.size) {
-      later > end_of(occurrences, @last_read())
-    }
-
-    invariant every time: Moment {
-      times_read(occurrences, time) == @carried_times()[..occurrences.size].count_of(time)
-    }
-
-    invariant every time: Moment {
-      if time >= end_of(occurrences, @last_read()) {
-        @latest_among(@carried_times()[..occurrences.size], time) == last_due
-      }
-    }
-
-    proof later_times_delay_nothing(self, @carried_times(), occurrences.size + 1, scheduled)
-    due = @due(scheduled, last_due)
-    if due > now or occurrences.size >= at_most { return Batch { occurrences, next_due: due } }
-
-    occurrences.push(Occurrence { scheduled, due })
-    last_due = due
-  }
-
-  var after = @accounted_until()
-  loop {
-    decreases at_most - occurrences.size
-    invariant last_due == (occurrences.last()?.due else @last_due)
-    invariant after == @accounted_after(occurrences) and occurrences.size >= @carried_times().size
-
-    // The occurrences that have been read, and those still ahead, make up the whole schedule.
-    invariant every time: Moment {
-      times_read(occurrences, time) + times_ahead(next, after, time) == @times_unread(next, time)
-    }
-
-    invariant every time: Moment {
-      if time >= after {
-        @due_time(next, time) == @latest_due(next, after, last_due, time)
-      }
-    }
-
-    scheduled = next(after) else return Batch { occurrences, next_due: none }
-    if scheduled <= after { fail BadSchedule { after, answer: scheduled } }
-
-    due = @due(scheduled, last_due)
-    if due > now or occurrences.size >= at_most { return Batch { occurrences, next_due: due } }
-
-    occurrences.push(Occurrence { scheduled, due })
-    after = scheduled
-    last_due = due
-  }
-}
-
-fn Controller.time_out(edit self, overdue: [Alarm], now: Moment) -> List<Decision> {
-  proved require is_ascending(overdue)
-  proved require every alarm in overdue {
-    @ledger.deadlines.time_of(alarm.id) == alarm.time and alarm.time <= now
-  }
-
-  claim identical(self, Controller {
-    ..old self,
-    ledger: @ledger,
-    busy: @busy,
-    lost_runs: @lost_runs,
-  })
-
-  claim @last_read() == old @last_read() and identical(@ledger.waiting, old @ledger.waiting)
-  claim result.size == overdue.size and losses(result).timed_out == result.size
-  claim every decision in result {
-    decision is :timed_out(_, _, _) and decision.scheduled() <= @last_read()
-  }
-
-  claim every alarm in overdue { time_outs_of(result, alarm.id) > 0 }
-  claim every alarm in overdue { @ledger.deadlines.time_of(alarm.id) is none }
-  claim @follows_decisions(result, old self, now) and @has_forgiven(old self, result.size)
-  claim @running_count() == old @running_count() - result.size
-  claim @places_taken() == old @places_taken() - losses(result).given_up
-  claim @lost_count() == old @lost_count() + result.size - losses(result).given_up
-  claim every id: Moment {
-    if @ledger.deadlines.time_of(id) is some(time) {
-      (old self).ledger.deadlines.time_of(id) == time
-    }
-  }
-
-  var decisions = List<Decision>()
-  for done, alarm in overdue {
-    invariant identical(self, Controller {
-      ..old self,
-      ledger: @ledger,
-      busy: @busy,
-      lost_runs: @lost_runs,
-    })
-
-    invariant decisions.size == done and losses(decisions).timed_out == done
-    invariant @places_taken() - @lost_count() == old @places_taken() - old @lost_count() - done
-    invariant every time: Moment {
-      @was_busy(time) == ((old self).was_busy(time) and not (old self).forgives(done))
-    }
-
-    invariant every i in done..overdue.size {
-      @ledger.deadlines.time_of(overdue[i].id) == overdue[i].time
-    }
-
-    invariant every earlier in overdue[..done] {
-      time_outs_of(decisions, earlier.id) > 0 and @ledger.deadlines.time_of(earlier.id) is none
-    }
-
-    invariant every id: Moment {
-      @stage(id) == after_decisions((old self).stage(id), id, decisions, @policy, now)
-    }
-
-    run = @ledger.running.get(alarm.id) else panic("only a running attempt has a deadline")
-    outcome = @lose_attempt(run, @retry_due(run, now))
-    decisions.push(:timed_out(run.scheduled, run.attempt, outcome))
-  }
-
-  decisions
-}
-
-fn Controller.enter_all(edit self, occurrences: [Occurrence], now: Moment) -> List<Decision> {
-  proved require are_in_order(occurrences, @last_read())
-  proved require every scheduled in @carried_times() {
-    scheduled > end_of(occurrences, @last_read())
-  }
-
-  proved require @is_up_to_date(now) and every occurrence in occurrences { occurrence.due <= now }
-  claim identical(self, Controller { ..old self, ledger: @ledger, last_due: @last_due })
-  claim @has_same_attempts(old self)
-  claim @last_read() == end_of(occurrences, old @last_read())
-  claim @last_due == (occurrences.last()?.due else old @last_due)
-  claim every decision in result { decision.scheduled() <= @last_read() }
-  claim result.size <= occurrences.size and starts(result) == 0
-  claim every decision in result {
-    decision is :merged(_, _, _) | :skipped(_, _) and is_allowed(decision, @policy)
-  }
-
-  claim @keeps_queue_limit(old self) and old @queue_front() <= @queue_front()
-  claim every time: Moment {
-    times_reported(result, time) + @times_waiting(time)
-      == (old self).times_waiting(time) + times_read(occurrences, time)
-  }
-
-  claim every time: Moment { @times_waiting(time) >= (old self).times_waiting(time) }
-  claim @accounts_for_merges(result, old self)
-  claim every decision in result {
-    any occurrence in occurrences { @has_true_cause(decision, occurrence, now) }
-  }
-
-  claim every occurrence in occurrences { @is_rightly_queued(occurrence, now) }
-
-  var decisions = List<Decision>()
-  for done, occurrence in occurrences {
-    // Each occurrence so far has gone into either a decision or the queue.
-    invariant every time: Moment {
-      times_reported(decisions, time) + @times_waiting(time)
-        == (old self).times_waiting(time) + times_read(occurrences[..done], time)
-    }
-
-    invariant every id: Moment {
-      @extras_waiting(id) == (old self).extras_waiting(id) + merges_into(decisions, id)
-    }
-
-    invariant every decision in decisions {
-      if decision is :merged(scheduled, _, into) { into < scheduled and @times_waiting(into) >= 1 }
-    }
-
-    invariant every decision in decisions {
-      any earlier in occurrences[..done] { @has_true_cause(decision, earlier, now) }
-    }
-
-    invariant every earlier in occurrences[..done] {
-      earlier.scheduled <= @last_read() and @is_rightly_queued(earlier, now)
-    }
-
-    if @enter(occurrence, now) is some(decision) { decisions.push(decision) }
-  }
-
-  decisions
-}
-
-// Accounts for the next occurrence. If it's left waiting, there's no decision yet.
-fn Controller.enter(edit self, occurrence: Occurrence, now: Moment) -> Decision? {
-  require occurrence.scheduled > @ledger.read_until
-  proved require every scheduled in @carried_times() { scheduled > occurrence.scheduled }
-  proved require @is_up_to_date(now) and occurrence.due <= now
-  claim identical(self, Controller { ..old self, ledger: @ledger, last_due: occurrence.due })
-  claim @has_same_attempts(old self)
-  claim @last_read() == occurrence.scheduled
-  claim @keeps_queue_limit(old self) and old @queue_front() <= @queue_front()
-  claim if result is some(decision) {
-    decision is :merged(_, _, _) | :skipped(_, _)
-      and decision.scheduled() == occurrence.scheduled
-      and is_allowed(decision, @policy)
-  }
-
-  claim every time: Moment {
-    @times_waiting(time)
-      == (old self).times_waiting(time) + Int(result is none and time == occurrence.scheduled)
-  }
-
-  claim every id: Moment {
-    @extras_waiting(id)
-      == (old self).extras_waiting(id) + Int(result is some(:merged(_, _, into)) and into == id)
-  }
-
-  claim if result is some(:merged(scheduled, _, into)) {
-    into < scheduled and @times_waiting(into) >= 1
-  }
-
-  claim if result is some(decision) { @has_true_cause(decision, occurrence, now) }
-  claim @is_rightly_queued(occurrence, now)
-  claim every time: Moment {
-    if time <= occurrence.scheduled { @waiting_before(time) == (old self).waiting_before(time) }
-  }
-
-  Occurrence { scheduled, due } = occurrence
-  @last_due = due
-  fate = @hindrance(scheduled, due, now).map(cause => @policy.fate(cause, @ledger.waiting.size))
-  match fate else :queued {
-    :queued => {
-      @ledger.enqueue(scheduled)
-      none
-    }
-    :merged(cause) => :merged(scheduled, cause, @ledger.merge(scheduled))
-    :skipped(cause) => {
-      @ledger.skip(scheduled)
-      :skipped(scheduled, cause)
-    }
-  }
-}
-
-// What kept an occurrence from starting at `due`, if anything did.
-fn Controller.hindrance(self, scheduled: Moment, due: Moment, now: Moment) -> Cause? {
-  if @paused.was_on(due) { return :pause }
-  if @busy.was_on(due) { return :overlap }
-  expected_by = max(due, scheduled + (@former_jitter else 0s))
-  if now - expected_by > @policy.grace { return :downtime }
-
-  // The runs that are waiting have first claim on the free places.
-  if @ledger.unfinished() + @ledger.waiting.size >= @policy.max_running { return :overlap }
-  none
-}
-
-// Starts the retries that may start, and then the new runs.
-fn Controller.start_all(edit self, now: Moment, at_most: Int) -> List<Decision> {
-  proved require at_most >= 0
-  claim identical(self, Controller { ..old self, ledger: @ledger })
-  claim @last_read() == old @last_read()
-  claim every decision in result {
-    decision is :started(_) | :retried(_) and decision.scheduled() <= @last_read()
-  }
-
-  claim result.size <= at_most and starts(result) + retries(result) == result.size
-  claim losses(result) == Losses {}
-  claim @counts_places(result, old self) and @follows_decisions(result, old self, now)
-  claim @waiting_count() == old @waiting_count() - starts(result)
-  claim old @queue_front() <= @queue_front()
-  claim starts_in_order(result, old @queue_front(), @queue_front())
-  claim if result.size > 0 { not @is_paused() and @running_count() <= @policy.max_running }
-  claim if starts(result) > 0 { @places_taken() <= @policy.max_running }
-  claim if result.size == 0 {
-    @has_same_attempts(old self) and (at_most == 0 or not (@can_start() or @can_retry_at(now)))
-  }
-
-  claim @moves_from_queue(result, old self)
-
-  retried = @start_retries(now, at_most)
-  spec between = self
-  started = @start_runs(now, at_most - retried.size)
-  proof follows_on(old self, between, self, retried, started, now)
-  retried + started
-}
-
-fn Controller.start_retries(edit self, now: Moment, at_most: Int) -> List<Decision> {
-  claim identical(self, Controller { ..old self, ledger: @ledger })
-  claim @last_read() == old @last_read() and identical(@ledger.waiting, old @ledger.waiting)
-  claim result.size <= max(at_most, 0)
-  claim every decision in result { decision is :retried(run) and run.scheduled <= @last_read() }
-
-  claim @running_count() == old @running_count() + result.size
-    and @places_taken() == old @places_taken()
-  claim @follows_decisions(result, old self, now)
-  claim if result.size > 0 { not @is_paused() and @running_count() <= @policy.max_running }
-  claim if result.size == 0 {
-    identical(self, old self) and (at_most <= 0 or not @can_retry_at(now))
-  }
-
-  due = @ledger.retry_times.due(now, min(at_most, @room_for_retries()))
-  var decisions = List<Decision>()
-  for done, alarm in due {
-    invariant identical(self, Controller { ..old self, ledger: @ledger })
-    invariant decisions.size == done and (done > 0 or identical(self, old self))
-    invariant every i in done..due.size { @ledger.retry_times.time_of(due[i].id) == due[i].time }
-    invariant every id: Moment {
-      @stage(id) == after_decisions((old self).stage(id), id, decisions, @policy, now)
-    }
-
-    decisions.push(:retried(@ledger.retry(alarm.id, @policy.deadline(now))))
-  }
-
-  decisions
-}
-
-fn Controller.start_runs(edit self, now: Moment, at_most: Int) -> List<Decision> {
-  claim identical(self, Controller { ..old self, ledger: @ledger })
-  claim @last_read() == old @last_read()
-  claim every decision in result { decision.scheduled() <= @last_read() }
-  claim result.size <= max(at_most, 0) and every decision in result { decision is :started(_) }
-  claim @running_count() == old @running_count() + result.size
-  claim @places_taken() == old @places_taken() + result.size
-  claim @waiting_count() == old @waiting_count() - result.size
-  claim old @queue_front() <= @queue_front()
-  claim starts_in_order(result, old @queue_front(), @queue_front())
-  claim result.size >= at_most or not @can_start()
-  claim if result.size > 0 { not @is_paused() and @places_taken() <= @policy.max_running }
-  claim if result.size == 0 { identical(self, old self) }
-  claim @moves_from_queue(result, old self) and @follows_decisions(result, old self, now)
-
-  var decisions = List<Decision>()
-  while @can_start() and decisions.size < at_most {
-    decreases at_most - decisions.size
-    invariant identical(self, Controller { ..old self, ledger: @ledger })
-    invariant decisions.size > 0 or identical(self, old self)
-    invariant every time: Moment {
-      times_reported(decisions, time) + @times_waiting(time) == (old self).times_waiting(time)
-    }
-
-    invariant every id: Moment {
-      times_started(decisions, id) + @times_waiting(id) == (old self).times_waiting(id)
-    }
-
-    invariant every id: Moment {
-      extras_started(decisions, id) + @extras_waiting(id) == (old self).extras_waiting(id)
-    }
-
-    invariant every time: Moment {
-      @runs_ahead(decisions, time) == (old self).waiting_before(time)
-    }
-
-    invariant every id: Moment {
-      @stage(id) == after_decisions((old self).stage(id), id, decisions, @policy, now)
-    }
-
-    decisions.push(:started(@ledger.start(@policy.deadline(now))))
-  }
-
-  decisions
-}
-
-// When a tick that has read the backlog asks for the next.
-fn Controller.wake(self, next_due: Moment?, now: Moment) -> Wake {
-  claim if @ledger.deadlines.earliest() is some(deadline) and deadline <= now { result is :now }
-  claim if result is not :now { not @can_start() and @sleeps_until(result, next_due, now) }
-  claim if result is :now {
-    @can_start() or any time: Moment { time <= now and (next_due == time or @has_alarm_at(time)) }
-  }
-
-  if @can_start() { return :now }
-  next_retry = if @room_for_retries() > 0 { @ledger.retry_times.earliest() } else { none }
-  time = sooner(next_due, sooner(@ledger.deadlines.earliest(), next_retry)) else return :idle
-  if time <= now { :now } else { :at(time) }
-}
-
-fn Controller.running_attempt(self, scheduled: Moment, attempt: Int) -> Run fails NotRunning {
-  if @ledger.running.get(scheduled) is some(run) and run.attempt == attempt { return run }
-  fail NotRunning { scheduled, attempt }
-}
-
-fn Controller.retry_due(self, failed: Run, now: Moment) -> Due {
-  claim result == :at(retry_time(@policy, failed.attempt, now))
-
-  :at(now + @policy.wait_after(failed.attempt))
-}
-
-// Ends a running attempt, and has a retry wait until `due` if the policy allows one.
-fn Controller.fail_attempt(edit self, run: Run, due: Due) -> AfterFailure {
-  require @ledger.running.get(run.scheduled) == run
-  claim @has_ended_only(run.scheduled, old self) and identical(@ledger.waiting, old @ledger.waiting)
-  claim @stage(run.scheduled)
-    == after_failure((old self).stage(run.scheduled), result, @policy, due)
-  claim identical(self, Controller { ..old self, ledger: @ledger })
-
-  if run.attempt >= @policy.max_attempts {
-    @ledger.stop(run.scheduled, retry_at: none)
-    return :given_up
-  }
-
-  @ledger.stop(run.scheduled, retry_at: due.time())
-  :retry(due)
-}
-
-// Fails an attempt that was abandoned or timed out, and forgives the overlap that it caused.
-fn Controller.lose_attempt(edit self, run: Run, due: Due) -> AfterFailure {
-  require @ledger.running.get(run.scheduled) == run
-  claim @has_ended_only(run.scheduled, old self) and identical(@ledger.waiting, old @ledger.waiting)
-  claim @stage(run.scheduled)
-    == after_failure((old self).stage(run.scheduled), result, @policy, due)
-  claim identical(@paused, old @paused) and @has_forgiven(old self, 1)
-  claim @lost_count() == old @lost_count() + Int(result is :retry(_))
-
-  outcome = @fail_attempt(run, due)
-  if outcome is :retry(_) { @lost_runs += 1 }
-
-  // No attempt starts until all that's due has been read, so each lost one held a place whenever an
-  // unread occurrence found the job busy, even if another call has ended that period since.
-  if @ledger.unfinished() - @lost_runs < @policy.max_running { @busy = Timeline.new() }
-  outcome
-}
-
-// Brings the history up to date with the present state.
-fn Controller.record(edit self, now: Moment) {
-  @paused.set(@is_paused(), now)
-  @busy.set(@is_busy(), now)
-}
-
-fn Controller.is_busy(self) -> Bool { @ledger.unfinished() >= @policy.max_running }
-
-fn Controller.has_overdue_attempt(self, now: Moment) -> Bool {
-  @ledger.deadlines.earliest() is some(deadline) and deadline <= now
-}
-
-// A retry has its place already, but the limit may have been lowered since it took it.
-fn Controller.room_for_retries(self) -> Int {
-  if @is_paused() { 0 } else { @policy.max_running - @ledger.running.size }
-}
-
-fn Controller.can_start(self) -> Bool {
-  not @ledger.waiting.is_empty() and not @is_paused() and not @is_busy()
 }

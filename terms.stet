@@ -1,4 +1,4 @@
-// The definitions that the claims in recurring.stet are written in. None of them is ever run.
+// The definitions that the claims in recurring.stet and steps/ are written in. None is ever run.
 
 part of recurring
 
