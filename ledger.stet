@@ -22,7 +22,8 @@ pub type Ledger {
   pub readonly running: Map<Moment, Run>,
   pub readonly deadlines: Alarms = Alarms.new(),
 
-  // The runs that are between attempts, and when their retries are due.
+  // The runs that are between attempts, and when their retries are due. One that's due at the next
+  // tick has the time `start_of_time`, which `Due.time` and `Due.from_time` convert.
   pub readonly retrying: Map<Moment, Run> = Map(),
   pub readonly retry_times: Alarms = Alarms.new(),
 }

@@ -464,7 +464,7 @@ pub fn Controller.retrying(self) -> List<Retry> {
 
   @ledger.retrying.values().sorted_by(run => run.scheduled).map(run => {
     time = @ledger.retry_times.get(run.scheduled) else panic("each retry has a time")
-    Retry { run, due: if time == start_of_time { :next_tick } else { :at(time) } }
+    Retry { run, due: Due.from_time(time) }
   })
 }
 

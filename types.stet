@@ -15,12 +15,17 @@ pub type Run = ledger.Run
 // When a retry is due. An abandoned attempt ended at an unknown time, so its retry doesn't wait.
 pub type Due = at(Moment) | next_tick
 
-// The first `now` at which a tick finds the retry due.
+// The first `now` at which a tick finds the retry due. The ledger and the saved form hold just
+// this, so `:next_tick` is a time that no clock can be set back past.
 fn Due.time(self) -> Moment {
   match self {
     :at(time) => time
     :next_tick => start_of_time
   }
+}
+
+fn Due.from_time(time: Moment) -> Due {
+  if time == start_of_time { :next_tick } else { :at(time) }
 }
 
 // What follows an attempt that has failed.
