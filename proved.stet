@@ -504,10 +504,10 @@ fn wake_on_time<E>(
     proof nothing_is_carried_before(asleep, scheduled)
   }
 
-  spec due = max(scheduled + asleep.jitter(scheduled), asleep.earliest_due())
+  spec due = max(scheduled + asleep.jitter(scheduled), asleep.last_due())
   prove asleep.next_due(next) == due and told <= due
   prove due <= woken or asleep.has_alarm_at(told)
-  prove asleep.waiting_count() == 0 and scheduled > asleep.last_read()
+  prove asleep.waiting_count() == 0 and scheduled > asleep.read_until()
   prove asleep.due_time(next, scheduled) == due
   prove asleep.times_pending(next, scheduled) == 1
 
@@ -521,8 +521,8 @@ fn wake_on_time<E>(
   }
 
   proof first_gets_run(asleep, job, tick.decisions, scheduled, woken, next)
-  spec is_read = job.last_read() > asleep.last_read()
-  prove if is_read { job.last_read() >= scheduled }
+  spec is_read = job.read_until() > asleep.read_until()
+  prove if is_read { job.read_until() >= scheduled }
   prove if is_read { job.times_unread(next, scheduled) == 0 }
 
   // If it has been read, the lemma leaves it no fate but a run.

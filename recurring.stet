@@ -68,11 +68,11 @@ pub fn Controller.new(
   seed: u64 = 0,
 ) -> Controller {
   claim result.job == job and result.seed == seed and result.policy == policy
-  claim result.accounted_until() == after and result.earliest_due() == after
-  claim result.last_read() == after and result.carried_times().size == 0
-  claim result.replaced_jitter() == 0s
+  claim result.accounted_until() == after and result.last_due() == after
+  claim result.read_until() == after and result.carried_times().size == 0
+  claim result.former_jitter() == 0s
   claim result.waiting_count() == 0 and result.places_taken() == 0 and not result.is_paused()
-  claim result.lost_count() == 0 and every id: Moment { result.stage(id) is :absent }
+  claim result.lost_runs() == 0 and every id: Moment { result.stage(id) is :absent }
   claim every time: Moment { not result.was_paused(time) and not result.was_busy(time) }
 
   Controller {
@@ -121,26 +121,26 @@ pub fn Controller.tick<E>(edit self, now: Moment, next: fn(Moment) -> Moment? fa
 
   // Nothing is reopened, and nothing is read before it's scheduled.
   claim if succeeds {
-    every decision in result.decisions { decision.scheduled() <= @last_read() }
+    every decision in result.decisions { decision.scheduled() <= @read_until() }
   }
 
-  claim old @last_read() <= @last_read() <= max(now, old @last_read())
-  claim @accounted_until() == max(@last_read(), old @accounted_until())
+  claim old @read_until() <= @read_until() <= max(now, old @read_until())
+  claim @accounted_until() == max(@read_until(), old @accounted_until())
   claim every time: Moment { @times_carried(time) <= (old self).times_carried(time) }
-  claim if @last_read() == old @last_read() { @carried_times() == old @carried_times() }
-  claim if succeeds and @last_read() > old @last_read() {
-    times_reported(result.decisions, @last_read()) + @times_waiting(@last_read()) >= 1
+  claim if @read_until() == old @read_until() { @carried_times() == old @carried_times() }
+  claim if succeeds and @read_until() > old @read_until() {
+    times_reported(result.decisions, @read_until()) + @times_waiting(@read_until()) >= 1
   }
 
   // Nothing is read before its jittered time. A run that was read earlier may start at any `now`.
   claim if succeeds { @reads_nothing_early(result.decisions, old self, now) }
 
   // Only jitter, its own or an earlier occurrence's, ever puts off the time when one is due.
-  claim if succeeds { @earliest_due() == (old self).due_time(next, @last_read()) }
+  claim if succeeds { @last_due() == (old self).due_time(next, @read_until()) }
 
   // A `max_jitter` that was replaced counts until all that's due has been read, and no longer.
   claim if succeeds {
-    @replaced_jitter() == if @has_backlog(now, next) { old @replaced_jitter() } else { 0s }
+    @former_jitter() == if @has_backlog(now, next) { old @former_jitter() } else { 0s }
   }
 
   claim if succeeds { result.decisions.size <= @policy.batch_size }
@@ -170,9 +170,8 @@ pub fn Controller.tick<E>(edit self, now: Moment, next: fn(Moment) -> Moment? fa
   // A lost run is left out of later forgiving until a tick has caught up, and no longer.
   claim if succeeds {
     lost = losses(result.decisions)
-    (@lost_count() == 0 and not @has_backlog(now, next))
-      or (result.wake is :now
-        and @lost_count() == old @lost_count() + lost.timed_out - lost.given_up)
+    (@lost_runs() == 0 and not @has_backlog(now, next))
+      or (result.wake is :now and @lost_runs() == old @lost_runs() + lost.timed_out - lost.given_up)
   }
 
   // The runs' counts agree with the merges that are reported.
@@ -200,12 +199,12 @@ pub fn Controller.tick<E>(edit self, now: Moment, next: fn(Moment) -> Moment? fa
 
   // Only time-outs come before an occurrence that's due.
   claim if succeeds and (old self).has_backlog(now, next) {
-    @last_read() > old @last_read() or losses(result.decisions).timed_out == @policy.batch_size
+    @read_until() > old @read_until() or losses(result.decisions).timed_out == @policy.batch_size
   }
 
   // A caller who's told to call again at once isn't left spinning.
   claim if succeeds and result.wake is :now {
-    result.decisions.size > 0 or @last_read() > old @last_read()
+    result.decisions.size > 0 or @read_until() > old @read_until()
   }
 
   // The whole batch is read first, since a failure after a change would lose its decisions.
@@ -224,7 +223,7 @@ pub fn Controller.tick<E>(edit self, now: Moment, next: fn(Moment) -> Moment? fa
   var decisions = timed_out + fates
   prove losses(decisions).timed_out == overdue.size
   prove @has_recorded(now, old self, overdue.size)
-  prove if @last_read() > old @last_read() { times_read(batch.occurrences, @last_read()) >= 1 }
+  prove if @read_until() > old @read_until() { times_read(batch.occurrences, @read_until()) >= 1 }
 
   // Nothing starts until the backlog is read, or each batch would be merged into a run of its own.
   if batch.next_due is some(due) and due <= now { return Tick { decisions, wake: :now } }
@@ -251,11 +250,11 @@ pub fn Controller.tick<E>(edit self, now: Moment, next: fn(Moment) -> Moment? fa
   decisions += started
   prove losses(decisions).timed_out == overdue.size
   prove if is_overdue {
-    @lost_count() == old @lost_count() + overdue.size - losses(decisions).given_up
+    @lost_runs() == old @lost_runs() + overdue.size - losses(decisions).given_up
   }
 
   prove decisions.size > 0
-    or @last_read() > old @last_read()
+    or @read_until() > old @read_until()
     or (not @can_start() and every time: Moment {
       if @has_alarm_at(time) { time > now }
     })
@@ -272,7 +271,7 @@ pub fn Controller.finish(edit self, scheduled: Moment, now: Moment, attempt: Int
   claim if fails { identical(self, old self) } else { @has_ended_only(scheduled, old self) }
   claim if succeeds { @stage(scheduled) is :absent }
   claim if succeeds {
-    @has_recorded(now, old self, lost: 0) and @lost_count() == old @lost_count()
+    @has_recorded(now, old self, lost: 0) and @lost_runs() == old @lost_runs()
   }
 
   _ = @running_attempt(scheduled, attempt)
@@ -299,7 +298,7 @@ pub fn Controller.report_failure(
   }
 
   claim if succeeds {
-    @has_recorded(now, old self, lost: 0) and @lost_count() == old @lost_count()
+    @has_recorded(now, old self, lost: 0) and @lost_runs() == old @lost_runs()
   }
 
   run = @running_attempt(scheduled, attempt)
@@ -320,9 +319,7 @@ pub fn Controller.abandon(edit self, scheduled: Moment, attempt: Int = 1) -> ign
   }
 
   claim if succeeds { @has_forgiven(old self, 1) }
-  claim if succeeds {
-    @lost_count() == old @lost_count() + Int(result is :retry(_))
-  }
+  claim if succeeds { @lost_runs() == old @lost_runs() + Int(result is :retry(_)) }
 
   @lose_attempt(@running_attempt(scheduled, attempt), :next_tick)
 }
@@ -358,11 +355,11 @@ pub fn Controller.set_policy(edit self, policy: Policy, now: Moment) {
     former_jitter: @former_jitter,
   })
 
-  claim @replaced_jitter()
+  claim @former_jitter()
     == if policy.max_jitter == old @policy.max_jitter {
-      old @replaced_jitter()
+      old @former_jitter()
     } else {
-      max(old @replaced_jitter(), old @policy.max_jitter)
+      max(old @former_jitter(), old @policy.max_jitter)
     }
 
   if policy.max_jitter != @policy.max_jitter {

@@ -33,7 +33,7 @@ pub spec fn count_ahead<E>(
 }
 
 // The latest occurrence that a tick has read. After a change, `accounted_until` may be later.
-pub spec fn Controller.last_read(self) -> Moment { @ledger.read_until }
+pub spec fn Controller.read_until(self) -> Moment { @ledger.read_until }
 
 // The unread occurrences of schedules that have been replaced.
 pub spec fn Controller.carried_times(self) -> [Moment] {
@@ -42,7 +42,7 @@ pub spec fn Controller.carried_times(self) -> [Moment] {
 
 pub spec fn Controller.times_carried(self, time: Moment) -> Int {
   claim result >= 0
-  claim if time <= @last_read() or time > @accounted_until() { result == 0 }
+  claim if time <= @read_until() or time > @accounted_until() { result == 0 }
 
   @carried_times().count_of(time)
 }
@@ -72,10 +72,10 @@ pub spec fn Controller.next_unread<E>(self, next: fn(Moment) -> Moment? fails E)
 }
 
 // No unread occurrence is due before this, whatever the schedule or the jitter becomes.
-pub spec fn Controller.earliest_due(self) -> Moment { @last_due }
+pub spec fn Controller.last_due(self) -> Moment { @last_due }
 
 // The longest `max_jitter` that has been replaced since a tick last caught up, or 0.
-pub spec fn Controller.replaced_jitter(self) -> Duration { @former_jitter else 0s }
+pub spec fn Controller.former_jitter(self) -> Duration { @former_jitter else 0s }
 
 // Whether an unread occurrence is due at `now`.
 pub spec fn Controller.has_backlog<E>(
@@ -89,7 +89,7 @@ pub spec fn Controller.has_backlog<E>(
 // When the first unread occurrence is due.
 pub spec fn Controller.next_due<E>(self, next: fn(Moment) -> Moment? fails E) -> Moment? {
   scheduled = try @next_unread(next)
-  max(scheduled + @jitter(scheduled), @earliest_due())
+  max(scheduled + @jitter(scheduled), @last_due())
 }
 
 // When the unread occurrence at `time` is due: once it and all before it have waited out their
@@ -99,26 +99,26 @@ pub spec fn Controller.due_time<E>(
   next: fn(Moment) -> Moment? fails E,
   time: Moment,
 ) -> Moment {
-  @latest_due(next, @accounted_until(), @carried_due(time), time)
+  @due_on_schedule(next, @accounted_until(), @carried_due(time), time)
 }
 
 // When the carried occurrences up to `time` have all waited out their jitter.
 pub spec fn Controller.carried_due(self, time: Moment) -> Moment {
-  @latest_among(@carried_times(), time)
+  @due_among(@carried_times(), time)
 }
 
-// The latest of `earliest_due` and the jittered times of those of `times` that are up to `time`.
-pub spec fn Controller.latest_among(self, times: [Moment], time: Moment) -> Moment {
-  claim result >= @earliest_due()
-  claim if times.all(scheduled => scheduled > time) { result == @earliest_due() }
+// The latest of `last_due` and the jittered times of those of `times` that are up to `time`.
+pub spec fn Controller.due_among(self, times: [Moment], time: Moment) -> Moment {
+  claim result >= @last_due()
+  claim if times.all(scheduled => scheduled > time) { result == @last_due() }
 
-  last = times.last() else return @earliest_due()
-  before = @latest_among(times[..times.size - 1], time)
+  last = times.last() else return @last_due()
+  before = @due_among(times[..times.size - 1], time)
   if last <= time { max(last + @jitter(last), before) } else { before }
 }
 
 // The latest of `floor` and the jittered times of the occurrences from `after` up to `time`.
-pub spec fn Controller.latest_due<E>(
+pub spec fn Controller.due_on_schedule<E>(
   self,
   next: fn(Moment) -> Moment? fails E,
   after: Moment,
@@ -132,7 +132,7 @@ pub spec fn Controller.latest_due<E>(
   answer = next(after) catch _ { none }
   first = answer else return floor
   if first <= after or first > time { return floor }
-  @latest_due(next, first, max(first + @jitter(first), floor), time)
+  @due_on_schedule(next, first, max(first + @jitter(first), floor), time)
 }
 
 pub spec fn Controller.queue(self) -> [Run] { @ledger.waiting.items() }
@@ -281,7 +281,7 @@ pub spec fn Controller.has_ended_only(self, scheduled: Moment, before: Controlle
     busy: @busy,
     lost_runs: @lost_runs,
   })
-    and @last_read() == before.last_read()
+    and @read_until() == before.read_until()
     and @queue() == before.queue()
     and @is_paused() == before.is_paused()
     and @stage(scheduled) is not :impossible
@@ -292,11 +292,11 @@ pub spec fn Controller.has_ended_only(self, scheduled: Moment, before: Controlle
 }
 
 // How many runs are waiting for the retry of an attempt that was lost since a tick last caught up.
-pub spec fn Controller.lost_count(self) -> Int { @lost_runs }
+pub spec fn Controller.lost_runs(self) -> Int { @lost_runs }
 
 // Whether losing this many more attempts forgives the overlap: the other runs leave a place free.
 pub spec fn Controller.forgives(self, lost: Int) -> Bool {
-  lost > 0 and @places_taken() - @lost_count() - lost < @policy.max_running
+  lost > 0 and @places_taken() - @lost_runs() - lost < @policy.max_running
 }
 
 // How many attempts a tick has timed out, and how many of their runs it has given up.
@@ -319,7 +319,7 @@ pub spec fn Controller.has_recorded(self, now: Moment, before: Controller, lost:
   every time: Moment {
     if time >= now {
       @was_paused(time) == @is_paused() and @was_busy(time) == @has_no_free_place()
-    } else if time >= @earliest_due() {
+    } else if time >= @last_due() {
       @was_paused(time) == before.was_paused(time)
         and @was_busy(time) == (before.was_busy(time) and not before.forgives(lost))
     }
@@ -413,7 +413,7 @@ pub spec fn Controller.reads_nothing_early(
 ) -> Bool {
   opaque
   every time: Moment {
-    if time > before.last_read() and times_reported(decisions, time) + @times_waiting(time) > 0 {
+    if time > before.read_until() and times_reported(decisions, time) + @times_waiting(time) > 0 {
       time + before.jitter(time) <= now
     }
   }
@@ -427,7 +427,7 @@ pub spec fn Controller.keeps_queue_limit(self, before: Controller) -> Bool {
 
 // The earliest time that a run which hasn't started can be scheduled for, in microseconds.
 pub spec fn Controller.queue_front(self) -> Int {
-  if @ledger.waiting.is_empty() { return @last_read().micros() + 1 }
+  if @ledger.waiting.is_empty() { return @read_until().micros() + 1 }
   @ledger.waiting[0].scheduled.micros()
 }
 
@@ -486,7 +486,7 @@ pub spec fn Controller.is_cause(
     @was_busy(due) and not @forgives(lost.timed_out)
   }
 
-  is_late = now - due > @policy.grace and now - (time + @replaced_jitter()) > @policy.grace
+  is_late = now - due > @policy.grace and now - (time + @former_jitter()) > @policy.grace
   is_crowded_out = not is_late and taken + ahead >= @policy.max_running
   is_overlap = not was_paused and (was_busy or is_crowded_out)
   is_downtime = not was_paused and not was_busy and is_late
@@ -554,7 +554,7 @@ pub spec fn Controller.queues_only_owed_runs<E>(
 ) -> Bool {
   opaque
   every time: Moment {
-    if time > before.last_read() and times_started(decisions, time) + @times_waiting(time) > 0 {
+    if time > before.read_until() and times_started(decisions, time) + @times_waiting(time) > 0 {
       before.is_owed_run(
         time,
         before.due_time(next, time),
@@ -645,7 +645,7 @@ spec fn Controller.carried_after(self, count: Int) -> [Moment] {
 
 // Where the present schedule is followed from, once these have been read.
 spec fn Controller.accounted_after(self, occurrences: [Occurrence]) -> Moment {
-  max(@accounted_until(), end_of(occurrences, @last_read()))
+  max(@accounted_until(), end_of(occurrences, @read_until()))
 }
 
 spec fn Controller.next_after<E>(

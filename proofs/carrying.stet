@@ -4,7 +4,7 @@ part of recurring
 
 proof fn later_times_delay_nothing(job: Controller, times: [Moment], count: Int, time: Moment) {
   require 0 <= count <= times.size, every i in count..times.size { times[i] > time }
-  claim job.latest_among(times, time) == job.latest_among(times[..count], time)
+  claim job.due_among(times, time) == job.due_among(times[..count], time)
 
   if count < times.size {
     later_times_delay_nothing(job, times[..times.size - 1], count, time)
@@ -14,7 +14,7 @@ proof fn later_times_delay_nothing(job: Controller, times: [Moment], count: Int,
 proof fn handover_delays_nothing(before: Controller, after: Controller, times: [Moment]) {
   require identical(after, Controller { ..before, handover: after.handover })
   claim every time: Moment {
-    after.latest_among(times, time) == before.latest_among(times, time)
+    after.due_among(times, time) == before.due_among(times, time)
   }
 
   if times.size > 0 {
@@ -29,7 +29,7 @@ pub proof fn nothing_is_carried_before(job: Controller, first: Moment) {
     if time < first { job.times_carried(time) == 0 }
   }
 
-  claim job.carried_due(first) == max(first + job.jitter(first), job.earliest_due())
+  claim job.carried_due(first) == max(first + job.jitter(first), job.last_due())
 
   later_times_delay_nothing(job, job.carried_times(), 1, first)
 }

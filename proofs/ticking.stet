@@ -90,7 +90,7 @@ proof fn starting_keeps_accounts(
 // it were told of them.
 spec fn Controller.judges_like(self, before: Controller, now: Moment, lost: Losses) -> Bool {
   @policy == before.policy
-    and @replaced_jitter() == before.replaced_jitter()
+    and @former_jitter() == before.former_jitter()
     and @places_taken() == before.places_taken() - lost.given_up
     and @is_paused() == before.is_paused()
     and every time: Moment {
@@ -142,7 +142,7 @@ proof fn entering_is_fair<E>(
   }
 
   require every time: Moment {
-    if time > before.last_read() { after.times_waiting(time) <= times_read(occurrences, time) }
+    if time > before.read_until() { after.times_waiting(time) <= times_read(occurrences, time) }
   }
 
   claim after.gives_true_causes(all, before, now, next)

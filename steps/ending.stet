@@ -15,10 +15,10 @@ fn Controller.time_out(edit self, overdue: [Alarm], now: Moment) -> List<Decisio
     lost_runs: @lost_runs,
   })
 
-  claim @last_read() == old @last_read() and identical(@ledger.waiting, old @ledger.waiting)
+  claim @read_until() == old @read_until() and identical(@ledger.waiting, old @ledger.waiting)
   claim result.size == overdue.size and losses(result).timed_out == result.size
   claim every decision in result {
-    decision is :timed_out(_, _, _) and decision.scheduled() <= @last_read()
+    decision is :timed_out(_, _, _) and decision.scheduled() <= @read_until()
   }
 
   claim every alarm in overdue { time_outs_of(result, alarm.id) > 0 }
@@ -26,7 +26,7 @@ fn Controller.time_out(edit self, overdue: [Alarm], now: Moment) -> List<Decisio
   claim @follows_decisions(result, old self, now) and @has_forgiven(old self, result.size)
   claim @running_count() == old @running_count() - result.size
   claim @places_taken() == old @places_taken() - losses(result).given_up
-  claim @lost_count() == old @lost_count() + result.size - losses(result).given_up
+  claim @lost_runs() == old @lost_runs() + result.size - losses(result).given_up
   claim every id: Moment {
     if @ledger.deadlines.time_of(id) is some(time) {
       (old self).ledger.deadlines.time_of(id) == time
@@ -43,7 +43,7 @@ fn Controller.time_out(edit self, overdue: [Alarm], now: Moment) -> List<Decisio
     })
 
     invariant decisions.size == done and losses(decisions).timed_out == done
-    invariant @places_taken() - @lost_count() == old @places_taken() - old @lost_count() - done
+    invariant @places_taken() - @lost_runs() == old @places_taken() - old @lost_runs() - done
     invariant every time: Moment {
       @was_busy(time) == ((old self).was_busy(time) and not (old self).forgives(done))
     }
@@ -107,7 +107,7 @@ fn Controller.lose_attempt(edit self, run: Run, due: Due) -> AfterFailure {
   claim @stage(run.scheduled)
     == after_failure((old self).stage(run.scheduled), result, @policy, due)
   claim identical(@paused, old @paused) and @has_forgiven(old self, 1)
-  claim @lost_count() == old @lost_count() + Int(result is :retry(_))
+  claim @lost_runs() == old @lost_runs() + Int(result is :retry(_))
 
   outcome = @fail_attempt(run, due)
   if outcome is :retry(_) { @lost_runs += 1 }

@@ -3,17 +3,17 @@
 part of recurring
 
 fn Controller.enter_all(edit self, occurrences: [Occurrence], now: Moment) -> List<Decision> {
-  proved require are_in_order(occurrences, @last_read())
+  proved require are_in_order(occurrences, @read_until())
   proved require every scheduled in @carried_times() {
-    scheduled > end_of(occurrences, @last_read())
+    scheduled > end_of(occurrences, @read_until())
   }
 
   proved require @is_up_to_date(now) and every occurrence in occurrences { occurrence.due <= now }
   claim identical(self, Controller { ..old self, ledger: @ledger, last_due: @last_due })
   claim @has_same_attempts(old self)
-  claim @last_read() == end_of(occurrences, old @last_read())
+  claim @read_until() == end_of(occurrences, old @read_until())
   claim @last_due == (occurrences.last()?.due else old @last_due)
-  claim every decision in result { decision.scheduled() <= @last_read() }
+  claim every decision in result { decision.scheduled() <= @read_until() }
   claim result.size <= occurrences.size and starts(result) == 0
   claim every decision in result {
     decision is :merged(_, _, _) | :skipped(_, _) and is_allowed(decision, @policy)
@@ -54,7 +54,7 @@ fn Controller.enter_all(edit self, occurrences: [Occurrence], now: Moment) -> Li
     }
 
     invariant every earlier in occurrences[..done] {
-      earlier.scheduled <= @last_read() and @is_rightly_queued(earlier, now)
+      earlier.scheduled <= @read_until() and @is_rightly_queued(earlier, now)
     }
 
     if @enter(occurrence, now) is some(decision) { decisions.push(decision) }
@@ -70,7 +70,7 @@ fn Controller.enter(edit self, occurrence: Occurrence, now: Moment) -> Decision?
   proved require @is_up_to_date(now) and occurrence.due <= now
   claim identical(self, Controller { ..old self, ledger: @ledger, last_due: occurrence.due })
   claim @has_same_attempts(old self)
-  claim @last_read() == occurrence.scheduled
+  claim @read_until() == occurrence.scheduled
   claim @keeps_queue_limit(old self) and old @queue_front() <= @queue_front()
   claim if result is some(decision) {
     decision is :merged(_, _, _) | :skipped(_, _)

@@ -44,7 +44,7 @@ fn Controller.look_ahead<E>(
   claim if succeeds {
     every time: Moment {
       if time <= @accounted_until() or result.has(time) {
-        @latest_among(@carried_times() + result, time) == @due_time(next, time)
+        @due_among(@carried_times() + result, time) == @due_time(next, time)
       }
     }
   }
@@ -62,7 +62,7 @@ fn Controller.look_ahead<E>(
     }
 
     invariant every time: Moment {
-      @latest_due(next, after, @latest_among(@carried_times() + found, time), time)
+      @due_on_schedule(next, after, @due_among(@carried_times() + found, time), time)
         == @due_time(next, time)
     }
 
@@ -94,18 +94,18 @@ fn Controller.read_batch<E>(
     result.occurrences.size >= at_most
   }
 
-  claim if succeeds { are_in_order(result.occurrences, @last_read()) }
+  claim if succeeds { are_in_order(result.occurrences, @read_until()) }
   claim if succeeds and result.occurrences.size > 0 {
-    end_of(result.occurrences, @last_read()) > @last_read()
+    end_of(result.occurrences, @read_until()) > @read_until()
   }
 
   claim if succeeds {
-    end_of(result.occurrences, @last_read()) <= max(now, @last_read())
+    end_of(result.occurrences, @read_until()) <= max(now, @read_until())
   }
 
   claim if succeeds {
     every scheduled in @carried_after(result.occurrences.size) {
-      scheduled > end_of(result.occurrences, @last_read())
+      scheduled > end_of(result.occurrences, @read_until())
     }
   }
 
@@ -150,7 +150,7 @@ fn Controller.read_batch<E>(
     invariant last_due == (occurrences.last()?.due else @last_due)
     invariant every i, occurrence in occurrences { occurrence.scheduled == @carried_times()[i] }
     invariant every later in @carried_after(occurrences.size) {
-      later > end_of(occurrences, @last_read())
+      later > end_of(occurrences, @read_until())
     }
 
     invariant every time: Moment {
@@ -158,8 +158,8 @@ fn Controller.read_batch<E>(
     }
 
     invariant every time: Moment {
-      if time >= end_of(occurrences, @last_read()) {
-        @latest_among(@carried_times()[..occurrences.size], time) == last_due
+      if time >= end_of(occurrences, @read_until()) {
+        @due_among(@carried_times()[..occurrences.size], time) == last_due
       }
     }
 
@@ -184,7 +184,7 @@ fn Controller.read_batch<E>(
 
     invariant every time: Moment {
       if time >= after {
-        @due_time(next, time) == @latest_due(next, after, last_due, time)
+        @due_time(next, time) == @due_on_schedule(next, after, last_due, time)
       }
     }
 

@@ -6,9 +6,9 @@ part of recurring
 fn Controller.start_all(edit self, now: Moment, at_most: Int) -> List<Decision> {
   proved require at_most >= 0
   claim identical(self, Controller { ..old self, ledger: @ledger })
-  claim @last_read() == old @last_read()
+  claim @read_until() == old @read_until()
   claim every decision in result {
-    decision is :started(_) | :retried(_) and decision.scheduled() <= @last_read()
+    decision is :started(_) | :retried(_) and decision.scheduled() <= @read_until()
   }
 
   claim result.size <= at_most and starts(result) + retries(result) == result.size
@@ -34,9 +34,9 @@ fn Controller.start_all(edit self, now: Moment, at_most: Int) -> List<Decision> 
 
 fn Controller.start_retries(edit self, now: Moment, at_most: Int) -> List<Decision> {
   claim identical(self, Controller { ..old self, ledger: @ledger })
-  claim @last_read() == old @last_read() and identical(@ledger.waiting, old @ledger.waiting)
+  claim @read_until() == old @read_until() and identical(@ledger.waiting, old @ledger.waiting)
   claim result.size <= max(at_most, 0)
-  claim every decision in result { decision is :retried(run) and run.scheduled <= @last_read() }
+  claim every decision in result { decision is :retried(run) and run.scheduled <= @read_until() }
 
   claim @running_count() == old @running_count() + result.size
     and @places_taken() == old @places_taken()
@@ -64,8 +64,8 @@ fn Controller.start_retries(edit self, now: Moment, at_most: Int) -> List<Decisi
 
 fn Controller.start_runs(edit self, now: Moment, at_most: Int) -> List<Decision> {
   claim identical(self, Controller { ..old self, ledger: @ledger })
-  claim @last_read() == old @last_read()
-  claim every decision in result { decision.scheduled() <= @last_read() }
+  claim @read_until() == old @read_until()
+  claim every decision in result { decision.scheduled() <= @read_until() }
   claim result.size <= max(at_most, 0) and every decision in result { decision is :started(_) }
   claim @running_count() == old @running_count() + result.size
   claim @places_taken() == old @places_taken() + result.size
