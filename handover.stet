@@ -25,10 +25,11 @@ pub fn Handover.extend(edit self, occurrences: [Moment], until: Moment) {
   for scheduled in occurrences { @carried.push_back(scheduled) }
 }
 
-// Lets go of the first `count` occurrences, or of all if there are fewer.
+// Lets go of the first `count` occurrences, which a tick has read.
 pub fn Handover.release(edit self, count: Size) {
+  proved require count <= @carried.size
   claim @time == old @time
-  claim @carried.items() == (old self).carried.items()[min(count, old @carried.size)..]
+  claim @carried.items() == (old self).carried.items()[count..]
 
-  for _ in 0..min(count, @carried.size) { @carried.pop_front() }
+  for _ in 0..count { @carried.pop_front() }
 }

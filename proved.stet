@@ -496,45 +496,49 @@ fn wake_on_time<E>(
   is_on_time = told <= woken and woken - told <= job.policy.grace
   if not is_free or not is_on_time { return proof_only(true) }
 
-  // If no occurrence is due, it was woken for a deadline or a retry.
-  first = job.carried_at(0) else next(job.accounted_until())
-  scheduled = first else return proof_only(job.has_alarm_at(told))
+  on_schedule = next(job.accounted_until()) catch _ { none }
+  spec first = job.carried_times().first() else on_schedule
   spec asleep = job
-  if job.carried_at(0) is not none {
-    proof nothing_is_carried_before(asleep, scheduled)
-  }
-
-  spec due = max(scheduled + asleep.jitter(scheduled), asleep.last_due())
-  prove asleep.next_due(next) == due and told <= due
-  prove due <= woken or asleep.has_alarm_at(told)
-  prove asleep.waiting_count() == 0 and scheduled > asleep.read_until()
-  prove asleep.due_time(next, scheduled) == due
-  prove asleep.times_pending(next, scheduled) == 1
-
   tick = job.tick(woken, next)
   spec lost = losses(tick.decisions)
-  prove every cause: Cause { not asleep.is_cause(cause, scheduled, due, woken, 0, lost) }
-  prove every time: Moment {
-    if time < scheduled {
-      times_reported(tick.decisions, time) + job.times_waiting(time) == 0
+  spec is_read = job.read_until() > asleep.read_until()
+  proof if first is some(scheduled) {
+    if asleep.carried_times().size > 0 { nothing_is_carried_before(asleep, scheduled) }
+
+    due = max(scheduled + asleep.jitter(scheduled), asleep.last_due())
+    prove asleep.next_due(next) == due and told <= due
+    prove due <= woken or asleep.has_alarm_at(told)
+    prove asleep.waiting_count() == 0 and scheduled > asleep.read_until()
+    prove asleep.due_time(next, scheduled) == due
+    prove asleep.times_pending(next, scheduled) == 1
+    prove every cause: Cause { not asleep.is_cause(cause, scheduled, due, woken, 0, lost) }
+    prove every time: Moment {
+      if time < scheduled {
+        times_reported(tick.decisions, time) + job.times_waiting(time) == 0
+      }
+    }
+
+    first_gets_run(asleep, job, tick.decisions, scheduled, woken, next)
+    prove if is_read { job.read_until() >= scheduled }
+    prove if is_read { job.times_unread(next, scheduled) == 0 }
+
+    // If it has been read, the lemma leaves it no fate but a run.
+    prove if is_read {
+      times_reported(tick.decisions, scheduled) + job.times_waiting(scheduled) == 1
     }
   }
 
-  proof first_gets_run(asleep, job, tick.decisions, scheduled, woken, next)
-  spec is_read = job.read_until() > asleep.read_until()
-  prove if is_read { job.read_until() >= scheduled }
-  prove if is_read { job.times_unread(next, scheduled) == 0 }
-
-  // If it has been read, the lemma leaves it no fate but a run.
-  prove if is_read {
-    times_reported(tick.decisions, scheduled) + job.times_waiting(scheduled) == 1
-  }
-
+  // If no occurrence is due, it was woken for a deadline or a retry.
   proof_only(
-    times_started(tick.decisions, scheduled) == 1
-      or (tick.wake is :now and job.times_waiting(scheduled) == 1)
-      or (tick.wake is :now and not is_read and lost.timed_out == job.policy.batch_size)
-      or (due > woken and asleep.has_alarm_at(told))
+    if first is some(scheduled) {
+      times_started(tick.decisions, scheduled) == 1
+        or (tick.wake is :now and job.times_waiting(scheduled) == 1)
+        or (tick.wake is :now and not is_read and lost.timed_out == job.policy.batch_size)
+        or (max(scheduled + asleep.jitter(scheduled), asleep.last_due()) > woken
+          and asleep.has_alarm_at(told))
+    } else {
+      asleep.has_alarm_at(told)
+    }
   )
 }
 

@@ -15,6 +15,7 @@ part terms, proofs/carrying, proofs/ticking, proofs/stages
 
 must only panic explicitly
 
+import hint
 import json { Json }
 import ./alarms { Alarm, is_ascending, sooner, start_of_time }
 import ./handover { Handover }
@@ -211,7 +212,7 @@ pub fn Controller.tick<E>(edit self, now: Moment, next: fn(Moment) -> Moment? fa
   overdue = @ledger.deadlines.due(now, @policy.batch_size)
   batch = @read_batch(now, @policy.batch_size - overdue.size, next)
   timed_out = @time_out(overdue, now)
-  if edit @handover is some(handover) { handover.release(batch.occurrences.size) }
+  @release_carried(batch)
   spec relieved = self
   @record(now)
   fates = @enter_all(batch.occurrences, now)
@@ -413,8 +414,8 @@ pub fn Controller.change_schedule<E>(edit self, now: Moment, from: fn(Moment) ->
   }
 
   start = @accounted_until()
-  room = @policy.batch_size - (@handover?.carried.size else 0)
-  found = @look_ahead(now, room, from)
+  room = @policy.batch_size - @carried_count()
+  found = @occurrences_to_carry(now, room, from)
   if found.size > room {
     first = @carried_at(0) else found.first() else panic("more than a batch are outstanding")
     due = @due(first, @last_due)

@@ -2,6 +2,12 @@
 
 part of recurring
 
+// A batch begins with the carried occurrences, and may stop among them or go on to the schedule's.
+fn Controller.release_carried(edit self, batch: Batch) {
+  count = min(batch.occurrences.size, @carried_count())
+  if edit @handover is some(handover) { handover.release(count) }
+}
+
 fn Controller.enter_all(edit self, occurrences: [Occurrence], now: Moment) -> List<Decision> {
   proved require are_in_order(occurrences, @read_until())
   proved require every scheduled in @carried_times() {
@@ -33,6 +39,7 @@ fn Controller.enter_all(edit self, occurrences: [Occurrence], now: Moment) -> Li
 
   claim every occurrence in occurrences { @is_rightly_queued(occurrence, now) }
 
+  hint.no_inline()  // Inlined into a tick, this loop makes catching up about a tenth slower.
   var decisions = List<Decision>()
   for done, occurrence in occurrences {
     // Each occurrence so far has gone into either a decision or the queue.

@@ -7,14 +7,25 @@ type Occurrence { scheduled: Moment, due: Moment }
 // The occurrences that one tick enters, and when the one after them is due.
 type Batch { occurrences: List<Occurrence>, next_due: Moment? }
 
-internal fn Controller.carried_at(self, index: Int) -> Moment? {
+fn Controller.carried_count(self) -> Size { @handover?.carried.size else 0 }
+
+fn Controller.carried_at(self, index: Int) -> Moment? {
   claim result == @carried_times().get(index)
 
   (try @handover).carried.get(index)
 }
 
+// Every call of the user's schedule is made here, since one that doesn't move forward would give an
+// occurrence twice.
+inline fn ask_schedule<E>(next: fn(Moment) -> Moment? fails E, after: Moment) -> Moment?
+    fails BadSchedule | E {
+  scheduled = try next(after)
+  if scheduled <= after { fail BadSchedule { after, answer: scheduled } }
+  scheduled
+}
+
 // The schedule's unread occurrences up to `now`. It stops once it has more than `limit`.
-fn Controller.look_ahead<E>(
+fn Controller.occurrences_to_carry<E>(
   self,
   now: Moment,
   limit: Int,
@@ -66,8 +77,7 @@ fn Controller.look_ahead<E>(
         == @due_time(next, time)
     }
 
-    scheduled = next(after) else break
-    if scheduled <= after { fail BadSchedule { after, answer: scheduled } }
+    scheduled = ask_schedule(next, after) else break
     if scheduled > now { break }
     found.push(scheduled)
     after = scheduled
@@ -82,6 +92,7 @@ inline fn Controller.due(self, scheduled: Moment, last_due: Moment) -> Moment {
   max(scheduled + @jitter(scheduled), last_due)
 }
 
+// The first `at_most` unread occurrences that are due: those carried over, and then the schedule's.
 fn Controller.read_batch<E>(
   self,
   now: Moment,
@@ -143,59 +154,47 @@ fn Controller.read_batch<E>(
     }
   }
 
-  var occurrences = List<Occurrence>(), last_due = @last_due
-  while @carried_at(occurrences.size) is some(scheduled) {
+  var occurrences = List<Occurrence>(), last_due = @last_due, after = @accounted_until()
+  loop {
     decreases at_most - occurrences.size
-    invariant occurrences.size <= @carried_times().size
     invariant last_due == (occurrences.last()?.due else @last_due)
-    invariant every i, occurrence in occurrences { occurrence.scheduled == @carried_times()[i] }
+    invariant after == @accounted_after(occurrences)
     invariant every later in @carried_after(occurrences.size) {
       later > end_of(occurrences, @read_until())
     }
 
+    // Each unread occurrence is in the batch, is still carried, or is still ahead in the schedule.
     invariant every time: Moment {
-      times_read(occurrences, time) == @carried_times()[..occurrences.size].count_of(time)
+      times_read(occurrences, time)
+          + @carried_after(occurrences.size).count_of(time)
+          + times_ahead(next, after, time)
+        == @times_unread(next, time)
     }
 
+    // `last_due` has all the delay that the batch so far puts on later occurrences.
     invariant every time: Moment {
-      if time >= end_of(occurrences, @read_until()) {
+      if occurrences.size <= @carried_times().size and time >= end_of(occurrences, @read_until()) {
         @due_among(@carried_times()[..occurrences.size], time) == last_due
       }
     }
 
-    proof later_times_delay_nothing(self, @carried_times(), occurrences.size + 1, scheduled)
-    due = @due(scheduled, last_due)
-    if due > now or occurrences.size >= at_most { return Batch { occurrences, next_due: due } }
-
-    occurrences.push(Occurrence { scheduled, due })
-    last_due = due
-  }
-
-  var after = @accounted_until()
-  loop {
-    decreases at_most - occurrences.size
-    invariant last_due == (occurrences.last()?.due else @last_due)
-    invariant after == @accounted_after(occurrences) and occurrences.size >= @carried_times().size
-
-    // The occurrences that have been read, and those still ahead, make up the whole schedule.
     invariant every time: Moment {
-      times_read(occurrences, time) + times_ahead(next, after, time) == @times_unread(next, time)
-    }
-
-    invariant every time: Moment {
-      if time >= after {
+      if occurrences.size >= @carried_times().size and time >= after {
         @due_time(next, time) == @due_on_schedule(next, after, last_due, time)
       }
     }
 
-    scheduled = next(after) else return Batch { occurrences, next_due: none }
-    if scheduled <= after { fail BadSchedule { after, answer: scheduled } }
+    unread = @carried_at(occurrences.size) else ask_schedule(next, after)
+    scheduled = unread else return Batch { occurrences, next_due: none }
+    proof if occurrences.size < @carried_times().size {
+      later_times_delay_nothing(self, @carried_times(), occurrences.size + 1, scheduled)
+    }
 
     due = @due(scheduled, last_due)
     if due > now or occurrences.size >= at_most { return Batch { occurrences, next_due: due } }
 
     occurrences.push(Occurrence { scheduled, due })
-    after = scheduled
+    after = max(after, scheduled)  // A carried occurrence is from before the present schedule.
     last_due = due
   }
 }
