@@ -103,110 +103,58 @@ pub fn Controller.save(self) -> Text { json.encode(self) }
 // no more. If it fails, or returns a time that isn't later, the tick fails and changes nothing.
 pub fn Controller.tick<E>(edit self, now: Moment, next: fn(Moment) -> Moment? fails E) -> Tick
     fails BadSchedule | E {
+  // The call as a whole. It does at most a batch of work, and a failure changes nothing.
   claim terminates
   claim if fails { identical(self, old self) }
   claim if fails BadSchedule(bad) { next(bad.after) == bad.answer and bad.answer <= bad.after }
   claim @job == old @job and @seed == old @seed
   claim identical(@policy, old @policy) and @is_paused() == (old self).is_paused()
-  claim if succeeds {
-    @has_recorded(now, old self, losses(result.decisions).timed_out)
-  }
+  claim if succeeds { result.decisions.size <= @policy.batch_size }
 
-  // An occurrence only ever moves from the schedule to the queue, or from either to a decision.
-  claim if succeeds {
-    every time: Moment {
-      times_reported(result.decisions, time) + @times_pending(next, time)
-        == (old self).times_pending(next, time)
-    }
-  }
-
-  // Nothing is reopened, and nothing is read before it's scheduled.
-  claim if succeeds {
-    every decision in result.decisions { decision.scheduled() <= @read_until() }
-  }
-
+  // Reading. No occurrence is lost, reopened or read early, and only jitter puts one off.
+  claim if succeeds { @keeps_each_occurrence(result.decisions, old self, next) }
+  claim if succeeds { @stops_at_last_read(result.decisions, old self) }
   claim old @read_until() <= @read_until() <= max(now, old @read_until())
   claim @accounted_until() == max(@read_until(), old @accounted_until())
-  claim every time: Moment { @times_carried(time) <= (old self).times_carried(time) }
-  claim if @read_until() == old @read_until() { @carried_times() == old @carried_times() }
-  claim if succeeds and @read_until() > old @read_until() {
-    times_reported(result.decisions, @read_until()) + @times_waiting(@read_until()) >= 1
-  }
-
-  // Nothing is read before its jittered time. A run that was read earlier may start at any `now`.
+  claim @carries_no_more(old self)
   claim if succeeds { @reads_nothing_early(result.decisions, old self, now) }
-
-  // Only jitter, its own or an earlier occurrence's, ever puts off the time when one is due.
   claim if succeeds { @last_due() == (old self).due_time(next, @read_until()) }
+  claim if succeeds { @reads_what_is_due(result.decisions, old self, now, next) }
+  claim if succeeds { @next_moves_forward(next) }
 
-  // A `max_jitter` that was replaced counts until all that's due has been read, and no longer.
-  claim if succeeds {
-    @former_jitter() == if @has_backlog(now, next) { old @former_jitter() } else { 0s }
-  }
-
-  claim if succeeds { result.decisions.size <= @policy.batch_size }
-  claim if succeeds {
-    every decision in result.decisions { is_allowed(decision, @policy) }
-  }
-
-  // The cause that a decision gives is the true one, and an occurrence doesn't get a run of its own
-  // if the policy says to merge or skip it.
+  // Queuing, merging and skipping. Each occurrence gets the policy's rule for what held it up.
+  claim if succeeds { are_allowed(result.decisions, @policy) }
   claim if succeeds { @gives_true_causes(result.decisions, old self, now, next) }
   claim if succeeds {
     @queues_only_owed_runs(result.decisions, old self, now, next)
   }
 
-  claim if succeeds { @counts_places(result.decisions, old self) }
-
-  // Runs start, time out and are retried only as the decisions say, and none of that comes early.
-  claim if succeeds { @follows_decisions(result.decisions, old self, now) }
-  claim if succeeds { (old self).misses_no_deadline(result.decisions, now) }
-
-  claim if succeeds and starts(result.decisions) + retries(result.decisions) > 0 {
-    not @is_paused() and not @has_backlog(now, next) and @running_count() <= @policy.max_running
-  }
-
-  claim if succeeds and starts(result.decisions) > 0 { @places_taken() <= @policy.max_running }
-
-  // A lost run is left out of later forgiving until a tick has caught up, and no longer.
-  claim if succeeds {
-    lost = losses(result.decisions)
-    (@lost_runs() == 0 and not @has_backlog(now, next))
-      or (result.wake is :now and @lost_runs() == old @lost_runs() + lost.timed_out - lost.given_up)
-  }
-
-  // The runs' counts agree with the merges that are reported.
   claim if succeeds { @accounts_for_merges(result.decisions, old self) }
-
-  // The queue only grows past its limit by runs that each have a free place.
   claim @keeps_queue_limit(old self)
 
-  // Runs start oldest first, and none overtakes one that's left waiting.
+  // Starting and timing out. Runs change only as the decisions say, never early and oldest first.
+  claim if succeeds { @follows_decisions(result.decisions, old self, now) }
+  claim if succeeds { (old self).misses_no_deadline(result.decisions, now) }
+  claim if succeeds { @counts_places(result.decisions, old self) }
+  claim if succeeds { @starts_only_when_free(result.decisions, now, next) }
+  claim if succeeds and starts(result.decisions) > 0 { @places_taken() <= @policy.max_running }
   claim old @queue_front() <= @queue_front()
   claim if succeeds {
     starts_in_order(result.decisions, old @queue_front(), @queue_front())
   }
 
-  // The caller is only told to sleep when there's nothing to do.
-  claim if succeeds and result.wake is not :now {
-    @ledger.waiting.is_empty() or @is_paused() or @has_no_free_place()
+  // Remembering. What a backlog is judged by is kept until it has been read, and no longer.
+  claim if succeeds {
+    @has_recorded(now, old self, losses(result.decisions).timed_out)
   }
 
+  claim if succeeds { @keeps_former_jitter_for_backlog(old self, now, next) }
+  claim if succeeds { @keeps_lost_runs_for_backlog(result, old self, now, next) }
+
+  // Waking. The caller only sleeps when there's nothing to do, and is never left spinning.
+  claim if succeeds and result.wake is not :now { @has_no_run_to_start() }
   claim if succeeds and result.wake is not :now { @sleeps_until(result.wake, @next_due(next), now) }
-
-  claim if succeeds and @carried_times().size == 0 and @next_unread(next) is some(scheduled) {
-    scheduled > @accounted_until()
-  }
-
-  // Only time-outs come before an occurrence that's due.
-  claim if succeeds and (old self).has_backlog(now, next) {
-    @read_until() > old @read_until() or losses(result.decisions).timed_out == @policy.batch_size
-  }
-
-  // A caller who's told to call again at once isn't left spinning.
-  claim if succeeds and result.wake is :now {
-    result.decisions.size > 0 or @read_until() > old @read_until()
-  }
+  claim if succeeds and result.wake is :now { @has_made_progress(result.decisions, old self) }
 
   // The whole batch is read first, since a failure after a change would lose its decisions.
   overdue = @ledger.deadlines.due(now, @policy.batch_size)

@@ -383,6 +383,97 @@ pub spec fn extras_started(decisions: [Decision], id: Moment) -> Int {
   decisions.sum(decision => if decision is :started(run) { extras(run, id) } else { 0 })
 }
 
+// In the tick that led from `before` to this state, an occurrence only moved from the schedule to
+// the queue, or from either to a decision.
+pub spec fn Controller.keeps_each_occurrence<E>(
+  self,
+  decisions: [Decision],
+  before: Controller,
+  next: fn(Moment) -> Moment? fails E,
+) -> Bool {
+  every time: Moment {
+    times_reported(decisions, time) + @times_pending(next, time) == before.times_pending(next, time)
+  }
+}
+
+// No decision is about a time after `read_until`. If that has moved, it's at an occurrence that was
+// reported or is waiting.
+pub spec fn Controller.stops_at_last_read(self, decisions: [Decision], before: Controller) -> Bool {
+  every decision in decisions { decision.scheduled() <= @read_until() }
+    and if @read_until() > before.read_until() {
+      times_reported(decisions, @read_until()) + @times_waiting(@read_until()) >= 1
+    }
+}
+
+// Nothing has been added to the carried occurrences, and they only leave by being read.
+pub spec fn Controller.carries_no_more(self, before: Controller) -> Bool {
+  every time: Moment { @times_carried(time) <= before.times_carried(time) }
+    and if @read_until() == before.read_until() { @carried_times() == before.carried_times() }
+}
+
+// Only time-outs come before an occurrence that's due.
+pub spec fn Controller.reads_what_is_due<E>(
+  self,
+  decisions: [Decision],
+  before: Controller,
+  now: Moment,
+  next: fn(Moment) -> Moment? fails E,
+) -> Bool {
+  if before.has_backlog(now, next) {
+    @read_until() > before.read_until() or losses(decisions).timed_out == @policy.batch_size
+  }
+}
+
+// If the next unread occurrence is the schedule's, it's later than all that's accounted for.
+pub spec fn Controller.next_moves_forward<E>(self, next: fn(Moment) -> Moment? fails E) -> Bool {
+  if @carried_times().size == 0 and @next_unread(next) is some(scheduled) {
+    scheduled > @accounted_until()
+  }
+}
+
+// No run or retry starts during a pause, with a backlog, or beyond `max_running` attempts.
+pub spec fn Controller.starts_only_when_free<E>(
+  self,
+  decisions: [Decision],
+  now: Moment,
+  next: fn(Moment) -> Moment? fails E,
+) -> Bool {
+  if starts(decisions) + retries(decisions) > 0 {
+    not @is_paused() and not @has_backlog(now, next) and @running_count() <= @policy.max_running
+  }
+}
+
+// A `max_jitter` that was replaced counts until all that's due has been read, and no longer.
+pub spec fn Controller.keeps_former_jitter_for_backlog<E>(
+  self,
+  before: Controller,
+  now: Moment,
+  next: fn(Moment) -> Moment? fails E,
+) -> Bool {
+  @former_jitter() == if @has_backlog(now, next) { before.former_jitter() } else { 0s }
+}
+
+// A lost run is left out of later forgiving until a tick has caught up, and no longer.
+pub spec fn Controller.keeps_lost_runs_for_backlog<E>(
+  self,
+  tick: Tick,
+  before: Controller,
+  now: Moment,
+  next: fn(Moment) -> Moment? fails E,
+) -> Bool {
+  lost = losses(tick.decisions)
+  (@lost_runs() == 0 and not @has_backlog(now, next))
+    or (tick.wake is :now and @lost_runs() == before.lost_runs() + lost.timed_out - lost.given_up)
+}
+
+pub spec fn Controller.has_no_run_to_start(self) -> Bool {
+  @waiting_count() == 0 or @is_paused() or @has_no_free_place()
+}
+
+pub spec fn Controller.has_made_progress(self, decisions: [Decision], before: Controller) -> Bool {
+  decisions.size > 0 or @read_until() > before.read_until()
+}
+
 // In the tick that led from `before` to this state, a run's count grew by one for each occurrence
 // that's reported as merged into it, and in no other way. Each merge names an earlier run, which is
 // waiting or starts in that tick.
@@ -456,6 +547,10 @@ pub spec fn is_allowed(decision: Decision, policy: Policy) -> Bool {
     :skipped(_, :downtime) => policy.on_downtime == :skip
     :skipped(_, :full_queue) => policy.on_full_queue == :skip
   }
+}
+
+pub spec fn are_allowed(decisions: [Decision], policy: Policy) -> Bool {
+  every decision in decisions { is_allowed(decision, policy) }
 }
 
 pub spec fn Decision.cause(self) -> Cause? {
