@@ -156,61 +156,30 @@ pub fn Controller.tick<E>(edit self, now: Moment, next: fn(Moment) -> Moment? fa
   claim if succeeds and result.wake is not :now { @sleeps_until(result.wake, @next_due(next), now) }
   claim if succeeds and result.wake is :now { @has_made_progress(result.decisions, old self) }
 
-  // The whole batch is read first, since a failure after a change would lose its decisions.
+  // All that's due is found first, since a failure after a change would lose its decisions.
   overdue = @ledger.deadlines.due(now, @policy.batch_size)
   batch = @read_batch(now, @policy.batch_size - overdue.size, next)
+
   timed_out = @time_out(overdue, now)
-  @release_carried(batch)
   spec relieved = self
   @record(now)
+  @release_carried(batch)
   fates = @enter_all(batch.occurrences, now)
-  spec entered = self
-  proof entering_is_not_early(old self, entered, batch.occurrences, timed_out, fates, now)
-  proof entering_keeps_accounts(old self, relieved, entered, timed_out, fates, now)
-  proof entering_is_fair(old self, entered, batch.occurrences, timed_out, fates, now, next)
-  proof deadlines_are_met(old self, overdue, timed_out, fates, now)
+  proof entering_keeps_accounts(old self, relieved, self, overdue, batch, timed_out, fates, now)
+  proof entering_is_fair(old self, self, batch.occurrences, timed_out, fates, now, next)
   var decisions = timed_out + fates
-  prove losses(decisions).timed_out == overdue.size
-  prove @has_recorded(now, old self, overdue.size)
-  prove if @read_until() > old @read_until() { times_read(batch.occurrences, @read_until()) >= 1 }
 
   // Nothing starts until the backlog is read, or each batch would be merged into a run of its own.
   if batch.next_due is some(due) and due <= now { return Tick { decisions, wake: :now } }
 
-  // A new schedule or new jitter could make an occurrence due before `now`, but never before this.
-  @paused.forget_until(@last_due)
-  @busy.forget_until(@last_due)
-  @former_jitter = none
-
-  // If some time-outs didn't fit, the next tick carries on with them. The batch is then full, so
-  // nothing starts.
-  is_overdue = @has_overdue_attempt(now)
-  if not is_overdue { @lost_runs = 0 }
-
-  spec ready = self
-  prove if is_overdue { decisions.size == @policy.batch_size }
+  spec entered = self
+  @forget_backlog(now)
   started = @start_all(now, @policy.batch_size - decisions.size)
-  spec done = self
-  @record(now)
   proof starting_keeps_accounts(old self, entered, self, decisions, started, now)
   proof starting_is_fair(old self, entered, self, decisions, started, now, next)
-  proof starting_keeps_stages(old self, entered, ready, done, self, decisions, started, now)
-  proof recording_again(old self, entered, done, self, now, overdue.size)
   decisions += started
-  prove losses(decisions).timed_out == overdue.size
-  prove if is_overdue {
-    @lost_runs() == old @lost_runs() + overdue.size - losses(decisions).given_up
-  }
 
-  prove decisions.size > 0
-    or @read_until() > old @read_until()
-    or (not @can_start() and every time: Moment {
-      if @has_alarm_at(time) { time > now }
-    })
-
-  wake = @wake(batch.next_due, now)
-  prove if is_overdue { wake is :now }
-  Tick { decisions, wake }
+  Tick { decisions, wake: @wake(batch.next_due, now) }
 }
 
 // Reports that an attempt ended at `now`, and that its run needs no other.

@@ -52,40 +52,3 @@ proof fn follows_on(
     after_both(before.stage(id), id, first, second, before.policy, now)
   }
 }
-
-proof fn deadlines_are_met(
-  before: Controller,
-  overdue: [Alarm],
-  timed_out: [Decision],
-  fates: [Decision],
-  now: Moment,
-) {
-  require losses(timed_out).timed_out == overdue.size
-  require every alarm in overdue { time_outs_of(timed_out, alarm.id) > 0 }
-  require overdue.size >= before.policy.batch_size or every id: Moment {
-    if before.ledger.deadlines.time_of(id) is some(time) and time <= now {
-      overdue.has(Alarm { id, time })
-    }
-  }
-
-  claim before.misses_no_deadline(timed_out + fates, now)
-}
-
-proof fn starting_keeps_stages(
-  before: Controller,
-  entered: Controller,
-  ready: Controller,
-  done: Controller,
-  after: Controller,
-  decisions: [Decision],
-  started: [Decision],
-  now: Moment,
-) {
-  require entered.follows_decisions(decisions, before, now), ready.has_same_attempts(entered)
-  require done.follows_decisions(started, ready, now), after.has_same_attempts(done)
-  require ready.policy == before.policy, before.misses_no_deadline(decisions, now)
-  claim after.follows_decisions(decisions + started, before, now)
-  claim before.misses_no_deadline(decisions + started, now)
-
-  follows_on(before, ready, after, decisions, started, now)
-}

@@ -1,64 +1,76 @@
-// Carries what `enter_all` claims about each occurrence through to the end of a tick. A tick is
-// proved again for each schedule that it's given, so these long steps are kept out of it.
+// Carries what each step of a tick claims through to the whole tick. A tick is proved again for
+// each schedule that it's given, so these long steps are kept out of it.
+//
+// Each half of a tick has two lemmas, since one that takes `next` is of no use if `next` has side
+// effects.
 
 part of recurring
 
-proof fn entering_is_not_early(
-  before: Controller,
-  after: Controller,
-  occurrences: [Occurrence],
-  timed_out: [Decision],
-  decisions: [Decision],
-  now: Moment,
-) {
-  require every occurrence in occurrences {
-    occurrence.scheduled + before.jitter(occurrence.scheduled) <= now
-  }
-
-  require every time: Moment {
-    times_reported(decisions, time) + after.times_waiting(time)
-      == before.times_waiting(time) + times_read(occurrences, time)
-  }
-
-  require every decision in timed_out { decision is :timed_out(_, _, _) }
-  claim after.reads_nothing_early(timed_out + decisions, before, now)
-  claim every time: Moment {
-    times_reported(timed_out + decisions, time) == times_reported(decisions, time)
-  }
-}
-
+// The time-outs led from `before` to `relieved`, and entering the batch led on to `after`.
 proof fn entering_keeps_accounts(
   before: Controller,
   relieved: Controller,
   after: Controller,
+  overdue: [Alarm],
+  batch: Batch,
   timed_out: [Decision],
-  decisions: [Decision],
+  fates: [Decision],
   now: Moment,
 ) {
+  spec all = timed_out + fates
+
+  // What's known of the time-outs.
   require every decision in timed_out { decision is :timed_out(_, _, _) }
-  require every decision in decisions { decision is :merged(_, _, _) | :skipped(_, _) }
-  require relieved.follows_decisions(timed_out, before, now), after.has_same_attempts(relieved)
-  require relieved.policy == before.policy,
-    identical(relieved.ledger.waiting, before.ledger.waiting)
-  require after.accounts_for_merges(decisions, relieved)
-  claim after.accounts_for_merges(timed_out + decisions, before)
-  claim after.follows_decisions(timed_out + decisions, before, now)
-  claim losses(timed_out + decisions) == losses(timed_out)
-  claim starts(timed_out + decisions) == 0 and retries(timed_out + decisions) == 0
+  require losses(timed_out).timed_out == overdue.size
+  require every alarm in overdue { time_outs_of(timed_out, alarm.id) > 0 }
+  require overdue.size >= before.policy.batch_size or every id: Moment {
+    if before.ledger.deadlines.time_of(id) is some(time) and time <= now {
+      overdue.has(Alarm { id, time })
+    }
+  }
+
+  require relieved.follows_decisions(timed_out, before, now), relieved.policy == before.policy
+  require identical(relieved.ledger.waiting, before.ledger.waiting)
+
+  // What's known of the occurrences, and of their fates.
+  require every occurrence in batch.occurrences {
+    occurrence.scheduled + before.jitter(occurrence.scheduled) <= now
+  }
+
+  require every decision in fates { decision is :merged(_, _, _) | :skipped(_, _) }
+  require every time: Moment {
+    times_reported(fates, time) + after.times_waiting(time)
+      == before.times_waiting(time) + times_read(batch.occurrences, time)
+  }
+
+  require after.read_until() == end_of(batch.occurrences, before.read_until())
+  require after.has_same_attempts(relieved), after.accounts_for_merges(fates, relieved)
+
+  claim every time: Moment { times_reported(all, time) == times_reported(fates, time) }
+  claim if after.read_until() > before.read_until() {
+    times_read(batch.occurrences, after.read_until()) >= 1
+  }
+
+  claim losses(all) == losses(timed_out) and starts(all) == 0 and retries(all) == 0
+  claim after.reads_nothing_early(all, before, now)
+  claim after.accounts_for_merges(all, before)
+  claim after.follows_decisions(all, before, now)
+  claim before.misses_no_deadline(all, now)
 
   prove every id: Moment {
     extras_started(timed_out, id) == 0 and merges_into(timed_out, id) == 0
   }
 
   prove every id: Moment {
-    after_decisions(relieved.stage(id), id, decisions, before.policy, now) == relieved.stage(id)
+    after_decisions(relieved.stage(id), id, fates, before.policy, now) == relieved.stage(id)
   } by {
-    fates_change_no_stage(relieved.stage(id), id, decisions, before.policy, now)
+    fates_change_no_stage(relieved.stage(id), id, fates, before.policy, now)
   }
 
-  follows_on(before, relieved, after, timed_out, decisions, now)
+  follows_on(before, relieved, after, timed_out, fates, now)
 }
 
+// The tick made `decisions` on its way from `before` to `entered`, and then `started`.
 proof fn starting_keeps_accounts(
   before: Controller,
   entered: Controller,
@@ -67,23 +79,29 @@ proof fn starting_keeps_accounts(
   started: [Decision],
   now: Moment,
 ) {
-  require entered.reads_nothing_early(decisions, before, now),
-    entered.accounts_for_merges(decisions, before)
+  spec all = decisions + started
+
+  // What's known of the tick so far.
+  require entered.reads_nothing_early(decisions, before, now)
+  require entered.accounts_for_merges(decisions, before)
+  require entered.follows_decisions(decisions, before, now), entered.policy == before.policy
+  require before.misses_no_deadline(decisions, now)
+  require if entered.has_overdue_attempt(now) { decisions.size == before.policy.batch_size }
+
+  // What's known of the starts.
+  require decisions.size + started.size <= before.policy.batch_size
+  require if started.size == 0 { after.has_same_attempts(entered) }
   require every decision in started { decision is :started(_) | :retried(_) }
-  require every id: Moment {
-    times_reported(started, id) + after.times_waiting(id) == entered.times_waiting(id)
-  }
+  require after.moves_from_queue(started, entered), after.follows_decisions(started, entered, now)
 
-  require every id: Moment {
-    times_started(started, id) + after.times_waiting(id) == entered.times_waiting(id)
-  }
+  claim losses(all) == losses(decisions)
+  claim if entered.has_overdue_attempt(now) { after.has_overdue_attempt(now) }
+  claim after.reads_nothing_early(all, before, now)
+  claim after.accounts_for_merges(all, before)
+  claim after.follows_decisions(all, before, now)
+  claim before.misses_no_deadline(all, now)
 
-  require every id: Moment {
-    extras_started(started, id) + after.extras_waiting(id) == entered.extras_waiting(id)
-  }
-
-  claim after.reads_nothing_early(decisions + started, before, now)
-  claim after.accounts_for_merges(decisions + started, before)
+  follows_on(before, entered, after, decisions, started, now)
 }
 
 // This state, after the losses, would judge any occurrence that's due by `now` as `before` would if
@@ -189,25 +207,4 @@ proof fn starting_is_fair<E>(
   claim losses(decisions + started) == losses(decisions)
   claim after.gives_true_causes(decisions + started, before, now, next)
   claim after.queues_only_owed_runs(decisions + started, before, now, next)
-}
-
-// Forgetting what's too old to matter, and recording the present again, keeps the rest of the past.
-proof fn recording_again(
-  before: Controller,
-  entered: Controller,
-  done: Controller,
-  after: Controller,
-  now: Moment,
-  lost: Int,
-) {
-  require entered.has_recorded(now, before, lost), after.has_recorded(now, done, lost: 0)
-  require after.last_due == entered.last_due
-  require every time: Moment {
-    if time >= entered.last_due {
-      done.was_paused(time) == entered.was_paused(time)
-        and done.was_busy(time) == entered.was_busy(time)
-    }
-  }
-
-  claim after.has_recorded(now, before, lost)
 }

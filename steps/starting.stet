@@ -5,7 +5,8 @@ part of recurring
 // Starts the retries that may start, and then the new runs.
 fn Controller.start_all(edit self, now: Moment, at_most: Int) -> List<Decision> {
   proved require at_most >= 0
-  claim identical(self, Controller { ..old self, ledger: @ledger })
+  claim identical(self, Controller { ..old self, ledger: @ledger, paused: @paused, busy: @busy })
+  claim @is_paused() == (old self).is_paused() and @has_recorded(now, old self, lost: 0)
   claim @read_until() == old @read_until()
   claim every decision in result {
     decision is :started(_) | :retried(_) and decision.scheduled() <= @read_until()
@@ -28,6 +29,7 @@ fn Controller.start_all(edit self, now: Moment, at_most: Int) -> List<Decision> 
   retried = @start_retries(now, at_most)
   spec between = self
   started = @start_runs(now, at_most - retried.size)
+  @record(now)
   proof follows_on(old self, between, self, retried, started, now)
   retried + started
 }
