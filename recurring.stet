@@ -347,7 +347,7 @@ pub fn Controller.change_schedule<E>(edit self, now: Moment, from: fn(Moment) ->
 }
 
 // The delay that's added to an occurrence that's scheduled for this time.
-pub fn Controller.jitter(self, scheduled: Moment) -> Duration {
+pub inline fn Controller.jitter(self, scheduled: Moment) -> Duration {
   claim result == 0s or 0s < result < @policy.max_jitter
 
   jitter.delay(@seed, @job, scheduled, @policy.max_jitter)
