@@ -4,7 +4,7 @@ part of proved
 
 pub data History { job: Controller, decisions: List<Decision>, ended: List<Moment> }
 
-// What becomes of the runs that start. `limit` is any number that no `max_attempts` is above.
+// Makes the calls on a new controller. `limit` is any number that no `max_attempts` is above.
 pub fn replay_attempts(
   name: Str,
   start: Moment,

@@ -54,8 +54,8 @@ spec fn keeps_schedule(calls: [Call]) -> Bool {
 pub type Answer = occurrence(Moment) | failure
 pub data ScheduleFailed {}
 
-// Claims are only proved for the closures that are passed. Those here look up their answers in any
-// table, so they can stand for any schedule, even one that ends, fails or doesn't move forward.
+// The table may hold anything, so this can stand for any schedule, even one that ends, fails or
+// doesn't move forward.
 fn look_up(answers: Map<Moment, Answer>, after: Moment) -> Moment? {
   match try answers.get(after) {
     :occurrence(scheduled) => scheduled

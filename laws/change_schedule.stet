@@ -31,7 +31,9 @@ fn replay_after_change<E>(
   decisions
 }
 
-pub fn change_any_schedule(
+// A claim is only proved for the closures that are passed. This is here to pass one that can stand
+// for any schedule, so it has no use for the result.
+pub fn prove_replay_after_change(
   edit job: Controller,
   now: Moment,
   from: Map<Moment, Answer>,
@@ -86,7 +88,8 @@ fn follow_new_schedule<E>(
   decisions
 }
 
-pub fn follow_any_new_schedule(
+// This too is only here to pass a closure that can stand for any schedule.
+pub fn prove_follow_new_schedule(
   edit job: Controller,
   now: Moment,
   from: Map<Moment, Answer>,

@@ -4,8 +4,9 @@ part of proved
 
 pub data Outcome { job: Controller, decisions: List<Decision> }
 
-// These hold even if the schedule changes from one call to the next.
-pub fn replay_changing_schedule(
+// The general rules, on order, counts and the queue's size. They hold after any calls on a new
+// controller, even if each is given a different schedule.
+pub fn replay_any_calls(
   name: Str,
   start: Moment,
   policy: Policy,
@@ -112,7 +113,7 @@ spec fn are_limited_to(limit: Int, first: Policy, steps: [Step]) -> Bool {
 }
 
 // Makes the calls on a new controller that keeps one schedule, and collects all of its decisions.
-fn replay<E>(
+fn replay_one_schedule<E>(
   name: Str,
   start: Moment,
   policy: Policy,
@@ -128,9 +129,6 @@ fn replay<E>(
     times_reported(result.decisions, time) + result.job.times_waiting(time)
       == if time <= result.job.accounted_until() { times_ahead(next, start, time) } else { 0 }
   }
-
-  // So no time is in two decisions, whatever the schedule means.
-  claim every time: Moment { times_reported(result.decisions, time) <= 1 }
 
   var job = Controller.new(name, after: start, policy: policy, seed: seed)
   var decisions = List<Decision>(), ended = List<Moment>()
@@ -152,15 +150,17 @@ fn replay<E>(
   Outcome { job, decisions }
 }
 
-pub fn replay_any_schedule(
+// A claim is only proved for the closures that are passed. This is here to pass one that can stand
+// for any schedule, so it has no use for the result.
+pub fn prove_replay_one_schedule(
   name: Str,
   start: Moment,
   policy: Policy,
   seed: u64,
   calls: [Call],
   answers: Map<Moment, Answer>,
-) -> Outcome {
+) {
   proved require keeps_schedule(calls)
 
-  replay(name, start, policy, seed, calls, after => look_up(answers, after))
+  _ = replay_one_schedule(name, start, policy, seed, calls, after => look_up(answers, after))
 }

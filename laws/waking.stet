@@ -20,6 +20,7 @@ fn wake_on_time<E>(
   is_on_time = told <= woken and woken - told <= job.policy.grace
   if not is_free or not is_on_time { return proof_only(true) }
 
+  // The first unread occurrence is one that was carried over, or else the schedule's next.
   on_schedule = next(job.accounted_until()) catch _ { none }
   spec first = job.carried_times().first() else on_schedule
   spec asleep = job
@@ -66,7 +67,9 @@ fn wake_on_time<E>(
   )
 }
 
-pub fn wake_on_any_schedule(
+// A claim is only proved for the closures that are passed. This is here to pass one that can stand
+// for any schedule, so it has no use for the result.
+pub fn prove_wake_on_time(
   edit job: Controller,
   now: Moment,
   woken: Moment,
