@@ -15,7 +15,6 @@ part terms, proofs/carrying, proofs/ticking, proofs/stages
 
 must only panic explicitly
 
-import hint
 import json { Json }
 import ./alarms { Alarm, is_ascending, sooner, start_of_time }
 import ./handover { Handover }

@@ -2,7 +2,8 @@
 
 part of recurring
 
-fn Controller.time_out(edit self, overdue: [Alarm], now: Moment) -> List<Decision> {
+// Without `inline`, the rest of a tick compiles worse, and catching up does about 5% more work.
+inline fn Controller.time_out(edit self, overdue: [Alarm], now: Moment) -> List<Decision> {
   proved require is_ascending(overdue)
   proved require every alarm in overdue {
     @ledger.deadlines.time_of(alarm.id) == alarm.time and alarm.time <= now

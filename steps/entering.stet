@@ -39,7 +39,6 @@ fn Controller.enter_all(edit self, occurrences: [Occurrence], now: Moment) -> Li
 
   claim every occurrence in occurrences { @is_rightly_queued(occurrence, now) }
 
-  hint.no_inline()  // Inlined into a tick, this loop makes catching up about a tenth slower.
   var decisions = List<Decision>()
   for done, occurrence in occurrences {
     // Each occurrence so far has gone into either a decision or the queue.
