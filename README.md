@@ -1,17 +1,100 @@
 # recurring
 
-Decides when a recurring job starts, with stable jitter, pauses, overlap rules, catch-up, retries and
-time limits. Each occurrence is accounted for once, even through downtime or a clock that steps
-backward.
+This Stet package decides when a recurring job starts, such as a nightly backup or a game's harvest.
+It handles pauses, downtime, runs that overlap, retries and time limits, and can spread runs out in
+time. It accounts for each scheduled time once, even through downtime or a clock that steps backward.
 
 A `Controller` is a plain value for one job. It reads no clock and runs nothing. You give it the time
 and the schedule, and it tells you what to start and when to call again.
 
-Add it to a project with `stet add PATH/TO/THIS/FOLDER local/recurring`. This program does its work
-once an hour, and makes up for any downtime with one run. If a crash interrupts a run, it tries again,
-up to three attempts in all, and prints a line if it gives up. **The work may then be done twice,** since
-the crash may have come after the work and before the next save. The program needs the line
-`may edit job.json` under its limits in package.stet.
+## A first example
+
+Make a project, and add this package to it.
+
+```sh
+stet new hourly tool empty
+cd hourly
+stet add PATH/TO/THIS/FOLDER local/recurring
+```
+
+Put this in src/main.stet. It has an hourly job, and uses made-up times, so it runs at once.
+
+```stet
+import local/recurring { Controller }
+
+fn hourly(after: Moment) -> Moment? { after.round_down(1h) + 1h }
+
+fn do_what_is_due(edit job: Controller, now: Moment) {
+  Console.print("It's {now}.")
+  loop {
+    tick = job.tick(now, hourly)
+    var wake = tick.wake
+    for decision in tick.decisions {
+      if decision is :merged(scheduled, cause, _) {
+        Console.print("  Merge {scheduled} because of {cause}.")
+      } else if decision is :started(run) {
+        Console.print("  Run {run.scheduled}, which stands for {run.count}.")
+        job.finish(run.scheduled, now)
+        wake = :now  // A run that has ended may let another start.
+      }
+    }
+
+    if wake is :at(time) { Console.print("  Sleep until {time}.") }
+    if wake is not :now { return }
+  }
+}
+
+fn main() {
+  midnight = Moment.epoch()
+  var job = Controller.new("report", after: midnight)
+  do_what_is_due(edit job, midnight + 1h)        // It's on time.
+  do_what_is_due(edit job, midnight + 4h + 30m)  // The program has been down since then.
+  do_what_is_due(edit job, midnight + 2h)        // The clock has been set back.
+}
+```
+
+Then run it.
+
+```sh
+stet run
+```
+
+```text
+It's 1970-01-01T01:00:00.000Z.
+  Run 1970-01-01T01:00:00.000Z, which stands for 1.
+  Sleep until 1970-01-01T02:00:00.000Z.
+It's 1970-01-01T04:30:00.000Z.
+  Merge 1970-01-01T03:00:00.000Z because of downtime.
+  Merge 1970-01-01T04:00:00.000Z because of downtime.
+  Run 1970-01-01T02:00:00.000Z, which stands for 3.
+  Sleep until 1970-01-01T05:00:00.000Z.
+It's 1970-01-01T02:00:00.000Z.
+  Sleep until 1970-01-01T05:00:00.000Z.
+```
+
+One run makes up for the three hours that were missed, and setting the clock back repeats nothing. To
+see the same without making a project, run `stet run demo/tour/main.stet` in this folder.
+
+## The words that this page uses
+
+- An **occurrence** is one of the times that the schedule gives.
+- **Jitter** is a delay that spreads runs out. An occurrence is **due** once its scheduled time and its
+  jitter have passed. There's no jitter unless you ask for it.
+- A **tick** is a call of `tick`. It **reads** each occurrence that's due, which means that it queues
+  it as a run, merges it into a run that's waiting, or skips it.
+- The **backlog** is all that's due and hasn't been read. A tick reads at most one **batch** of it, and
+  has **caught up** if it leaves none.
+- A **run** is the work for one occurrence and any that were merged into it. It waits in the queue
+  until a tick starts it. Each try at it is an **attempt**, and any after the first is a **retry**.
+- A job has `max_running` **places**, which is one by default. A run takes a place when it starts, and
+  keeps it until it has finished or been given up, even while it waits for a retry.
+
+## Running a real job
+
+A real program uses the clock, and saves the controller before it acts. This one does its work once an
+hour, and makes up for any downtime with one run. If a crash interrupts a run, it tries again, up to
+three attempts in all, and prints a line if it gives up. **The work may then be done twice,** since the
+crash may have come after the work and before the next save.
 
 ```stet
 import clock
@@ -58,9 +141,14 @@ fn main() {
 }
 ```
 
-That's demo/report. demo/backup is a nightly backup agent on a cron schedule, which tries each night up
-to three times. Only their owner can read its snapshots, and it never replaces one. demo/farm is a game
-that keeps its controller inside its own saved state, and lets the player speed up the field.
+Put it in src/main.stet, add the line `may edit job.json` under `limits src/main.stet` in package.stet,
+and run `stet run`. **At first it prints nothing until the next whole hour** in UTC. It then prints a
+line such as `reporting on 1 hours, up to 2027-01-07T10:00:00.000Z`, and carries on until you stop it.
+
+That program is demo/report, and there are two more. demo/backup is a nightly backup agent on a cron
+schedule, which tries each night up to three times. Only their owner can read its snapshots, and it
+never replaces one. demo/farm is a game that keeps its controller inside its own saved state, and lets
+the player speed up the field.
 
 ## Calls
 
