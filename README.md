@@ -248,7 +248,7 @@ deadlines and retries all stay. The controller doesn't store schedules, so save 
 in the same write as the controller, as demo/farm does.
 
 - **Every old occurrence that's scheduled at or before `now` still happens,** and no later one does.
-  The call queues, merges and skips nothing. It carries those occurrences over, and ticks deal with them
+  The call queues, merges and skips nothing. It *carries* those occurrences over, and ticks deal with them
   ahead of the new schedule's, at the same jittered times and by the same rules as without the change.
 - **At most `batch_size` of them can be outstanding,** which means that no tick has read them. That
   counts those from earlier changes. If there are more, the call fails and changes nothing:
@@ -265,7 +265,7 @@ in the same write as the controller, as demo/farm does.
 If you just pass a different schedule to `tick`, it's followed from `accounted_until()`. So a daily job
 that's made hourly in that way finds up to 23 occurrences that it "missed".
 
-## Crashes
+## Crashes and saves
 
 Save after each tick, **before** you act on its decisions, and let only one process use a saved
 controller. Then no decision is made twice. A crash just after the save can lose a tick's decisions
@@ -275,9 +275,16 @@ even if you then repeat their work: `finish` and `report_failure` say that an at
 now, so the downtime would get the rule for an overlap. Save after a report, `pause`, `resume`,
 `set_policy` and `change_schedule` too.
 
-A save from before retries still opens. Its unfinished runs are first attempts with no time limit, and
-its policy allows one attempt until you set another. Those earlier releases can't read today's saves.
-No earlier release can read a save from after today's `change_schedule`.
+Each save holds the whole queue. So if you save after every run, working off 1000 waiting runs writes
+70 MB in all, and 4000 write 1.1 GB.
+
+Saves from earlier releases of this package still open, but going back to an earlier release may not
+work:
+
+- A release that has no retries can't read what this one saves. When you open one of its saves, the
+  unfinished runs are first attempts with no time limit, and the policy allows one attempt until you set
+  another.
+- Once you've called `change_schedule` in this release, no earlier one can read that controller's saves.
 
 ## A wrong clock
 
@@ -295,123 +302,175 @@ The controller believes every `now` that it's given.
 
 ## What's proved
 
-These hold for any schedule function that has no side effects, and for any times, forward or backward.
-They're about calls that return: that no call panics is only tested.
+The compiler proves these promises for any sequence of calls and any times, forward or backward.
 
-A tick *reads* an occurrence when it queues, merges or skips it. The *backlog* is what's due and hasn't
-been read, including what a change of schedule has carried over. A job has `max_running` *places*, and
-each run that's running or waiting for a retry takes one.
+1. **No occurrence is lost or reported twice.** Each one that has been read is waiting, or was started,
+   merged or skipped exactly once.
+2. **Nothing is early.** No occurrence is read before it's due, no retry starts before it's due, and no
+   attempt times out before its deadline.
+3. **Your policy is followed.** An occurrence is only merged or skipped if the policy says so, and
+   nothing starts during a pause or beyond `max_running`.
+4. **A run's count is right,** so paying by count pays for each occurrence at most once.
+5. **A run never ends twice or goes missing,** and is never tried more often than you've allowed.
+6. **You're never told to sleep through work** that could start.
+7. **A change of schedule loses nothing** that was scheduled by then, and the new schedule never reaches
+   back before it.
+8. **Saving and restoring changes nothing.**
 
-After any sequence of calls:
+The proofs have limits. They need a schedule function that has no side effects. They're about calls that
+return, so it's only tested that no call panics. They don't cover your saving before you act, or a
+return to an older save. Of the demos, they cover only what's said of the backup demo below.
 
-- With one schedule, each occurrence up to `accounted_until()` is either waiting or was started, merged
-  or skipped exactly once, and no other time was. If the schedule changes, with or without
-  `change_schedule`, still no time is reported twice.
-- No occurrence is read until `now` has reached its jittered time, by the `max_jitter` then in force.
-  Once it's waiting, it may start even if the clock is set back.
-- A run's `count` is one more than the occurrences that were reported as merged into it. Each `into`
-  names an earlier run, which is waiting or starts in the tick that reports the merge.
-- Runs have started in the order that they were scheduled, and ahead of all that are still waiting.
-- Each run that has started is running, is waiting for a retry, or has ended exactly once, as finished
-  or given up. The attempt that's running is its latest.
-- A retry is of a run that has started, and has the same count. No run is tried more often than the
-  highest `max_attempts` that you've set.
+The rest of this section gives the exact terms of each promise.
 
-In each tick:
+### 1. No occurrence is lost or reported twice
 
-- Each occurrence that's read is queued, merged or skipped as the policy says for what held it up, and
-  a merge or a skip gives that cause. This goes by the controller's record of pauses and runs, which a
-  wrong clock, `abandon` or a time-out can rewrite, as described above. An occurrence that's on time
-  also counts as an overlap if the runs waiting ahead of it would take every free place, so that can
-  happen with nothing running.
-- Say that a tick leaves the job with a free place and not paused, and your next call is a tick at its
-  `wake` time or up to `grace` later. Then the next occurrence, if it's due, is neither merged nor
-  skipped. It starts in that tick, or else `wake` is `:now` and it's still to start.
-- The queue only grows past `max_waiting` by runs that each have a free place.
-- No run or retry starts while the job is paused or has a backlog, or beyond `max_running` attempts. A
-  new run also needs a place that isn't kept for a retry.
-- No retry starts before it's due, and no attempt times out before its deadline. Each attempt that
-  starts gets `now` plus the limit as its deadline, and each time-out gets the policy's outcome. A run
-  that no decision names stays as it was.
-- Each attempt whose deadline has come times out, unless time-outs fill the batch.
-- `accounted_until()` never moves back, or forward past `now`.
-- The tick ends if the schedule's calls do, and returns at most `batch_size` decisions. It only fails
-  if the schedule fails or doesn't move forward, and then it changes nothing.
-- If `wake` is `:now`, the tick made a decision or read an occurrence.
-- Unless `wake` is `:now`, no waiting run could start. The time given is in the future, and is exactly
-  the earliest of the next occurrence, the deadlines and the retries that could start. `:idle` means
-  that there's none.
-- A tick only puts off an occurrence's due time by jitter, its own or an earlier occurrence's.
+With one schedule, each occurrence up to `accounted_until()` is either waiting or was started, merged or
+skipped exactly once, and no other time was. If the schedule changes, with or without `change_schedule`,
+still no time is reported twice.
 
-Of `change_schedule`:
+A tick never moves `accounted_until()` back, or forward past `now`. It only fails if the schedule fails
+or doesn't move forward, and then it changes nothing.
 
-- The new schedule gives no run, merge or skip for a time at or before the `now` of the change.
-- No run that was waiting, and no unread occurrence that was scheduled at or before the change, is lost.
-  Whatever calls follow, each is still carried over, is waiting, or was started, merged or skipped
-  exactly once. No later occurrence of the old schedule is carried over.
-- Straight after the change, each one that's carried over is due just when it would have been. What's
-  proved of each tick holds for them too.
-- The new schedule counts from the change, or from `accounted_until()` if that was later. While you keep
-  to it, each of its occurrences up to `accounted_until()` is waiting or was reported exactly once. That
-  the change doesn't delay them is only tested.
-- The call changes nothing else: no run, deadline or retry, nor the policy or the record of pauses and
-  runs. It ends if the schedule's calls do.
-- If it fails, it changes nothing. Unless the schedule fails or doesn't move forward, it fails exactly
-  when more than `batch_size` occurrences are outstanding. That's with `NotCaughtUp` if the first is due,
-  and otherwise with `WaitingOutJitter` and the time when it will be.
-- On a schedule that moves forward, it never fails with `NotCaughtUp` straight after a tick at the same
-  time whose `wake` isn't `:now`.
+### 2. Nothing is early
 
-Of the other calls:
+No occurrence is read until `now` has reached its jittered time, by the `max_jitter` then in force. Once
+it's waiting, it may start even if the clock is set back. A tick only puts off an occurrence's due time
+by jitter, its own or an earlier occurrence's.
 
-- A report ends just the attempt that's named. It fails exactly when that isn't running, and then
-  changes nothing. `finish` ends the run. A failure gives it up, or sets its retry for the time in the
-  answer, by the policy's attempts and waits.
-- Reports leave the queue and the other runs alone. `pause`, `resume` and `set_policy` change no run,
-  deadline or retry.
-- Restoring a save gives an equal controller.
-- `jitter(scheduled)` is within `max_jitter`. It depends only on that limit, the seed, the job's name
-  and the scheduled time.
+`jitter(scheduled)` is within `max_jitter`. It depends only on that limit, the seed, the job's name and
+the scheduled time.
 
-Of the backup demo:
+No retry starts before it's due. Each attempt's deadline is the `now` of the tick that started it plus
+the time limit, and it doesn't time out before that.
 
-- It replaces no file but its saved state, and removes none. It writes any other file by
-  `io.save_new_private`, which is trusted to refuse a name that's taken, and to use mode 600 from the start.
+### 3. Your policy is followed
 
-The proofs don't cover your saving before you act, a return to an older save, or the rest of the demos.
-The controller's claims are in recurring.stet and proved.stet, and terms.stet defines their words.
+Each occurrence that's read is queued, merged or skipped as the policy says for what held it up, and a
+merge or a skip gives that cause. This goes by the controller's record of pauses and runs, which a wrong
+clock, `abandon` or a time-out can rewrite, as described above.
+
+An occurrence that's on time also counts as an overlap if the runs waiting ahead of it would take every
+free place. That can happen with nothing running.
+
+No run or retry starts while the job is paused or has a backlog, or beyond `max_running` attempts. A new
+run also needs a place that isn't kept for a retry. Runs start in the order that they were scheduled,
+and ahead of all that are still waiting. The queue only grows past `max_waiting` by runs that each have
+a free place.
+
+### 4. A run's count is right
+
+A run's `count` is one more than the occurrences that were reported as merged into it. Each `into` names
+an earlier run, which is waiting or starts in the tick that reports the merge. A retry is of a run that
+has started, and has the same count.
+
+### 5. A run never ends twice or goes missing
+
+Each run that has started is running, is waiting for a retry, or has ended exactly once, as finished or
+given up. The attempt that's running is its latest. No run is tried more often than the highest
+`max_attempts` that you've set.
+
+A report ends just the attempt that's named, and leaves the queue and the other runs alone. It fails
+exactly when that attempt isn't running, and then changes nothing. `finish` ends the run. A failure
+gives it up, or sets its retry for the time in the answer, by the policy's attempts and waits.
+
+A tick times out each attempt whose deadline has come, unless time-outs fill the batch, and each gets
+the policy's outcome. A run that no decision names stays as it was. `pause`, `resume` and `set_policy`
+change no run, deadline or retry.
+
+### 6. You're never told to sleep through work
+
+Unless `wake` is `:now`, no waiting run could start. The time given is in the future, and is exactly the
+earliest of the next occurrence, the deadlines and the retries that could start. `:idle` means that
+there's none.
+
+Say that a tick leaves the job with a free place and not paused, and your next call is a tick at its
+`wake` time or up to `grace` later. Then the next occurrence, if it's due, is neither merged nor skipped.
+It starts in that tick, or else `wake` is `:now` and it's still to start.
+
+Nor are you left spinning. If `wake` is `:now`, the tick made a decision or read an occurrence. A tick
+ends if the schedule's calls do, and returns at most `batch_size` decisions.
+
+### 7. A change of schedule loses nothing
+
+`change_schedule` loses no run that was waiting, and no unread occurrence that was scheduled at or before
+the change. Whatever calls follow, each is still carried over, is waiting, or was started, merged or
+skipped exactly once. No later occurrence of the old schedule is carried over. Straight after the change,
+each one that's carried is due just when it would have been, and what's proved of ticks holds for it too.
+
+The new schedule gives no run, merge or skip for a time at or before the `now` of the change. It counts
+from the change, or from `accounted_until()` if that was later. While you keep to it, each of its
+occurrences up to `accounted_until()` is waiting or was reported exactly once. That the change doesn't
+delay them is only tested.
+
+The call changes nothing else: no run, deadline or retry, nor the policy or the record of pauses and
+runs. It ends if the schedule's calls do, and if it fails, it changes nothing.
+
+Unless the schedule fails or doesn't move forward, the call fails exactly when more than `batch_size`
+occurrences are outstanding. That's with `NotCaughtUp` if the first is due, and otherwise with
+`WaitingOutJitter` and the time when it will be. On a schedule that moves forward, it never fails with
+`NotCaughtUp` straight after a tick at the same time whose `wake` isn't `:now`.
+
+### 8. Saving and restoring changes nothing
+
+Restoring a save gives a controller that's equal to the one that was saved.
+
+### The backup demo
+
+It replaces no file but its saved state, and removes none. It writes any other file by
+`io.save_new_private`, which is trusted to refuse a name that's taken, and to use mode 600 from the start.
 
 ## What's only tested
 
-- What `run.latest` says, that a merge joins the newest waiting run, the order of a tick's decisions,
-  the order, counts and attempts in `running()`, that `retrying()` lists each run once and in order,
-  just when a lost run counts again against forgiving another, and that the batch size doesn't change
-  the decisions. These, and all that a tick or a report returns, are compared with a slow model. Its
-  histories have clock steps, restores, pauses, completions, failures, time-outs, refused reports and
-  new policies, jitter and schedules, also between the batches of one backlog, and schedules that end.
-- That after any changes of schedule, ticks decide just what they would have if the schedules had been
-  spliced together from the start, and that the example of a change always ends.
-- That saves from earlier releases open.
-- That the order of your reports after a crash doesn't matter, with one attempt for each run, unless
-  you lower `max_running` below the number of unfinished runs.
-- That changing `max_jitter` causes no downtime for a caller who ticks on time.
-- That a tick or a change calls the schedule at most `batch_size + 1` times, and that catch-up takes
-  linear time. A year of missed seconds, 31 million, takes about a second. That leaves out your saves,
-  each of which holds the whole queue. A tick doesn't search the unfinished runs: 200,000 of them start,
-  time out and are retried one at a time in about three seconds.
-- That jitter is evenly spread, and that its formula doesn't change.
-- That the first program does an interrupted run or says that it gave up, through crashes, disk faults
-  and lost output.
-- That the backup demo tries a failing night three times, reports no night or attempt twice through
-  crashes and disk faults, and counts a night whose snapshot was finished before a crash as done.
-- That the farm pays for each harvest once, in any order of visits, and for none that didn't grow when
+**The details of the answers.** All that a tick or a report returns is compared with a slow model. Its
+histories have clock steps, restores, pauses, completions, failures, time-outs, refused reports and
+schedules that end. They change the policy, the jitter and the schedule, also between the batches of one
+backlog. These rest on that comparison, and aren't proved:
+
+- A merge joins the newest waiting run, and `run.latest` is the last occurrence that a run stands for.
+- A tick's decisions come in the order given above, and the batch size doesn't change them.
+- `running()` has the right order, counts and attempts, and `retrying()` lists each run once and in order.
+- A run whose attempt was abandoned or timed out begins to count again at the right time, when the
+  controller decides whether to forgive another's overlap.
+
+**Changes and crashes.**
+
+- After any changes of schedule, ticks decide just what they would have if the schedules had been spliced
+  together from the start. The example of a change always ends.
+- Changing `max_jitter` causes no downtime for a caller who ticks on time.
+- The order of your reports after a crash doesn't matter, with one attempt for each run, unless you lower
+  `max_running` below the number of unfinished runs.
+- Saves from earlier releases open.
+
+**Jitter.** It's evenly spread, and its formula doesn't change.
+
+**Speed.** A tick or a change calls the schedule at most `batch_size + 1` times, and catching up takes
+linear time. A year of missed seconds, 31 million, takes about a second, not counting your saves. A tick
+doesn't search the unfinished runs, so 200,000 of them start, time out and are retried one at a time in
+about three seconds.
+
+**The examples and demos.**
+
+- The first example prints what this page shows.
+- demo/report does an interrupted run or says that it gave up, through crashes, disk faults and lost
+  output.
+- demo/backup tries a failing night three times, and reports no night or attempt twice through crashes
+  and disk faults. It counts a night as done if its snapshot was finished before a crash.
+- demo/farm pays for each harvest once, in any order of visits. It pays for none that didn't grow when
   the field is sped up, unless the clock is set back then.
 
 ## What's checked at run time
 
-- That the schedule moves forward. If it doesn't, the tick fails with `BadSchedule`.
-- That the JSON given to `restore` isn't cut short, that its queue, pauses and carried
-  occurrences are in order, that no run is later than the last occurrence that was read, that each
-  carried one is between that and the change, and that deadlines and retries belong to the right runs.
-  Refusing such damage is tested. There's no checksum, so other edits may be accepted, and a policy
-  field that's missing gets its default.
+Each tick checks that the schedule moves forward, and fails with `BadSchedule` if it doesn't.
+
+`restore` refuses JSON that's cut short, or whose queue, pauses or carried occurrences are out of order.
+It also checks that no run is later than the last occurrence that was read, that each carried occurrence
+is between that and the change, and that deadlines and retries belong to the right runs. Refusing such
+damage is tested. There's no checksum, so other edits may be accepted, and a policy field that's missing
+gets its default.
+
+## Working on this package
+
+`stet prove --thorough` checks the proofs, and `stet test --thorough --scripts` runs the tests. The
+claims about one call are in recurring.stet, and proved.stet leads to those about several. terms.stet
+defines their words, and [AGENTS.md](AGENTS.md) says where the rest of the code is.
