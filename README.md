@@ -310,7 +310,7 @@ The compiler proves these promises for any sequence of calls and any times, forw
    attempt times out before its deadline.
 3. **Your policy is followed.** An occurrence is only merged or skipped if the policy says so, and
    nothing starts during a pause or beyond `max_running`.
-4. **A run's count is right,** so paying by count pays for each occurrence at most once.
+4. **A run's count is right,** so paying each run by its count never pays for an occurrence twice.
 5. **A run never ends twice or goes missing,** and is never tried more often than you've allowed.
 6. **You're never told to sleep through work** that could start.
 7. **A change of schedule loses nothing** that was scheduled by then, and the new schedule never reaches

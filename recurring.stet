@@ -112,7 +112,7 @@ pub fn Controller.tick<E>(edit self, now: Moment, next: fn(Moment) -> Moment? fa
 
   // Reading. No occurrence is lost, reopened or read early, and only jitter puts one off.
   claim if succeeds { @keeps_each_occurrence(result.decisions, old self, next) }
-  claim if succeeds { @stops_at_last_read(result.decisions, old self) }
+  claim if succeeds { @agrees_with_read_until(result.decisions, old self) }
   claim old @read_until() <= @read_until() <= max(now, old @read_until())
   claim @accounted_until() == max(@read_until(), old @accounted_until())
   claim @carries_no_more(old self)

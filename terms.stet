@@ -398,7 +398,11 @@ pub spec fn Controller.keeps_each_occurrence<E>(
 
 // No decision is about a time after `read_until`. If that has moved, it's at an occurrence that was
 // reported or is waiting.
-pub spec fn Controller.stops_at_last_read(self, decisions: [Decision], before: Controller) -> Bool {
+pub spec fn Controller.agrees_with_read_until(
+  self,
+  decisions: [Decision],
+  before: Controller,
+) -> Bool {
   every decision in decisions { decision.scheduled() <= @read_until() }
     and if @read_until() > before.read_until() {
       times_reported(decisions, @read_until()) + @times_waiting(@read_until()) >= 1

@@ -1,4 +1,4 @@
-// The README's first program. test/readme.stet checks that it's the same.
+// The README's hourly program. test/readme.stet checks that it's the same.
 
 import clock
 import io
